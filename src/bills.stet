@@ -1,0 +1,64 @@
+// A site's meter bills, and which of them come before and after the work.
+import time { Date, DayNumber }
+
+// A run of whole days that includes both of its ends.
+pub data Period { first: DayNumber, last: DayNumber } where first <= last
+
+pub fn Period.days(self) -> Int { @last - @first + 1 }
+
+pub spec fn Period.covers(self, day: Int) -> Bool { @first <= day <= @last }
+
+pub Period is Shown {
+  fn text(self) -> Text {
+    "{Date.from_day_number(@first)} to {Date.from_day_number(@last)}"
+  }
+}
+
+// Energy in the meter's own unit. The limits keep the squares in a fit from overflowing or
+// vanishing.
+pub type Usage = F64 where it == 0.0 or 1e-9 <= it <= 1e15
+
+// `line` is where the bill is in its file, for messages.
+pub data Bill { period: Period, usage: Usage, line: Int }
+
+pub data Overlap { earlier: Bill, later: Bill }
+
+// One site's bills, in order of date.
+pub type Ledger { pub readonly bills: List<Bill> }
+  // No day is billed twice.
+  claim every j in 0..@bills.size {
+    every i in 0..j { @bills[i].period.last < @bills[j].period.first }
+  }
+
+// Takes the bills in any order. There may be gaps between them.
+pub fn Ledger.new(bills: [Bill]) -> Ledger {
+  claim if succeeds { is_permutation(result.bills, bills) }
+  claim if fails Overlap { earlier, later } {
+    bills.has(earlier)
+      and bills.has(later)
+      and earlier.period.covers(later.period.first)
+      and later.period.covers(later.period.first)
+  }
+
+  sorted = bills.sorted_by(bill => bill.period.first)
+  for at in 1..sorted.size {
+    invariant every j in 0..at {
+      every i in 0..j { sorted[i].period.last < sorted[j].period.first }
+    }
+
+    if sorted[at].period.first <= sorted[at - 1].period.last {
+      fail Overlap { earlier: sorted[at - 1], later: sorted[at] }
+    }
+  }
+
+  Ledger { bills: sorted }
+}
+
+// A bill that shares even one day with the work is neither before it nor after it.
+pub fn Ledger.before(self, work: Period) -> List<Bill> {
+  @bills.filter(bill => bill.period.last < work.first)
+}
+
+pub fn Ledger.after(self, work: Period) -> List<Bill> {
+  @bills.filter(bill => bill.period.first > work.last)
+}
