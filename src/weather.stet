@@ -1,0 +1,71 @@
+// A site's daily temperatures, and the pairing of each bill with its own days.
+import time { DayNumber }
+import ./bills { Bill }
+
+// Hundredths of a degree, so that sums of degree-days are exact. The range covers both scales.
+pub type Temperature = Int where -13_000 <= it <= 14_000
+
+// Each day's mean outdoor temperature.
+pub data Weather { by_day: Map<Int, Temperature> = Map() }
+
+pub data MissingDay { bill: Bill, day: DayNumber }
+
+// A bill, with a temperature for each of its days.
+pub type Observation { pub readonly bill: Bill, pub readonly temperatures: List<Temperature> }
+  claim @temperatures.size == @bill.period.days()
+
+// Says that the temperatures are those of the bill's own days, all of them and no others.
+pub spec fn Weather.matches(self, seen: Observation) -> Bool {
+  seen.temperatures.size == seen.bill.period.last - seen.bill.period.first + 1
+    and every at in 0..seen.temperatures.size {
+      @by_day.get(seen.bill.period.first + at) == seen.temperatures[at]
+    }
+}
+
+// A missing day is never skipped or guessed.
+pub fn Weather.observe(self, bill: Bill) -> Observation {
+  claim if succeeds { identical(result.bill, bill) and @matches(result) }
+  claim if fails MissingDay { day, .. } { bill.period.covers(day) and not @by_day.has(day) }
+
+  var temperatures = List<Temperature>()
+  for day in bill.period.first..bill.period.last + 1 {
+    temperatures.push(@by_day.get(day) else fail MissingDay { bill, day })
+  }
+
+  Observation { bill, temperatures }
+}
+
+pub fn Weather.observe_all(self, bills: [Bill]) -> List<Observation> {
+  claim if succeeds {
+    result.size == bills.size and every at in 0..bills.size {
+      identical(result[at].bill, bills[at]) and @matches(result[at])
+    }
+  }
+
+  var observations = List<Observation>()
+  for bill in bills { observations.push(@observe(bill)) }
+  observations
+}
+
+pub type Load = heating | cooling
+
+// Heating that begins below a temperature, or cooling that begins above one.
+pub data Balance { load: Load, temperature: Temperature }
+
+// How far a day is past the balance point, in hundredths of a degree.
+fn Balance.excess(self, outdoors: Temperature) -> Int {
+  match @load {
+    :heating => max(@temperature - outdoors, 0)
+    :cooling => max(outdoors - @temperature, 0)
+  }
+}
+
+// Each day counts by itself, so a cold week isn't canceled by a warm one in the same bill.
+pub fn Observation.degree_days(self, balance: Balance) -> F64 {
+  F64(@temperatures.sum(outdoors => balance.excess(outdoors))) / 100.0
+}
+
+// The number of days that needed this heating or cooling.
+pub fn Observation.active_days(self, balance: Balance) -> Int {
+  @temperatures.count(outdoors => balance.excess(outdoors) > 0)
+}
