@@ -69,3 +69,9 @@ pub fn Observation.degree_days(self, balance: Balance) -> F64 {
 pub fn Observation.active_days(self, balance: Balance) -> Int {
   @temperatures.count(outdoors => balance.excess(outdoors) > 0)
 }
+
+// The balance points that are tried run from `lowest` to `highest`.
+pub table Scale | symbol: Str | lowest: Temperature | highest: Temperature | step: Int {
+  celsius       | "°C"        | 500                 | 2800                 | 50
+  fahrenheit    | "°F"        | 4100                | 8200                 | 100
+}

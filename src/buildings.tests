@@ -1,0 +1,68 @@
+// Made-up weather and buildings for the tests. It's written from the physics, and uses none of the
+// program's arithmetic.
+import math { tau }
+import random
+import ./bills { Bill, Period }
+import ./weather { Observation, Weather }
+
+// Day 0 is a January 1. The winters from day `mild_from` on are up to 4 °C warmer.
+pub fn climate(seed: u64, mild_from: Int = 9999) -> Weather {
+  var rng = random.new(seed), spell = 0.0, weather = Weather {}
+  for day in 0..1200 {
+    winter = (tau * F64(day - 15) / 365.25).cos()
+    spell = 0.7 * spell + 8.0 * (rng.float() - 0.5)
+    warming = if day >= mild_from { 4.0 * max(winter, 0.0) } else { 0.0 }
+    weather.by_day[day] = ((13.0 - 11.0 * winter + spell + warming) * 100.0).to_int(-9000, 6000)
+      else panic("that's a temperature")
+  }
+
+  weather
+}
+
+// `noise` is the largest share by which a bill may be off, and `growth` is a share per year.
+pub data Building {
+  base: F64 = 100.0,
+  heating: F64 = 0.0,
+  heats_below: F64 = 15.5,
+  cooling: F64 = 0.0,
+  cools_above: F64 = 19.0,
+  noise: F64 = 0.0,
+  growth: F64 = 0.0,
+}
+
+// Bills of 28 to 33 days that follow one another, with `share` of the building's usual use.
+pub fn Building.bills(
+  self,
+  weather: Weather,
+  from: Int,
+  count: Int,
+  share: F64 = 1.0,
+  seed: u64 = 1,
+) -> List<Bill> {
+  var rng = random.new(seed), bills = List<Bill>(), first = from
+  for number in 0..count {
+    last = first + 27 + (number * 5) % 6
+    var usage = 0.0
+    for day in first..=last {
+      outdoors = F64(weather.by_day.get(day) else panic("the climate is long enough")) / 100.0
+      var today = @base
+      if outdoors < @heats_below { today += @heating * (@heats_below - outdoors) }
+      if outdoors > @cools_above { today += @cooling * (outdoors - @cools_above) }
+      usage += today * (1.0 + @growth * F64(day) / 365.0)
+    }
+
+    usage *= share * (1.0 + @noise * (rng.float() - rng.float()))
+    bills.push(Bill { period: Period { first, last }, usage, line: number + 2 })
+    first = last + 1
+  }
+
+  bills
+}
+
+// Twelve bills cover days 0 to 365.
+pub fn Building.observed(self, count: Int = 12, seed: u64 = 1) -> List<Observation> {
+  weather = climate(seed)
+  weather.observe_all(@bills(weather, 0, count, seed: seed))
+}
+
+pub fn is_near(a: F64, b: F64, tolerance: F64 = 1e-6) -> Bool { (a - b).abs() <= tolerance }

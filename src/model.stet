@@ -1,0 +1,128 @@
+// The search for the model that best explains a set of bills. A day's use is a base load, plus so
+// much for each degree below the heating balance point, and so much for each above the cooling one.
+import ./regression { Regression }
+import ./weather { Balance, Load, Observation, Scale }
+
+// The largest model has five parameters, and this leaves enough over to measure the scatter by.
+pub const min_bills = 9
+
+// A slope that rests on less than this could be one odd bill, or one hot weekend.
+const min_active_bills = 3
+const min_active_days = 10
+
+// No meter is trusted beyond 0.1%. Otherwise rounding errors would choose among exact fits, and
+// would count as savings against an uncertainty of zero.
+const min_scatter = 0.001
+
+pub data Term { balance: Balance, per_degree_day: F64 }
+pub data Model { base_per_day: F64, terms: List<Term> }
+
+pub fn Model.predict(self, seen: Observation) -> F64 {
+  @base_per_day * days(seen)
+    + @terms.sum(term => term.per_degree_day * seen.degree_days(term.balance))
+}
+
+// A balance point is learned from the bills, so it counts as well as its slope.
+pub fn Model.parameters(self) -> Int { 1 + 2 * @terms.size }
+
+pub fn days(seen: Observation) -> F64 { F64(seen.temperatures.size) }
+
+// The variance of a bill's total grows with its days. So each amount is scaled in this way before
+// it's fitted, which gives every day the same weight.
+pub fn weighted(bills: [Observation], amount: fn(Observation) -> F64) -> List<F64> {
+  bills.map(seen => amount(seen) / days(seen).sqrt())
+}
+
+pub fn sum_of_squares(values: [F64]) -> F64 { values.sum(value => value * value) }
+
+pub fn mean_per_day(bills: [Observation]) -> F64 {
+  bills.sum(seen => seen.bill.usage) / bills.sum(seen => days(seen))
+}
+
+// `variance` is that of one day's use about the model.
+pub data Fit { model: Model, variance: F64 }
+
+// A balance point that's worth trying, and the weighted degree-days that it gives each bill.
+data Candidate { balance: Balance, column: List<F64> }
+
+fn candidates(bills: [Observation], load: Load, scale: Scale) -> List<Candidate> {
+  var found = List<Candidate>()
+  for temperature in scale.lowest..=scale.highest by scale.step {
+    balance = Balance { load, temperature }
+    active = bills.map(seen => seen.active_days(balance))
+    if active.count(n => n > 0) >= min_active_bills and active.sum() >= min_active_days {
+      found.push(Candidate { balance, column: weighted(bills, seen => seen.degree_days(balance)) })
+    }
+  }
+
+  found
+}
+
+// What all the fits of one search have in common.
+data Search { usage: List<F64>, days: List<F64>, min_variance: F64 }
+
+// Returns none unless each load uses more energy as the weather gets harsher.
+fn Search.fit(self, loads: [Candidate]) -> Fit? {
+  columns = [@days] + loads.map(load => load.column)
+  var multiples = try Regression.fit(columns, @usage)
+
+  // A meter that only heats has no base load, and noise often takes its estimate below zero.
+  if multiples[0] < 0.0 and not loads.is_empty() {
+    multiples = [0.0] + try Regression.fit(columns[1..], @usage)
+  }
+
+  if multiples[1..].any(slope => slope <= 0.0) { return none }
+
+  var residuals = copy @usage
+  for at, column in columns {
+    for row, amount in column { residuals[row] -= multiples[at] * amount }
+  }
+
+  model = Model {
+    base_per_day: multiples[0],
+    terms: List.filled_by(loads.size, at => Term {
+      balance: loads[at].balance,
+      per_degree_day: multiples[at + 1],
+    }),
+  }
+
+  variance = sum_of_squares(residuals) / F64(@usage.size - model.parameters())
+  Fit { model, variance }
+}
+
+// Lower is better. This is the Bayesian information criterion without its logarithm, so a load has
+// to explain enough to pay for its two parameters.
+fn Search.score(self, fit: Fit) -> F64 {
+  count = F64(@usage.size)
+  penalty = count.pow(F64(fit.model.parameters()) / count)
+
+  // The floor is added, so that of two nearly exact fits of one size the closer still wins.
+  (fit.variance + @min_variance) * penalty
+}
+
+// Tries a flat model, heating alone, cooling alone and both, at every balance point.
+pub fn best_fit(bills: [Observation], scale: Scale) -> Fit {
+  require bills.size >= min_bills
+
+  days_per_bill = bills.sum(seen => days(seen)) / F64(bills.size)
+  search = Search {
+    usage: weighted(bills, seen => seen.bill.usage),
+    days: weighted(bills, seen => days(seen)),
+    min_variance: (min_scatter * mean_per_day(bills)).powi(2) * days_per_bill,
+  }
+
+  heating = candidates(bills, :heating, scale)
+  cooling = candidates(bills, :cooling, scale)
+  var fits = [search.fit([])] + (heating + cooling).map(load => search.fit([load]))
+  for heat in heating {
+    for cool in cooling {
+      if heat.balance.temperature <= cool.balance.temperature {
+        fits.push(search.fit([heat, cool]))
+      }
+    }
+  }
+
+  best = fits.filter_map(fit => fit).min_by(fit => search.score(fit))
+    else panic("the flat model always fits")
+  Fit { ..best, variance: max(best.variance, search.min_variance) }
+}

@@ -1,0 +1,59 @@
+import ./buildings { Building, is_near }
+
+fn learned(building: Building, seed: u64 = 1) -> Model {
+  best_fit(building.observed(seed: seed), :celsius).model
+}
+
+fn balances(model: Model) -> List<(Load, Int)> {
+  model.terms.map(term => (term.balance.load, Int(term.balance.temperature)))
+}
+
+test "exact bills give back the building's own balance points and slopes" {
+  model = learned(Building { heating: 12.0, cooling: 7.0 })
+  expect balances(model) == [(:heating, 1550), (:cooling, 1900)]
+  expect is_near(model.base_per_day, 100.0)
+  expect is_near(model.terms[0].per_degree_day, 12.0)
+    and is_near(model.terms[1].per_degree_day, 7.0)
+}
+
+test "a load that the building doesn't have is left out" {
+  expect balances(learned(Building {})) == []
+  expect balances(learned(Building { heating: 12.0, heats_below: 11.0 })) == [(:heating, 1100)]
+  expect balances(learned(Building { cooling: 7.0, cools_above: 17.5 })) == [(:cooling, 1750)]
+}
+
+test "a meter that only heats keeps its balance point" {
+  model = learned(Building { base: 0.0, heating: 12.0 })
+  expect balances(model) == [(:heating, 1550)] and is_near(model.base_per_day, 0.0)
+}
+
+test "no model has a negative load, or cools at a lower temperature than it heats" (seed: u64) {
+  building = each(
+    Building { base: 0.0, heating: 12.0, noise: 0.2 },
+    Building { heating: -3.0, cooling: -3.0, noise: 0.2 },
+    Building { heating: 5.0, heats_below: 20.0, cooling: 5.0, cools_above: 10.0, noise: 0.05 },
+  )
+  model = learned(building, seed)
+  expect model.base_per_day >= 0.0 and model.terms.all(term => term.per_degree_day > 0.0)
+  expect model.terms.map(term => term.balance.temperature).is_sorted()
+}
+
+test "with a base load, the model's total for its own bills is their total" (seed: u64) {
+  bills = Building { heating: 12.0, noise: 0.1 }.observed(seed: seed)
+  model = best_fit(bills, :celsius).model
+  if model.base_per_day > 0.0 {
+    expect is_near(bills.sum(seen => model.predict(seen)), bills.sum(seen => seen.bill.usage))
+  }
+}
+
+test "a few hot days aren't enough to learn cooling from" {
+  bills = Building { cooling: 50.0, cools_above: 27.5 }.observed()
+  for term in best_fit(bills, :celsius).model.terms {
+    expect bills.count(seen => seen.active_days(term.balance) > 0) >= 3
+    expect bills.sum(seen => seen.active_days(term.balance)) >= 10
+  }
+}
+
+test "an exact fit still has some variance" {
+  expect is_near(best_fit(Building {}.observed(), :celsius).variance, 0.1 * 0.1 * 30.5)
+}
