@@ -73,11 +73,7 @@ fn Search.fit(self, loads: [Candidate]) -> Fit? {
 
   if multiples[1..].any(slope => slope <= 0.0) { return none }
 
-  var residuals = copy @usage
-  for at, column in columns {
-    for row, amount in column { residuals[row] -= multiples[at] * amount }
-  }
-
+  residuals = regression.residuals(columns, multiples, @usage)
   model = Model {
     base_per_day: multiples[0],
     terms: List.filled_by(loads.size, at => Term {
@@ -117,7 +113,7 @@ pub fn best_fit(bills: [Observation], scale: Scale) -> Fit {
   for heat in heating {
     for cool in cooling {
       if heat.balance.temperature <= cool.balance.temperature {
-        fits.push(search.fit([heat, cool]))
+        fits.push(search.fit([copy heat, cool]))
       }
     }
   }

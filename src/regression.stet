@@ -17,6 +17,16 @@ pub port Regression {
   normal_quantile(probability: F64) readonly -> Finite
 }
 
+// What's left of each value once the fit is taken from it.
+pub fn residuals(columns: [List<F64>], multiples: [Finite], values: [F64]) -> List<F64> {
+  var left = copy values
+  for at, column in columns {
+    for row, amount in column { left[row] -= multiples[at] * amount }
+  }
+
+  left
+}
+
 // A confidence level, in percent.
 pub type Confidence = Int where 50 <= it <= 99
 

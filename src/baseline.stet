@@ -1,0 +1,112 @@
+// The model of a site before the work, and the checks that say whether it can be relied on.
+import time { Date }
+import ./model { Fit, Model, days, sum_of_squares, weighted }
+import ./regression { Regression }
+import ./weather { Observation, Scale }
+
+pub const min_days = 330
+pub const max_scatter = 0.2
+pub const max_drift = 0.02
+
+// The change in use that the weather doesn't explain, as a share per year. `margin` is at 99%.
+pub data Drift { per_year: F64, margin: F64 }
+
+pub data Quality {
+  days: Int,
+  months: Int,    // how many of the twelve calendar months have a billed day
+  scatter: F64,   // CV(RMSE): a bill's typical error, as a share of the mean bill
+  drift: Drift?,  // none if time and weather can't be told apart
+}
+
+pub type Check = days | months | scatter | drift
+
+// Each test says what passes, so that a NaN can't.
+fn Quality.passes(self, check: Check) -> Bool {
+  match check {
+    :days => @days >= min_days
+    :months => @months == 12
+    :scatter => @scatter <= max_scatter
+    :drift => @drift is some(drift)
+      and (drift.per_year.abs() <= max_drift or drift.per_year.abs() <= drift.margin)
+  }
+}
+
+// The fit checks, as README.md gives them.
+pub spec fn Quality.is_sound(self) -> Bool {
+  @days >= 330
+    and @months == 12
+    and @scatter <= 0.2
+    and @drift is some(drift)
+    and (drift.per_year.abs() <= 0.02 or drift.per_year.abs() <= drift.margin)
+}
+
+pub fn Quality.failed_checks(self) -> List<Check> {
+  claim result.is_empty() == @is_sound()
+
+  Check.all.filter(check => not @passes(check))
+}
+
+pub type Baseline {
+  pub readonly bills: List<Observation>,
+  pub readonly fit: Fit,
+  pub readonly quality: Quality,
+}
+  claim @bills.size >= 9
+
+// Why no model could be fitted at all.
+pub type Unfittable = too_few_bills | no_usage
+
+pub fn learn(bills: [Observation], scale: Scale) -> Baseline {
+  claim if succeeds { identical(result.bills, bills) }
+
+  if bills.size < model.min_bills { fail Unfittable.too_few_bills }
+  if bills.all(seen => seen.bill.usage == 0.0) { fail Unfittable.no_usage }
+
+  fit = model.best_fit(bills, scale)
+  total_days = bills.sum(seen => seen.temperatures.size)
+  days_per_bill = F64(total_days) / F64(bills.size)
+  quality = Quality {
+    days: total_days,
+    months: months_covered(bills),
+    scatter: (fit.variance / days_per_bill).sqrt() / model.mean_per_day(bills),
+    drift: measure_drift(bills, fit.model),
+  }
+
+  Baseline { bills, fit, quality }
+}
+
+fn months_covered(bills: [Observation]) -> Int {
+  var months = Set<Int>()
+  for seen in bills {
+    for day in seen.bill.period.first..=seen.bill.period.last {
+      months.add(Date.from_day_number(day).month)
+    }
+  }
+
+  months.size
+}
+
+// If use was already falling before the work, the rest of that fall would pass for savings. This
+// fits the model's loads again, beside a term that grows with time.
+fn measure_drift(bills: [Observation], fitted: Model) -> Drift? {
+  center = bills.sum(seen => middle_year(seen)) / F64(bills.size)
+  var columns: List<List<F64>> = [
+    weighted(bills, seen => fitted.predict(seen) * (middle_year(seen) - center)),
+    weighted(bills, seen => days(seen)),
+  ]
+  for term in fitted.terms {
+    columns.push(weighted(bills, seen => seen.degree_days(term.balance)))
+  }
+
+  usage = weighted(bills, seen => seen.bill.usage)
+  multiples = try Regression.fit(columns, usage)
+  freedom = bills.size - fitted.parameters() - 1
+  variance = sum_of_squares(regression.residuals(columns, multiples, usage)) / F64(freedom)
+  drift_alone = List.filled_by(columns.size, at => if at == 0 { 1.0 } else { 0.0 })
+  error = (variance * Regression.leverage(columns, drift_alone)).sqrt()
+  Drift { per_year: multiples[0], margin: regression.critical_value(99, freedom) * error }
+}
+
+fn middle_year(seen: Observation) -> F64 {
+  F64(seen.bill.period.first + seen.bill.period.last) / 2.0 / 365.25
+}
