@@ -1,0 +1,84 @@
+// Compares the bills after the work with what the baseline expects in the same weather.
+import ./baseline { Baseline }
+import ./model { Model, days, sum_of_squares, weighted }
+import ./regression { Confidence, Regression }
+import ./weather { Observation }
+
+// `expected` is the probable use without the work, and it's uncertain by `margin` either way.
+pub data Estimate { expected: F64, actual: F64, margin: F64 }
+
+pub fn Estimate.saved(self) -> F64 { @expected - @actual }
+
+pub type Verdict = established | within_uncertainty | use_rose
+
+pub fn Estimate.verdict(self) -> Verdict {
+  claim (result is :established) == (@actual < @expected and @expected - @actual > @margin)
+
+  if @actual < @expected and @saved() > @margin { return :established }
+  if @actual > @expected and -@saved() > @margin { return :use_rose }
+  :within_uncertainty
+}
+
+pub fn estimate(before: Baseline, after: [Observation], confidence: Confidence) -> Estimate {
+  proved require before.quality.is_sound() and after.size > 0
+
+  fitted = before.fit.model
+  freedom = before.bills.size - fitted.parameters()
+
+  // The later bills have noise of their own, and the model's parameters are uncertain too.
+  variance = before.fit.variance * (after.sum(seen => days(seen)) + leverage(before, after))
+    * persistence(before) * heaviness(before, after)
+
+  Estimate {
+    expected: after.sum(seen => fitted.predict(seen)),
+    actual: after.sum(seen => seen.bill.usage),
+    margin: regression.critical_value(confidence, freedom) * variance.sqrt(),
+  }
+}
+
+// How much a bill's prediction moves with each parameter, up to a constant factor. Moving a balance
+// point adds to each of its active days.
+fn sensitivities(fitted: Model, seen: Observation) -> List<F64> {
+  var amounts: List<F64> = [days(seen)]
+  for term in fitted.terms {
+    amounts.push(seen.degree_days(term.balance))
+    amounts.push(F64(seen.active_days(term.balance)))
+  }
+
+  amounts
+}
+
+// This grows as the weather after the work departs from the weather that the model learned from.
+fn leverage(before: Baseline, after: [Observation]) -> F64 {
+  fitted = before.fit.model
+  columns = List.filled_by(
+    fitted.parameters(),
+    at => weighted(before.bills, seen => sensitivities(fitted, seen)[at]),
+  )
+  totals =
+    List.filled_by(fitted.parameters(), at => after.sum(seen => sensitivities(fitted, seen)[at]))
+  Regression.leverage(columns, totals)
+}
+
+// Errors that run on from one bill to the next don't average out as independent ones do. This is
+// the correction of ASHRAE Guideline 14, used only to widen the interval.
+fn persistence(before: Baseline) -> F64 {
+  errors = weighted(before.bills, seen => seen.bill.usage - before.fit.model.predict(seen))
+  var carried = 0.0
+  for at in 1..errors.size { carried += errors[at - 1] * errors[at] }
+
+  // This is the errors' sum of squares, but with the variance's floor.
+  total = before.fit.variance * F64(errors.size - before.fit.model.parameters())
+  correlation = max(carried / total, 0.0)
+  (1.0 + correlation) / (1.0 - correlation)
+}
+
+// Large bills tend to have large errors, so a winter alone is noisier than the baseline's whole
+// year. This too only widens the interval.
+fn heaviness(before: Baseline, after: [Observation]) -> F64 {
+  max(mean_square(before.fit.model, after) / mean_square(before.fit.model, before.bills), 1.0)
+}
+
+fn mean_square(fitted: Model, bills: [Observation]) -> F64 {
+  sum_of_squares(weighted(bills, seen => fitted.predict(seen))) / bills.sum(seen => days(seen))
+}

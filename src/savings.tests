@@ -1,0 +1,86 @@
+import ./bills { Bill, Period }
+import ./buildings { Building, climate, is_near }
+
+// A year's baseline, and then `count` bills from the next November on, in a mild winter.
+fn after_work(
+  building: Building,
+  share: F64,
+  count: Int = 12,
+  confidence: Confidence = 95,
+) -> Estimate {
+  weather = climate(1, mild_from: 600)
+  before = baseline.learn(weather.observe_all(building.bills(weather, 0, 12)), :celsius)
+  estimate(
+    before,
+    weather.observe_all(building.bills(weather, 670, count, share, seed: 2)),
+    confidence,
+  )
+}
+
+test Estimate.verdict {
+  Estimate { expected: 100.0, actual: 89.0, margin: 10.0 }  => :established
+  Estimate { expected: 100.0, actual: 90.0, margin: 10.0 }  => :within_uncertainty
+  Estimate { expected: 100.0, actual: 110.0, margin: 10.0 } => :within_uncertainty
+  Estimate { expected: 100.0, actual: 111.0, margin: 10.0 } => :use_rose
+  Estimate { expected: 100.0, actual: 100.0, margin: 0.0 }  => :within_uncertainty
+}
+
+test "a mild winter lowers the bills, and saves nothing" {
+  building = Building { base: 20.0, heating: 30.0, noise: each(0.0, 0.05) }
+  last_year = building.bills(climate(1), 0, 12).sum(bill => bill.usage)
+  found = after_work(building, 1.0)
+  expect found.actual < 0.85 * last_year
+  expect found.verdict() == :within_uncertainty
+}
+
+test "exact bills give the exact saving" {
+  found = after_work(Building { heating: 12.0, cooling: 7.0 }, 0.8)
+  expect is_near(found.saved() / found.expected, 0.2) and found.verdict() == :established
+}
+
+test "a large change shows through noise, and a small one doesn't" {
+  building = Building { heating: 12.0, noise: 0.1 }
+  expect after_work(building, 0.8).verdict() == :established
+  expect after_work(building, 0.99).verdict() == :within_uncertainty
+  expect after_work(building, 1.2).verdict() == :use_rose
+}
+
+test "more confidence, or fewer bills, means a wider interval" {
+  building = Building { heating: 12.0, noise: 0.1 }
+  year = after_work(building, 1.0)
+  month = after_work(building, 1.0, count: 1)
+  expect after_work(building, 1.0, confidence: 99).margin > year.margin
+  expect month.margin / month.expected > year.margin / year.expected
+}
+
+// Bills of 30 days from day `from` on.
+fn flat_bills(from: Int, usages: [F64]) -> List<Observation> {
+  climate(1).observe_all(List.filled_by(usages.size, at => Bill {
+    period: Period { first: from + 30 * at, last: from + 30 * at + 29 },
+    usage: usages[at],
+    line: 0,
+  }))
+}
+
+test "a flat building gets the textbook's prediction interval" {
+  before = baseline.learn(
+    flat_bills(0, List.filled_by(12, at => if at % 2 == 0 { 3100.0 } else { 2900.0 })),
+    :celsius,
+  )
+  found = estimate(before, flat_bills(400, [2000.0, 2100.0, 2200.0]), 95)
+  expect is_near(found.expected, 9000.0) and found.actual == 6300.0
+
+  // For the sum of m new values after n old ones, it's t * s * sqrt(m + m^2 / n).
+  deviation = 100.0 * (12.0 / 11.0).sqrt()
+  expect is_near(found.margin, 2.201 * deviation * (3.0 + 9.0 / 12.0).sqrt(), 0.1)
+}
+
+test "errors that come in runs widen the interval" {
+  // Of the 11 neighboring pairs, 8 are alike and 3 differ, so the correlation is 5/12.
+  before = baseline.learn(
+    flat_bills(0, List.filled_by(12, at => if at / 3 % 2 == 0 { 3100.0 } else { 2900.0 })),
+    :celsius,
+  )
+  expect before.fit.model.terms.is_empty()
+  expect is_near(persistence(before), 17.0 / 7.0)
+}
