@@ -1,0 +1,127 @@
+// Takes one site from its bills, weather and renovation dates to a finding.
+import time { DayNumber }
+import ./baseline { Baseline, Unfittable }
+import ./bills { Bill, Ledger, Overlap, Period }
+import ./regression { Confidence }
+import ./savings { Estimate, Verdict }
+import ./weather { MissingDay, Observation, Scale, Weather }
+
+// All that the files say about a site. `disputed_day` is one that was given two temperatures.
+pub data Site {
+  bills: List<Bill> = [],
+  weather: Weather = Weather {},
+  renovations: List<Period> = [],
+  disputed_day: DayNumber? = none,
+}
+
+// A fault in a site's data, which has to be mended before the site can be assessed.
+pub type Rejection =
+  | no_bills
+  | no_renovation
+  | overlap(Overlap)
+  | missing_temperature(MissingDay)
+  | disputed_temperature(DayNumber)
+
+pub data Comparison {
+  baseline: Baseline,
+  after: List<Observation>,
+  estimate: Estimate,
+  verdict: Verdict,
+}
+
+pub type Finding =
+  | unfittable(Unfittable)
+  | failed_checks(Baseline)
+  | no_bills_after(Baseline)
+  | compared(Comparison)
+
+pub data Assessment { work: Period, bills_before: Int, bills_during: Int, finding: Finding }
+
+// Several renovations count as one piece of work, so that none of them is part of the baseline.
+fn whole_work(renovations: [Period]) -> Period? {
+  claim (result is none) == renovations.is_empty()
+  claim if result is some(work) {
+    renovations.all(one => work.first <= one.first and one.last <= work.last)
+      and renovations.any(one => one.first == work.first)
+      and renovations.any(one => one.last == work.last)
+  }
+
+  var work = try renovations.first()
+  for one in renovations {
+    work = Period { first: min(work.first, one.first), last: max(work.last, one.last) }
+  }
+
+  work
+}
+
+// Says that these are the site's own bills, each with the site's weather for its own days.
+spec fn Site.owns(self, observations: [Observation]) -> Bool {
+  every seen in observations {
+    @weather.matches(seen) and any bill in @bills { identical(bill, seen.bill) }
+  }
+}
+
+pub fn assess(site: Site, scale: Scale, confidence: Confidence) -> Assessment {
+  // The baseline is learned once, from bills that ended before any of the work began.
+  claim baseline.learn.calls.size <= 1
+  claim before baseline.learn(learned_from, _) {
+    site.owns(learned_from) and every seen in learned_from {
+      every work in site.renovations { seen.bill.period.last < work.first }
+    }
+  }
+
+  // It's compared only with bills that began after all of the work ended.
+  claim before savings.estimate(_, compared, _) {
+    site.owns(compared) and every seen in compared {
+      every work in site.renovations { seen.bill.period.first > work.last }
+    }
+  }
+
+  // No day is billed twice.
+  claim if succeeds {
+    every day: Int { site.bills.count(bill => bill.period.covers(day)) <= 1 }
+  }
+
+  // There's no figure for savings without a sound baseline, and none is established within its
+  // margin.
+  claim if succeeds and result.finding is :compared(found) {
+    found.baseline.quality.is_sound()
+      and (found.verdict is :established)
+        == (found.estimate.actual < found.estimate.expected
+          and found.estimate.expected - found.estimate.actual > found.estimate.margin)
+  }
+
+  if site.bills.is_empty() { fail Rejection.no_bills }
+  ledger = Ledger(site.bills) catch overlap { fail Rejection.overlap(overlap) }
+  work = whole_work(site.renovations) else fail Rejection.no_renovation
+  if site.disputed_day is some(day) { fail Rejection.disputed_temperature(day) }
+
+  before = site.weather.observe_all(ledger.before(work)) catch e {
+    fail Rejection.missing_temperature(e)
+  }
+
+  after = site.weather.observe_all(ledger.after(work)) catch e {
+    fail Rejection.missing_temperature(e)
+  }
+
+  Assessment {
+    work,
+    bills_before: before.size,
+    bills_during: ledger.bills.size - before.size - after.size,
+    finding: find(before, after, scale, confidence),
+  }
+}
+
+fn find(
+  before: [Observation],
+  after: [Observation],
+  scale: Scale,
+  confidence: Confidence,
+) -> Finding {
+  learned = baseline.learn(before, scale) catch reason { return :unfittable(reason) }
+  if not learned.quality.failed_checks().is_empty() { return :failed_checks(learned) }
+  if after.is_empty() { return :no_bills_after(learned) }
+
+  estimate = savings.estimate(learned, after, confidence)
+  :compared(Comparison { baseline: learned, after, estimate, verdict: estimate.verdict() })
+}
