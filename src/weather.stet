@@ -70,8 +70,17 @@ pub fn Observation.active_days(self, balance: Balance) -> Int {
   @temperatures.count(outdoors => balance.excess(outdoors) > 0)
 }
 
+// A day's mean can be from `coldest` to `hottest` whole degrees, which is about the Earth's record.
 // The balance points that are tried run from `lowest` to `highest`.
-pub table Scale | symbol: Str | lowest: Temperature | highest: Temperature | step: Int {
-  celsius       | "°C"        | 500                 | 2800                 | 50
-  fahrenheit    | "°F"        | 4100                | 8200                 | 100
+pub table Scale | symbol: Str | coldest: Int | hottest: Int | lowest: Temperature
+    | highest: Temperature | step: Int {
+  celsius    | "°C" | -90  | 60  | 500  | 2800 | 50
+  fahrenheit | "°F" | -130 | 140 | 4100 | 8200 | 100
+}
+
+// Rounds to the nearest hundredth. Returns none for an impossible reading, such as a
+// station's -999.
+pub fn Scale.temperature(self, degrees: F64) -> Temperature? {
+  if not (F64(@coldest) <= degrees <= F64(@hottest)) { return none }
+  (degrees * 100.0).round().to_int(-13_000, 14_000)
 }

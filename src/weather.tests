@@ -25,3 +25,13 @@ test "degree-days are counted day by day, and not from the bill's mean" {
   expect seen.degree_days(heating) == 20.5 + 5.5 and seen.active_days(heating) == 2
   expect seen.degree_days(cooling) == 4.5 + 9.5 and seen.active_days(cooling) == 2
 }
+
+test Scale.temperature {
+  :celsius, 12.346    => 1235
+  :celsius, -0.29     => -29
+  :celsius, 60.0      => 6000
+  :celsius, 60.01     => none
+  :celsius, -99.0     => none
+  :fahrenheit, -130.0 => -13_000
+  :fahrenheit, 140.0  => 14_000
+}

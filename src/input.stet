@@ -1,0 +1,81 @@
+// Reads the three CSV files, and gathers their rows by site.
+import csv
+import time { Date }
+import ./bills { Bill, Period, Usage }
+import ./sites { Site }
+import ./weather { Scale }
+
+// The sites are in the order in which they were first named.
+pub data Portfolio { sites: Map<Text, Site> = Map() }
+
+pub data BadFile { message: Text }
+
+type SiteName = Text where not it.is_empty(), "can't be blank"
+
+data BillRow { site: SiteName, first_day: Date, last_day: Date, usage: F64 }
+data RenovationRow { site: SiteName, first_day: Date, last_day: Date }
+data TemperatureRow { site: SiteName, date: Date, temperature: F64 }
+
+BillRow is csv.Csv
+RenovationRow is csv.Csv
+TemperatureRow is csv.Csv
+
+// Calls `add` with each row and its line number.
+fn each_row<Row: csv.Csv + Owned>(text: Str, add: fn(Row, Int) fails BadFile) {
+  {
+    var reader = csv.named_reader(text, ',')
+    reader.rename_columns(name => name.trim().lower_ascii())
+    for name in csv.column_names<Row>() {
+      if not reader.names.has(name) { fail BadFile { message: "there's no column named {name}" } }
+    }
+
+    while reader.next() {
+      add(reader.decode<Row>(csv.RecordOptions { trim_cells: true }), reader.line)
+    }
+  } catch e {
+    fail match e {
+      BadFile(bad) => bad
+      csv.ParseError(cause) => BadFile { message: "{cause}" }
+      csv.RecordError(cause) => BadFile { message: "{cause}" }
+    }
+  }
+}
+
+fn bad_line(line: Int, problem: Str) -> BadFile { BadFile { message: "{problem}, on line {line}" } }
+
+fn period_of(first_day: Date, last_day: Date, line: Int) -> Period {
+  first = first_day.day_number()
+  last = last_day.day_number()
+  if last < first { fail bad_line(line, "last_day: is before first_day") }
+  Period { first, last }
+}
+
+pub fn Portfolio.add_bills(edit self, text: Str) {
+  each_row<BillRow>(text, (row, line) => {
+    period = period_of(row.first_day, row.last_day, line)
+    usage = Usage.of(row.usage) else fail bad_line(line, "usage: must be 0, or from 1e-9 to 1e15")
+    @sites.get_or_insert(row.site, Site {}).bills.push(Bill { period, usage, line })
+  })
+}
+
+pub fn Portfolio.add_renovations(edit self, text: Str) {
+  each_row<RenovationRow>(text, (row, line) => {
+    period = period_of(row.first_day, row.last_day, line)
+    @sites.get_or_insert(row.site, Site {}).renovations.push(period)
+  })
+}
+
+// Call this last, since it keeps temperatures only for the sites that are known by then.
+pub fn Portfolio.add_temperatures(edit self, text: Str, scale: Scale) {
+  each_row<TemperatureRow>(text, (row, line) => {
+    temperature = scale.temperature(row.temperature) else fail bad_line(
+      line,
+      "temperature: must be from {scale.coldest} to {scale.hottest} {scale.symbol}",
+    )
+    edit site = @sites.get(row.site) else return
+    day = row.date.day_number()
+    if site.weather.by_day.get_or_insert(day, temperature) != temperature {
+      site.disputed_day = day
+    }
+  })
+}

@@ -1,0 +1,81 @@
+fn with_bills(rows: Str) -> Portfolio {
+  var portfolio = Portfolio {}
+  portfolio.add_bills("site,first_day,last_day,usage\n{rows}")
+  portfolio
+}
+
+fn site_a(temperatures: Str, scale: Scale = :celsius) -> Site {
+  var portfolio = with_bills("A,1970-01-01,1970-01-02,5\n")
+  portfolio.add_temperatures("site,date,temperature\n{temperatures}", scale)
+  expect portfolio.sites.size == 1
+  portfolio.sites.get("A") else panic("A has a bill")
+}
+
+fn bill_problem(rows: Str) -> Text {
+  _ = with_bills(rows) catch e { return e.message }
+  "accepted"
+}
+
+test "rows are gathered by site" {
+  var portfolio = with_bills(
+    "B,1970-01-01,1970-01-31,10.5\nA,1970-01-01,1970-01-01,0\n\nB,1970-02-01,1970-02-02,2e3\n"
+  )
+  portfolio.add_renovations(
+    "site,first_day,last_day\nC,1970-01-02,1970-01-03\nB,1970-01-05,1970-01-05\n"
+  )
+  expect portfolio.sites.keys() == ["B", "A", "C"]
+  expect portfolio.sites.get("B") == Site {
+    bills: [
+      Bill { period: Period { first: 0, last: 30 }, usage: 10.5, line: 2 },
+      Bill { period: Period { first: 31, last: 32 }, usage: 2000.0, line: 5 },
+    ],
+    renovations: [Period { first: 4, last: 4 }],
+  }
+}
+
+test "a spreadsheet's export is read, with its own order, case and extra columns" {
+  var portfolio = Portfolio {}
+  portfolio.add_bills(
+    "\u{feff}Usage, Site ,Cost,Last_Day,First_Day\r\n 7 ,\"Hall, north\",9,1970-01-02,1970-01-01\r\n"
+  )
+  expect portfolio.sites.get("Hall, north")?.bills
+    == [Bill { period: Period { first: 0, last: 1 }, usage: 7.0, line: 2 }]
+}
+
+test "a file without its columns is refused, even if it has no rows" {
+  var portfolio = Portfolio {}
+  expect portfolio.add_bills("site,first_day,last_day\n") fails BadFile {
+    message: "there's no column named usage",
+  }
+
+  expect portfolio.add_renovations("") fails BadFile { message: "there's no column named site" }
+}
+
+test bill_problem {
+  "A,1970-01-02,1970-01-01,5"     => "last_day: is before first_day, on line 2"
+  "A,1970-01-01,1970-01-02,-5"    => "usage: must be 0, or from 1e-9 to 1e15, on line 2"
+  "A,1970-01-01,1970-01-02,1e200" => "usage: must be 0, or from 1e-9 to 1e15, on line 2"
+  "A,1970-01-01,1970-01-02,NaN"   => "usage: must be 0, or from 1e-9 to 1e15, on line 2"
+  "A,1970-01-01,1970-01-02,"      => "usage: is empty, but must be a number, on line 2"
+  "A,1970-01-01,1970-02-30,5"     => "last_day: must be a date, such as 2026-01-02, on line 2"
+  " ,1970-01-01,1970-01-02,5"     => "site: can't be blank, on line 2"
+  "A,1970-01-01,1970-01-02,1,500" => "a row has a different number of cells than the header, on line 2"
+}
+
+test "temperatures go to their own site and day" {
+  site = site_a("A,1970-01-02,-3.5\nOther,1970-01-01,9\nA,1970-01-01,4\n")
+  expect site.weather.by_day == Map.of_pairs([(0, 400), (1, -350)]) and site.disputed_day is none
+}
+
+test "a repeated day is disputed only if its temperatures differ" {
+  expect site_a("A,1970-01-02,4\nA,1970-01-02,4.0\n").disputed_day is none
+  expect site_a("A,1970-01-02,4\nA,1970-01-02,5\n").disputed_day == 1
+}
+
+test "a summer in Fahrenheit isn't taken for Celsius" {
+  expect site_a("A,1970-01-01,75\n") fails BadFile {
+    message: "temperature: must be from -90 to 60 °C, on line 2",
+  }
+
+  expect site_a("A,1970-01-01,75\n", :fahrenheit).weather.by_day.get(0) == 7500
+}
