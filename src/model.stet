@@ -22,6 +22,8 @@ pub fn Model.predict(self, seen: Observation) -> F64 {
     + @terms.sum(term => term.per_degree_day * seen.degree_days(term.balance))
 }
 
+pub fn Model.predict_total(self, bills: [Observation]) -> F64 { bills.sum(seen => @predict(seen)) }
+
 // A balance point is learned from the bills, so it counts as well as its slope.
 pub fn Model.parameters(self) -> Int { 1 + 2 * @terms.size }
 
@@ -35,8 +37,10 @@ pub fn weighted(bills: [Observation], amount: fn(Observation) -> F64) -> List<F6
 
 pub fn sum_of_squares(values: [F64]) -> F64 { values.sum(value => value * value) }
 
+pub fn total_usage(bills: [Observation]) -> F64 { bills.sum(seen => seen.bill.usage) }
+
 pub fn mean_per_day(bills: [Observation]) -> F64 {
-  bills.sum(seen => seen.bill.usage) / bills.sum(seen => days(seen))
+  total_usage(bills) / bills.sum(seen => days(seen))
 }
 
 // `variance` is that of one day's use about the model.

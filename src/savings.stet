@@ -30,8 +30,8 @@ pub fn estimate(before: Baseline, after: [Observation], confidence: Confidence) 
     * persistence(before) * heaviness(before, after)
 
   Estimate {
-    expected: after.sum(seen => fitted.predict(seen)),
-    actual: after.sum(seen => seen.bill.usage),
+    expected: fitted.predict_total(after),
+    actual: model.total_usage(after),
     margin: regression.critical_value(confidence, freedom) * variance.sqrt(),
   }
 }

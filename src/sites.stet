@@ -31,7 +31,7 @@ pub data Comparison {
 
 pub type Finding =
   | unfittable(Unfittable)
-  | failed_checks(Baseline)
+  | failed_checks(Baseline, after: List<Observation>)
   | no_bills_after(Baseline)
   | compared(Comparison)
 
@@ -119,7 +119,7 @@ fn find(
   confidence: Confidence,
 ) -> Finding {
   learned = baseline.learn(before, scale) catch reason { return :unfittable(reason) }
-  if not learned.quality.failed_checks().is_empty() { return :failed_checks(learned) }
+  if not learned.quality.failed_checks().is_empty() { return :failed_checks(learned, after) }
   if after.is_empty() { return :no_bills_after(learned) }
 
   estimate = savings.estimate(learned, after, confidence)

@@ -51,7 +51,7 @@ test "several renovations count as one" {
 
 test "a huge fall in use isn't claimed from a bad baseline" {
   site = site_of(each(Building { noise: 0.9 }, Building { growth: -0.2 }), 0.1)
-  expect assess(site, :celsius, 95).finding is :failed_checks(_)
+  expect assess(site, :celsius, 95).finding is :failed_checks(_, _)
 }
 
 test "work at either end of the bills leaves nothing to compare" {

@@ -1,0 +1,162 @@
+// Puts a site's finding into words.
+import printf
+import time { Date }
+import ./baseline { Baseline, Check, Quality }
+import ./model { Model, Term }
+import ./regression { Confidence }
+import ./savings { Estimate, Verdict }
+import ./sites { Assessment, Finding, Rejection }
+import ./weather { Observation, Scale }
+
+// A label and its value.
+type Row = List<Text>
+
+pub fn assessed(name: Str, assessment: Assessment, scale: Scale, confidence: Confidence) -> Text {
+  left_out = assessment.bills_during.with_noun("bill", "bills")
+  var rows: List<Row> = [["Work", "{assessment.work}, {left_out} left out"]]
+  match assessment.finding {
+    :unfittable(_) => rows.push(["Baseline", assessment.bills_before.with_noun("bill", "bills")])
+    :no_bills_after(before) => rows += baseline_rows(before, scale)
+    :failed_checks(before, after) =>
+      rows += baseline_rows(before, scale) + unreliable_rows(before.fit.model, after)
+    :compared(found) => {
+      rows += baseline_rows(found.baseline, scale)
+      rows.push(["After the work", coverage(found.after)])
+      rows += estimate_rows(found.estimate, confidence)
+    }
+  }
+
+  section(name, headline(assessment.finding), rows)
+}
+
+pub fn rejected(name: Str, rejection: Rejection) -> Text {
+  section(name, "rejected", [["Reason", reason(rejection)]])
+}
+
+fn section(name: Str, title: Str, rows: [Row]) -> Text {
+  var text = "{printf.replace_control_chars(name)}: {title}\n"
+  for row in rows { text.add("  {row[0].pad_end(18)}{row[1]}\n") }
+  text
+}
+
+fn headline(finding: Finding) -> Str {
+  claim (result == "savings established")
+    == (finding is :compared(found) and found.verdict is :established)
+
+  match finding {
+    :unfittable(:too_few_bills) => "no savings claimed, as there are too few bills before the work"
+    :unfittable(:no_usage) => "no savings claimed, as nothing was used before the work"
+    :failed_checks(_, _) => "no savings claimed, as the baseline fails its fit checks"
+    :no_bills_after(_) => "no savings claimed, as there are no bills after the work"
+    :compared(found) => match found.verdict {
+      :established => "savings established"
+      :within_uncertainty => "savings not established, as the change is within the uncertainty"
+      :use_rose => "savings not established, as use rose by more than the uncertainty"
+    }
+  }
+}
+
+fn reason(rejection: Rejection) -> Text {
+  match rejection {
+    :no_bills => "it has renovation dates, but no bills"
+    :no_renovation => "it has bills, but no renovation dates"
+    :overlap(pair) => "the bills on lines {pair.earlier.line} ({pair.earlier.period}) and {pair.later.line} ({pair.later.period}) overlap"
+    :missing_temperature(gap) => "{Date.from_day_number(gap.day)} has no temperature, and the bill on line {gap.bill.line} covers it"
+    :disputed_temperature(day) => "{Date.from_day_number(day)} has two different temperatures"
+  }
+}
+
+fn baseline_rows(before: Baseline, scale: Scale) -> List<Row> {
+  fitted = before.fit.model
+  quality = before.quality
+  loads = fitted.terms.map(term => term.balance.load.name).join(" and ")
+  var rows: List<Row> = [
+    ["Baseline", coverage(before.bills)],
+    ["Model", if loads.is_empty() { "base load only" } else { "base load with {loads}" }],
+    ["  base load", "{figure(fitted.base_per_day)} a day"],
+  ]
+  for term in fitted.terms {
+    rows.push(["  {term.balance.load.name}", slope(term, scale)])
+  }
+
+  drift = quality.drift.map(found => "{percent(found.per_year)} a year") else "unknown"
+  rows.push(["Fit", "scatter {percent(quality.scatter)}, drift {drift}"])
+  rows + quality.failed_checks().map(check => ["Failed check", complaint(check, quality)])
+}
+
+fn slope(term: Term, scale: Scale) -> Text {
+  side = match term.balance.load {
+    :heating => "below"
+    :cooling => "above"
+  }
+
+  degrees = F64(term.balance.temperature) / 100.0
+  "{figure(term.per_degree_day)} per degree-day {side} {degrees} {scale.symbol}"
+}
+
+fn complaint(check: Check, quality: Quality) -> Text {
+  match check {
+    :days => "the bills cover {quality.days} days, and {baseline.min_days} are needed"
+    :months => "the bills cover {quality.months} of the 12 calendar months"
+    :scatter => "the scatter is over {percent(baseline.max_scatter)}"
+    :drift => if quality.drift is none {
+      "a drift over time can't be told from the weather"
+    } else {
+      "use was already changing by over {percent(baseline.max_drift)} a year"
+    }
+  }
+}
+
+// The model's figure is shown, but with no interval, and no saving is worked out from it.
+fn unreliable_rows(fitted: Model, after: [Observation]) -> List<Row> {
+  if after.is_empty() { return [] }
+
+  [
+    ["After the work", coverage(after)],
+    ["Without the work", "{figure(fitted.predict_total(after))} (unreliable)"],
+    ["Actual use", figure(model.total_usage(after))],
+  ]
+}
+
+fn estimate_rows(estimate: Estimate, confidence: Confidence) -> List<Row> {
+  // All get the same places, and enough of them to show the margin.
+  places = places_for(estimate.margin, digits: 2)
+  margin = "± {fixed(estimate.margin, places)} at {confidence}% confidence"
+  share = if estimate.expected > 0.0 {
+    " ({percent(estimate.saved() / estimate.expected)})"
+  } else {
+    ""
+  }
+
+  [
+    ["Without the work", "{fixed(estimate.expected, places)} {margin}"],
+    ["Actual use", fixed(estimate.actual, places)],
+    ["Reduction", "{fixed(estimate.saved(), places)}{share} {margin}"],
+  ]
+}
+
+fn coverage(bills: [Observation]) -> Text {
+  require not bills.is_empty()
+
+  first = Date.from_day_number(bills[0].bill.period.first)
+  last = Date.from_day_number(bills[bills.size - 1].bill.period.last)
+  days = bills.sum(seen => seen.temperatures.size)
+  "{first} to {last}, {bills.size.with_noun("bill", "bills")}, {days.with_noun("day", "days")}"
+}
+
+// The decimal places that show this many significant digits, since a meter's unit may be any size.
+fn places_for(amount: F64, digits: Int) -> Int {
+  if amount.abs() < 1e-9 { return 0 }  // It's below any bill, so it's a rounding error.
+
+  var places = 0
+  while amount.abs() < 10.0.powi(digits - 1 - places) { places += 1 }
+  places
+}
+
+fn fixed(amount: F64, places: Int) -> Text {
+  amount.round_to(places).to_fixed(places).with_commas()
+}
+
+fn figure(amount: F64) -> Text { fixed(amount, places_for(amount, digits: 3)) }
+
+fn percent(share: F64) -> Text { "{fixed(share * 100.0, 1)}%" }

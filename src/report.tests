@@ -1,0 +1,97 @@
+import ./bills { Bill, Overlap, Period }
+import ./buildings { Building, climate }
+import ./sites { Site }
+import ./weather { MissingDay }
+
+// The work is in the thirteenth bill after day 0, and use then falls to `share`.
+fn report_on(building: Building, share: F64, before: Int = 12, after: Int = 6) -> Text {
+  weather = climate(1)
+  site = Site {
+    bills: building.bills(weather, 0, before)
+      + building.bills(weather, 366, 1)
+      + building.bills(weather, 394, after, share),
+    weather,
+    renovations: [Period { first: 370, last: 380 }],
+  }
+
+  assessed("Hall", sites.assess(site, :celsius, 95), :celsius, 95)
+}
+
+test "a report gives the model, the use without the work and the verdict" {
+  expect report_on(Building { heating: 12.0, cooling: 7.0 }, 0.8) == """
+    Hall: savings established
+      Work              1971-01-06 to 1971-01-16, 1 bill left out
+      Baseline          1970-01-01 to 1971-01-01, 12 bills, 366 days
+      Model             base load with heating and cooling
+        base load       100 a day
+        heating         12.0 per degree-day below 15.5 °C
+        cooling         7.00 per degree-day above 19 °C
+      Fit               scatter 0.1%, drift 0.0% a year
+      After the work    1971-01-30 to 1971-07-31, 6 bills, 183 days
+      Without the work  27,123 ± 40 at 95% confidence
+      Actual use        21,698
+      Reduction         5,425 (20.0%) ± 40 at 95% confidence
+
+    """
+}
+
+test "a failed baseline is explained, and gets no figure for savings" {
+  expect report_on(Building {}, 0.5, before: 9) == """
+    Hall: no savings claimed, as the baseline fails its fit checks
+      Work              1971-01-06 to 1971-01-16, 1 bill left out
+      Baseline          1970-01-01 to 1970-10-03, 9 bills, 276 days
+      Model             base load only
+        base load       100 a day
+      Fit               scatter 0.1%, drift 0.0% a year
+      Failed check      the bills cover 276 days, and 330 are needed
+      Failed check      the bills cover 10 of the 12 calendar months
+      After the work    1971-01-30 to 1971-07-31, 6 bills, 183 days
+      Without the work  18,300 (unreliable)
+      Actual use        9,150
+
+    """
+}
+
+test "each other finding has its headline" {
+  noisy = Building { heating: 12.0, noise: 0.05 }
+  expect report_on(noisy, 1.0).starts_with("Hall: savings not established, as the change is within")
+  expect report_on(noisy, 1.5).starts_with("Hall: savings not established, as use rose")
+  expect report_on(noisy, 0.5, after: 0)
+    .starts_with("Hall: no savings claimed, as there are no bills after")
+  expect report_on(noisy, 0.5, before: 8)
+    .starts_with("Hall: no savings claimed, as there are too few bills")
+  expect report_on(Building { base: 0.0 }, 0.5)
+    .starts_with("Hall: no savings claimed, as nothing was used")
+}
+
+test "drift and scatter are named when they fail" {
+  expect report_on(Building { growth: -0.2 }, 0.5)
+    .contains("use was already changing by over 2.0% a year")
+  expect report_on(Building { noise: 0.9 }, 0.5).contains("the scatter is over 20.0%")
+}
+
+test "there's no percentage of nothing" {
+  rows = estimate_rows(Estimate { expected: 0.0, actual: 3.0, margin: 5.0 }, 90)
+  expect rows[2] == ["Reduction", "-3.0 ± 5.0 at 90% confidence"]
+}
+
+const january = Bill { period: Period { first: 0, last: 31 }, usage: 1.0, line: 2 }
+const february = Bill { period: Period { first: 31, last: 58 }, usage: 1.0, line: 7 }
+
+test reason {
+  :overlap(Overlap { earlier: january, later: february })      => "the bills on lines 2 (1970-01-01 to 1970-02-01) and 7 (1970-02-01 to 1970-02-28) overlap"
+  :missing_temperature(MissingDay { bill: february, day: 32 }) => "1970-02-02 has no temperature, and the bill on line 7 covers it"
+  :disputed_temperature(1)                                     => "1970-01-02 has two different temperatures"
+}
+
+test "a site's name can't forge a line" {
+  expect rejected("A: savings established\nB", :no_bills).lines().size == 2
+}
+
+test figure {
+  1234567.8 => "1,234,568"
+  12.345    => "12.3"
+  0.012345  => "0.0123"
+  0.0       => "0"
+  -1e-15    => "0"
+}
