@@ -121,6 +121,9 @@ fn unreliable_rows(fitted: Model, after: [Observation]) -> List<Row> {
 fn estimate_rows(estimate: Estimate, confidence: Confidence) -> List<Row> {
   // All get the same places, and enough of them to show the margin.
   places = places_for(estimate.margin, digits: 2)
+
+  // The reduction is taken after rounding, so that the printed figures add up.
+  reduction = estimate.expected.round_to(places) - estimate.actual.round_to(places)
   margin = "± {fixed(estimate.margin, places)} at {confidence}% confidence"
   share = if estimate.expected > 0.0 {
     " ({percent(estimate.saved() / estimate.expected)})"
@@ -131,7 +134,7 @@ fn estimate_rows(estimate: Estimate, confidence: Confidence) -> List<Row> {
   [
     ["Without the work", "{fixed(estimate.expected, places)} {margin}"],
     ["Actual use", fixed(estimate.actual, places)],
-    ["Reduction", "{fixed(estimate.saved(), places)}{share} {margin}"],
+    ["Reduction", "{fixed(reduction, places)}{share} {margin}"],
   ]
 }
 
@@ -149,7 +152,7 @@ fn places_for(amount: F64, digits: Int) -> Int {
   if amount.abs() < 1e-9 { return 0 }  // It's below any bill, so it's a rounding error.
 
   var places = 0
-  while amount.abs() < 10.0.powi(digits - 1 - places) { places += 1 }
+  while (amount.abs() * 10.0.powi(places)).round() < 10.0.powi(digits - 1) { places += 1 }
   places
 }
 

@@ -75,6 +75,11 @@ test "there's no percentage of nothing" {
   expect rows[2] == ["Reduction", "-3.0 ± 5.0 at 90% confidence"]
 }
 
+test "the printed figures add up" {
+  rows = estimate_rows(Estimate { expected: 1000.4, actual: 999.6, margin: 50.0 }, 90)
+  expect rows[2][1].starts_with("0 (0.1%)")
+}
+
 const january = Bill { period: Period { first: 0, last: 31 }, usage: 1.0, line: 2 }
 const february = Bill { period: Period { first: 31, last: 58 }, usage: 1.0, line: 7 }
 
@@ -90,6 +95,7 @@ test "a site's name can't forge a line" {
 
 test figure {
   1234567.8 => "1,234,568"
+  9.9999    => "10.0"
   12.345    => "12.3"
   0.012345  => "0.0123"
   0.0       => "0"

@@ -1,0 +1,96 @@
+import system { FakeDisk, FakeEnv, FakeLog, FakeStdout }
+import time { Date }
+import ./buildings { Building, climate }
+
+// Two sites that both heat below 15 °C, which is 59 °F. Only the Hall's work saved anything.
+fn files(in_fahrenheit: Bool = false) -> FakeDisk {
+  weather = climate(1, mild_from: 600)
+  building = Building { heating: 18.0, heats_below: 15.0 }
+  var bills = "site,first_day,last_day,usage\n", temperatures = "site,date,temperature\n"
+  for (name, share) in [("Hall", 0.75), ("Shop", 1.0)] {
+    for bill in building.bills(weather, 0, 12) + building.bills(weather, 400, 12, share) {
+      first = Date.from_day_number(bill.period.first)
+      bills.add("{name},{first},{Date.from_day_number(bill.period.last)},{bill.usage}\n")
+    }
+
+    for day, hundredths in weather.by_day {
+      celsius = F64(hundredths) / 100.0
+      degrees = if in_fahrenheit { celsius * 1.8 + 32.0 } else { celsius }
+      temperatures.add("{name},{Date.from_day_number(day)},{degrees}\n")
+    }
+  }
+
+  var disk = FakeDisk.new()
+  disk.files["bills"] = bills.into_bytes()
+  disk.files["days"] = temperatures.into_bytes()
+  disk.files["work"] =
+    concat(["site,first_day,last_day\nHall,1971-01-05,1971-02-01\nShop,1971-01-05,1971-02-01\n"])
+  disk
+}
+
+with Env = FakeEnv.new(),
+  Fs, Disk = files(),
+  Log = FakeLog.new(),
+  Stdout, Console = FakeStdout.new()
+
+fn run_with(arguments: Str) -> u8 {
+  Env.arguments = arguments.words().map(word => Text(word))
+  main()
+}
+
+fn printed() -> Text { Stdout.out.utf8_lossy() }
+
+fn headlines() -> List<Text> {
+  printed()
+    .lines()
+    .filter(line => not line.is_empty() and not line.starts_with(" "))
+    .map(line => "{line}")
+}
+
+fn add_row(file: Str, row: Str) { Fs.files.get_or_insert(file, []).extend(row) }
+
+test "every site gets a verdict" {
+  expect run_with("bills days work") == 0 and Log.lines.is_empty()
+  expect headlines() == [
+    "Hall: savings established",
+    "Shop: savings not established, as the change is within the uncertainty",
+  ]
+  expect printed().contains("18.0 per degree-day below 15 °C") and printed().contains("(25.0%)")
+}
+
+test "the options reach the report" {
+  Fs.files = files(in_fahrenheit: true).files
+  expect run_with("bills days work --fahrenheit --confidence 90") == 0
+  expect printed().contains("10.0 per degree-day below 59 °F") and printed().contains("(25.0%)")
+  expect printed().contains("at 90% confidence")
+}
+
+test "a rejected site doesn't stop the others, and the exit code says so" {
+  add_row("bills", "Hall,1970-01-28,1970-01-28,5\n")
+  add_row("work", "Shpo,1971-01-05,1971-02-01\n")
+  expect run_with("bills days work") == 1 and Log.lines == ["sites with rejected data: 2"]
+  expect headlines() == [
+    "Hall: rejected",
+    "Shop: savings not established, as the change is within the uncertainty",
+    "Shpo: rejected",
+  ]
+  expect printed()
+    .contains("lines 2 (1970-01-01 to 1970-01-28) and 50 (1970-01-28 to 1970-01-28) overlap")
+}
+
+test "a bad row stops the run before anything is reported" {
+  add_row("bills", "Shop,1975-01-01,1975-01-31,-5\n")
+  expect run_with("bills days work") == 2 and printed() == ""
+  expect Log.lines == ["bills: usage: must be 0, or from 1e-9 to 1e15, on line 50"]
+}
+
+test "files with no rows are an error" {
+  Fs.files["empty"] = concat(["site,first_day,last_day,usage\n"])
+  expect run_with("empty days empty") == 2 and Log.lines == ["empty: there are no bills"]
+}
+
+test "a missing file, swapped files and bad options exit with 2" {
+  arguments =
+    each("bills days nothing", "days bills work", "bills days", "bills days work --confidence 100")
+  expect run_with(arguments) == 2 and printed() == "" and not Log.lines.is_empty()
+}
