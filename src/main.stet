@@ -17,7 +17,7 @@ data Options {
   temperatures: cli.File,       // CSV with site, date and temperature, which is the day's mean
   renovations: cli.File,        // CSV with site, first_day and last_day
   fahrenheit: Bool,             // the temperatures are in Fahrenheit, and not Celsius
-  confidence: Confidence = 95,  // the intervals' confidence level, from 50 to 99
+  confidence: Confidence = 95,  // the intervals' confidence level
 }
 
 Options is cli.Cli {
