@@ -28,9 +28,9 @@ test "a report gives the model, the use without the work and the verdict" {
         cooling         7.00 per degree-day above 19 °C
       Fit               scatter 0.1%, drift 0.0% a year
       After the work    1971-01-30 to 1971-07-31, 6 bills, 183 days
-      Without the work  27,123 ± 40 at 95% confidence
+      Without the work  27,123 ± 51 at 95% confidence
       Actual use        21,698
-      Reduction         5,425 (20.0%) ± 40 at 95% confidence
+      Reduction         5,425 (20.0%) ± 51 at 95% confidence
 
     """
 }

@@ -69,7 +69,11 @@ fn persistence(before: Baseline) -> F64 {
 
   // This is the errors' sum of squares, but with the variance's floor.
   total = before.fit.variance * F64(errors.size - before.fit.model.parameters())
-  correlation = max(carried / total, 0.0)
+  measured = carried / total
+
+  // Each fitted load absorbs part of a run, so a short baseline measures too little of it.
+  absorbed = F64(1 + before.fit.model.terms.size) / F64(errors.size)
+  correlation = max(measured + (1.0 - measured) * absorbed, 0.0)
   (1.0 + correlation) / (1.0 - correlation)
 }
 

@@ -76,11 +76,12 @@ test "a flat building gets the textbook's prediction interval" {
 }
 
 test "errors that come in runs widen the interval" {
-  // Of the 11 neighboring pairs, 8 are alike and 3 differ, so the correlation is 5/12.
+  // Of the 11 neighboring pairs, 8 are alike and 3 differ, so 5/12 is measured. A twelfth of the
+  // other 7/12 is added for the base load, which makes the correlation 67/144.
   before = baseline.learn(
     flat_bills(0, List.filled_by(12, at => if at / 3 % 2 == 0 { 3100.0 } else { 2900.0 })),
     :celsius,
   )
   expect before.fit.model.terms.is_empty()
-  expect is_near(persistence(before), 17.0 / 7.0)
+  expect is_near(persistence(before), (144.0 + 67.0) / (144.0 - 67.0))
 }
