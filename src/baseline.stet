@@ -101,10 +101,17 @@ fn measure_drift(bills: [Observation], fitted: Model) -> Drift? {
   usage = weighted(bills, seen => seen.bill.usage)
   multiples = try Regression.fit(columns, usage)
   freedom = bills.size - fitted.parameters() - 1
-  variance = sum_of_squares(regression.residuals(columns, multiples, usage)) / F64(freedom)
+  variance = noise_along(columns[0], regression.residuals(columns, multiples, usage)) / F64(freedom)
   drift_alone = List.filled_by(columns.size, at => if at == 0 { 1.0 } else { 0.0 })
   error = (variance * Regression.leverage(columns, drift_alone)).sqrt()
   Drift { per_year: multiples[0], margin: regression.critical_value(99, freedom) * error }
+}
+
+// The errors' sum of squares, raised if the bills that weigh most in this column are the noisiest.
+// Otherwise two winters that differ by ordinary noise would often look like a drift.
+fn noise_along(column: [F64], errors: [F64]) -> F64 {
+  products = List.filled_by(errors.size, at => column[at] * errors[at])
+  max(sum_of_squares(errors), F64(errors.size) * sum_of_squares(products) / sum_of_squares(column))
 }
 
 fn middle_year(seen: Observation) -> F64 {

@@ -69,3 +69,9 @@ test "each limit is exact, and a NaN fails" {
   expect Quality { ..edge, drift: Drift { per_year: -0.021, margin: 0.03 } }.failed_checks() == []
   expect Quality { ..edge, drift: none }.failed_checks() == [:drift]
 }
+
+test "noise counts for more where the drift is measured, and never for less" {
+  expect noise_along([1.0, 1.0], [3.0, 1.0]) == 10.0
+  expect noise_along([1.0, 0.0], [3.0, 1.0]) == 18.0
+  expect noise_along([0.0, 1.0], [3.0, 1.0]) == 10.0
+}
