@@ -101,3 +101,31 @@ test figure {
   0.0       => "0"
   -1e-15    => "0"
 }
+
+type Amount = nothing | least | usual | most
+type Climate = seasonal | constant | extreme
+
+test "extreme bills and weather still give finite figures" (amounts: [Amount; 16], kind: Climate) {
+  var weather = climate(1)
+  for day in 0..1200 {
+    match kind {
+      :seasonal => {}
+      :constant => weather.by_day[day] = 1000
+      :extreme => weather.by_day[day] = if day / 45 % 2 == 0 { -9000 } else { 6000 }
+    }
+  }
+
+  var bills = Building {}.bills(weather, 0, 16)
+  for at, amount in amounts {
+    bills[at].usage = match amount {
+      :nothing => 0.0
+      :least => 1e-9
+      :usual => 3000.0
+      :most => 1e15
+    }
+  }
+
+  site = Site { bills, weather, renovations: [Period { first: 370, last: 370 }] }
+  text = assessed("Hall", sites.assess(site, :celsius, 95), :celsius, 95)
+  expect not text.contains("NaN") and not text.contains("Infinity")
+}
