@@ -3,6 +3,9 @@
 ## Open questions about the spec
 - **Which fit checks?** SPEC.md names none. The program asks for about a year of bills, a small
   scatter and no drift. The limits are ours, and the owner should confirm them.
+- **Is one year of bills enough?** We accept it, as is usual in the trade. But twelve bills can't reveal
+  a slow decline, or errors that run on for months, and either can pass for savings. Asking for two
+  years would be safer, and would leave more sites without a verdict.
 - **How much does an overlap reject?** We reject that site, since nothing says which bill is right,
   and still report the other sites. A bill with a day that has no temperature is treated alike.
 - **Is a bill's end date one of its days?** We say yes, so the columns are `first_day` and `last_day`.
@@ -16,4 +19,22 @@
 3. No day is billed twice: overlapping bills are rejected.
 4. No savings are claimed for a site whose baseline fails the fit checks.
 5. Savings are established only if they're larger than the model's own uncertainty.
-6. A mild winter isn't mistaken for a saving, more often than the confidence level allows.
+6. A mild winter is no saving: bills are judged against the weather that they really had.
+
+## Other rules
+- A site whose baseline fails still shows its model and the use without the work, marked unreliable,
+  but no reduction or interval. With under 9 bills, or no use, before the work, it gets no model.
+- A site is rejected if it lacks bills or renovation dates, or if one day has two different
+  temperatures. A bill that touches the work needs no temperatures.
+- Gaps between bills are allowed, and their days count on neither side. Savings are for the billed
+  days, and aren't scaled to a year.
+- Sites are reported in the order that the bills first name them. Names must match exactly, apart
+  from spaces around them. Temperatures for unknown sites are ignored, though their rows must be valid.
+- Rows and columns may be in any order, column names in any case, and other columns are ignored.
+- Usage is 0, or from 1e-9 to 1e15, so a net export is refused. A temperature is from -90 to 60 °C
+  (-130 to 140 °F), and is rounded to a hundredth of a degree.
+- A heating or cooling load needs at least 10 days past its balance point, in at least 3 bills. Its
+  slope is positive, the base load isn't negative, and heating's balance point isn't above cooling's.
+- The scatter is taken to be at least 0.1%, so even exact bills have a margin.
+- A baseline also fails if its drift can't be told apart from the weather.
+- Intervals are two-sided, and the verdict is reached before the figures are rounded for printing.
