@@ -20,9 +20,9 @@ The report on the first of the demo's three sites is:
         cooling         33.8 per degree-day above 17.5 °C
       Fit               scatter 4.1%, drift -2.2% a year
       After the work    2025-11-01 to 2026-10-31, 12 bills, 365 days
-      Without the work  178,238 ± 6,181 at 95% confidence
+      Without the work  178,238 ± 6,256 at 95% confidence
       Actual use        149,960
-      Reduction         28,278 (15.9%) ± 6,181 at 95% confidence
+      Reduction         28,278 (15.9%) ± 6,256 at 95% confidence
 
 ## Input
 Each file is CSV with a header. Dates are written as 2025-10-31, and **a period includes both its
