@@ -129,3 +129,14 @@ test "extreme bills and weather still give finite figures" (amounts: [Amount; 16
   text = assessed("Hall", sites.assess(site, :celsius, 95), :celsius, 95)
   expect not text.contains("NaN") and not text.contains("Infinity")
 }
+
+test "a failed baseline with no later bills shows no later figures" {
+  text = report_on(Building {}, 0.5, before: 9, after: 0)
+  expect text.ends_with("the bills cover 10 of the 12 calendar months\n")
+}
+
+test "a site with no renovation, and an unknown drift, are explained" {
+  expect reason(:no_renovation) == "it has bills, but no renovation dates"
+  expect complaint(:drift, Quality { days: 365, months: 12, scatter: 0.1, drift: none })
+    == "a drift over time can't be told from the weather"
+}
