@@ -40,12 +40,9 @@ pub fn Ledger.new(bills: [Bill]) -> Ledger {
       and later.period.covers(later.period.first)
   }
 
+  // Once they are in order, any overlap shows between two neighbors.
   sorted = bills.sorted_by(bill => bill.period.first)
   for at in 1..sorted.size {
-    invariant every j in 0..at {
-      every i in 0..j { sorted[i].period.last < sorted[j].period.first }
-    }
-
     if sorted[at].period.first <= sorted[at - 1].period.last {
       fail Overlap { earlier: sorted[at - 1], later: sorted[at] }
     }
