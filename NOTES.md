@@ -20,6 +20,7 @@
 4. No savings are claimed for a site whose baseline fails the fit checks.
 5. Savings are established only if they're larger than the model's own uncertainty.
 6. A mild winter is no saving: bills are judged against the weather that they really had.
+7. The meter's unit changes neither the chosen model nor the verdict.
 
 ## Other rules
 - A site whose baseline fails still shows its model and the use without the work, marked unreliable,
@@ -35,6 +36,8 @@
   (-130 to 140 °F), and is rounded to a hundredth of a degree.
 - A heating or cooling load needs at least 10 days past its balance point, in at least 3 bills. Its
   slope is positive, the base load isn't negative, and heating's balance point isn't above cooling's.
+- Where balance points fit equally well, as when every baseline day needed heating, the one nearest to
+  the baseline's weather is reported. The building's real one may be further out.
 - The scatter is taken to be at least 0.1%, so even exact bills have a margin.
 - A baseline also fails if its drift can't be told apart from the weather.
 - Intervals are two-sided, and the verdict is reached before the figures are rounded for printing.

@@ -5,15 +5,22 @@ import random
 import ./bills { Bill, Period }
 import ./weather { Observation, Weather }
 
+// The year's mean temperature, and how far the seasons take it each way.
+pub table Place | mean: F64 | swing: F64 {
+  temperate     | 13.0      | 11.0
+  subarctic     | 1.0       | 11.0
+  tropical      | 28.0      | 3.0
+}
+
 // Day 0 is a January 1. The winters from day `mild_from` on are up to 4 °C warmer.
-pub fn climate(seed: u64, mild_from: Int = 9999) -> Weather {
+pub fn climate(seed: u64, mild_from: Int = 9999, place: Place = :temperate) -> Weather {
   var rng = random.new(seed), spell = 0.0, weather = Weather {}
   for day in 0..1200 {
     winter = (tau * F64(day - 15) / 365.25).cos()
     spell = 0.7 * spell + 8.0 * (rng.float() - 0.5)
     warming = if day >= mild_from { 4.0 * max(winter, 0.0) } else { 0.0 }
-    weather.by_day[day] = ((13.0 - 11.0 * winter + spell + warming) * 100.0).to_int(-9000, 6000)
-      else panic("that's a temperature")
+    degrees = place.mean - place.swing * winter + spell + warming
+    weather.by_day[day] = (degrees * 100.0).to_int(-9000, 6000) else panic("that's a temperature")
   }
 
   weather
@@ -60,9 +67,15 @@ pub fn Building.bills(
 }
 
 // Twelve bills cover days 0 to 365.
-pub fn Building.observed(self, count: Int = 12, seed: u64 = 1) -> List<Observation> {
-  weather = climate(seed)
-  weather.observe_all(@bills(weather, 0, count, seed: seed))
+pub fn Building.observed(
+  self,
+  count: Int = 12,
+  seed: u64 = 1,
+  place: Place = :temperate,
+  unit: F64 = 1.0,
+) -> List<Observation> {
+  weather = climate(seed, place: place)
+  weather.observe_all(@bills(weather, 0, count, unit, seed))
 }
 
 pub fn is_near(a: F64, b: F64, tolerance: F64 = 1e-6) -> Bool { (a - b).abs() <= tolerance }

@@ -14,6 +14,10 @@ const min_active_days = 10
 // would count as savings against an uncertainty of zero.
 const min_scatter = 0.001
 
+// Figures that differ by less than this share are taken to be equal. Rounding errors are far
+// smaller, but they change with the meter's unit, so they mustn't decide anything.
+const negligible = 1e-9
+
 pub data Term { balance: Balance, per_degree_day: F64 }
 pub data Model { base_per_day: F64, terms: List<Term> }
 
@@ -49,6 +53,7 @@ pub data Fit { model: Model, variance: F64 }
 // A balance point that's worth trying, and the weighted degree-days that it gives each bill.
 data Candidate { balance: Balance, column: List<F64> }
 
+// Those that put the load on for the fewest days come first.
 fn candidates(bills: [Observation], load: Load, scale: Scale) -> List<Candidate> {
   var found = List<Candidate>()
   for temperature in scale.lowest..=scale.highest by scale.step {
@@ -59,6 +64,7 @@ fn candidates(bills: [Observation], load: Load, scale: Scale) -> List<Candidate>
     }
   }
 
+  if load is :cooling { found.reverse() }
   found
 }
 
@@ -100,6 +106,14 @@ fn Search.score(self, fit: Fit) -> F64 {
   (fit.variance + @min_variance) * penalty
 }
 
+// Returns the first of the fits that tie for the best score. If every day is past a balance point,
+// all those beyond it fit equally well, and the first is the one nearest to the bills' own weather.
+fn Search.choose(self, fits: [Fit]) -> Fit? {
+  lowest = try fits.min_by(fit => @score(fit))
+  limit = @score(lowest) * (1.0 + negligible)
+  fits.first_where(fit => @score(fit) <= limit)
+}
+
 // Tries a flat model, heating alone, cooling alone and both, at every balance point.
 pub fn best_fit(bills: [Observation], scale: Scale) -> Fit {
   require bills.size >= min_bills
@@ -122,7 +136,6 @@ pub fn best_fit(bills: [Observation], scale: Scale) -> Fit {
     }
   }
 
-  best = fits.filter_map(fit => fit).min_by(fit => search.score(fit))
-    else panic("the flat model always fits")
+  best = search.choose(fits.filter_map(fit => fit)) else panic("the flat model always fits")
   Fit { ..best, variance: max(best.variance, search.min_variance) }
 }

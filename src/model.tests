@@ -1,4 +1,4 @@
-import ./buildings { Building, is_near }
+import ./buildings { Building, Place, is_near }
 
 fn learned(building: Building, seed: u64 = 1) -> Model {
   best_fit(building.observed(seed: seed), :celsius).model
@@ -56,4 +56,34 @@ test "a few hot days aren't enough to learn cooling from" {
 
 test "an exact fit still has some variance" {
   expect is_near(best_fit(Building {}.observed(), :celsius).variance, 0.1 * 0.1 * 30.5)
+}
+
+test "the meter's unit doesn't change the model" {
+  place = each(Place.all)
+  building = each(
+    Building { base: 300.0, heating: 12.0, heats_below: 22.0 },
+    Building { base: 300.0, cooling: 12.0, cools_above: 16.0 },
+  )
+  noisy = Building { ..building, noise: each(0.0, 0.01) }
+  usual = best_fit(noisy.observed(place: place), :celsius).model
+  for unit in [10.0, 3.6, 0.0341, 1e-11, 1e9] {
+    model = best_fit(noisy.observed(place: place, unit: unit), :celsius).model
+    expect balances(model) == balances(usual)
+    expect is_near(model.base_per_day / unit, usual.base_per_day)
+    for at, term in model.terms {
+      expect is_near(term.per_degree_day / unit, usual.terms[at].per_degree_day)
+    }
+  }
+}
+
+test "heating that never stops begins just above the warmest day" {
+  bills = Building { heating: 12.0, heats_below: 22.0 }.observed(place: :subarctic)
+  warmest = bills.flat_map(seen => copy seen.temperatures).max() else panic("there are days")
+  expect balances(best_fit(bills, :celsius).model) == [(:heating, Int(warmest).ceil_div(50) * 50)]
+}
+
+test "cooling that never stops begins just below the coldest day" {
+  bills = Building { cooling: 12.0, cools_above: 16.0 }.observed(place: :tropical)
+  coldest = bills.flat_map(seen => copy seen.temperatures).min() else panic("there are days")
+  expect balances(best_fit(bills, :celsius).model) == [(:cooling, coldest / 50 * 50)]
 }
