@@ -69,7 +69,7 @@ fn candidates(bills: [Observation], load: Load, scale: Scale) -> List<Candidate>
 }
 
 // What all the fits of one search have in common.
-data Search { usage: List<F64>, days: List<F64>, min_variance: F64 }
+data Search { usage: List<F64>, days: List<F64>, min_base: F64, min_variance: F64 }
 
 // Returns none unless each load uses more energy as the weather gets harsher.
 fn Search.fit(self, loads: [Candidate]) -> Fit? {
@@ -77,7 +77,7 @@ fn Search.fit(self, loads: [Candidate]) -> Fit? {
   var multiples = try Regression.fit(columns, @usage)
 
   // A meter that only heats has no base load, and noise often takes its estimate below zero.
-  if multiples[0] < 0.0 and not loads.is_empty() {
+  if multiples[0] < @min_base and not loads.is_empty() {
     multiples = [0.0] + try Regression.fit(columns[1..], @usage)
   }
 
@@ -122,6 +122,7 @@ pub fn best_fit(bills: [Observation], scale: Scale) -> Fit {
   search = Search {
     usage: weighted(bills, seen => seen.bill.usage),
     days: weighted(bills, seen => days(seen)),
+    min_base: negligible * mean_per_day(bills),
     min_variance: (min_scatter * mean_per_day(bills)).powi(2) * days_per_bill,
   }
 

@@ -149,7 +149,7 @@ fn coverage(bills: [Observation]) -> Text {
 
 // The decimal places that show this many significant digits, since a meter's unit may be any size.
 fn places_for(amount: F64, digits: Int) -> Int {
-  if amount.abs() < 1e-9 { return 0 }  // It's below any bill, so it's a rounding error.
+  if amount.abs() < 1e-13 { return 0 }  // round_to allows no more than 15 places.
 
   var places = 0
   while (amount.abs() * 10.0.powi(places)).round() < 10.0.powi(digits - 1) { places += 1 }

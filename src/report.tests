@@ -89,6 +89,18 @@ test reason {
   :disputed_temperature(1)                                     => "1970-01-02 has two different temperatures"
 }
 
+test "a very small or very large unit changes only the size of the figures" {
+  tiny = report_on(Building { base: 100e-12, heating: 12e-12 }, 0.8)
+  expect tiny.contains("base load       0.000000000100 a day")
+  expect tiny.contains("heating         0.0000000000120 per degree-day")
+  expect tiny.contains("0.000000005147 (20.0%) ± 0.000000000040 at")
+  expect report_on(Building { heating: 12.0 }, 0.8).contains("5,147 (20.0%) ± 40 at")
+
+  // A meter that only heats has no base load, however its rounding errors fall.
+  gas = Building { base: 0.0, heating: each(12e-9, 12.0, 12e6, 36e7, 12e9) }
+  expect report_on(gas, 0.8, after: 2).contains("base load       0 a day")
+}
+
 test "a site's name can't forge a line" {
   expect rejected("A: savings established\nB", :no_bills).lines().size == 2
 }
