@@ -51,7 +51,9 @@ bad row, or a file or output that fails. A site takes about a tenth of a second.
   drifting by over 2% a year, and that drift is significant at 99%.
 - **The verdict.** Savings are established if the reduction is larger than its margin. The margin
   allows for noise in the later bills, uncertain slopes and balance points, a small number of bills,
-  errors that run on from bill to bill, and the larger errors of larger bills.
+  errors that run on from bill to bill, and the larger errors of larger bills. If the baseline
+  doesn't show heating or cooling ever stop, the margin also covers what that load would have lost on
+  later days that are milder than any of the baseline's.
 
 **The intervals are approximate.** In simulated sites that saved nothing and had a mild winter, 1 to
 4% got a false claim at 95% confidence, where 2.5% is intended. With twelve bills whose errors were

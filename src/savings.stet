@@ -2,7 +2,7 @@
 import ./baseline { Baseline }
 import ./model { Model, days, sum_of_squares, weighted }
 import ./regression { Confidence, Regression }
-import ./weather { Observation }
+import ./weather { Balance, Observation }
 
 // `expected` is the probable use without the work, and it's uncertain by `margin` either way.
 pub data Estimate { expected: F64, actual: F64, margin: F64 }
@@ -24,6 +24,7 @@ pub fn estimate(before: Baseline, after: [Observation], confidence: Confidence) 
 
   fitted = before.fit.model
   freedom = before.bills.size - fitted.parameters()
+  critical = regression.critical_value(confidence, freedom)
 
   // The later bills have noise of their own, and the model's parameters are uncertain too.
   variance = before.fit.variance * (after.sum(seen => days(seen)) + leverage(before, after))
@@ -32,7 +33,7 @@ pub fn estimate(before: Baseline, after: [Observation], confidence: Confidence) 
   Estimate {
     expected: fitted.predict_total(after),
     actual: model.total_usage(after),
-    margin: regression.critical_value(confidence, freedom) * variance.sqrt(),
+    margin: critical * variance.sqrt() + milder_than_seen(before, after, critical),
   }
 }
 
@@ -85,4 +86,38 @@ fn heaviness(before: Baseline, after: [Observation]) -> F64 {
 
 fn mean_square(fitted: Model, bills: [Observation]) -> F64 {
   sum_of_squares(weighted(bills, seen => fitted.predict(seen))) / bills.sum(seen => days(seen))
+}
+
+// Where summers are cold, the baseline may never show heating stop, and likewise cooling in the
+// tropics. Use may then go on falling on days that are milder than any of the baseline's, while the
+// model stays at its base load. Returns how much less that would be, which is no saving.
+fn milder_than_seen(before: Baseline, after: [Observation], critical: F64) -> F64 {
+  // With two loads, each is seen to stop.
+  [term] = before.fit.model.terms else return 0.0
+
+  load = term.balance.load
+  temperatures = before.bills.flat_map(seen => copy seen.temperatures)
+  mildest = (if load is :heating { temperatures.max() } else { temperatures.min() })
+    else panic("a baseline has days")
+  if rules_out(before, Balance { load, temperature: mildest }, critical) { return 0.0 }
+
+  beyond = Balance {
+    load: if load is :heating { :cooling } else { :heating },
+    temperature: mildest,
+  }
+
+  term.per_degree_day * after.sum(seen => seen.degree_days(beyond))
+}
+
+// Says whether this balance point fits significantly worse than the model's own.
+fn rules_out(before: Baseline, balance: Balance, critical: F64) -> Bool {
+  usage = weighted(before.bills, seen => seen.bill.usage)
+  columns: List<List<F64>> = [
+    weighted(before.bills, seen => days(seen)),
+    weighted(before.bills, seen => seen.degree_days(balance)),
+  ]
+  multiples = Regression.fit(columns, usage) else return true
+  freedom = before.bills.size - before.fit.model.parameters()
+  sum_of_squares(regression.residuals(columns, multiples, usage))
+    > before.fit.variance * (F64(freedom) + critical * critical)
 }

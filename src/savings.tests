@@ -1,5 +1,6 @@
 import ./bills { Bill, Period }
-import ./buildings { Building, climate, is_near }
+import ./buildings { Building, Place, climate, is_near }
+import ./weather { Weather }
 
 // A year's baseline, and then `count` bills from the next November on, in a mild winter.
 fn after_work(
@@ -31,6 +32,38 @@ test "a mild winter lowers the bills, and saves nothing" {
   found = after_work(building, 1.0)
   expect found.actual < 0.85 * last_year
   expect found.verdict() == :within_uncertainty
+}
+
+// Every day after the work is `warming` hundredths of a degree warmer, and nothing is saved.
+fn after_warming(building: Building, place: Place, warming: Int, seed: u64) -> Estimate {
+  var weather = climate(seed, place: place)
+  for day in 400..1200 { weather.by_day.get_or_insert(day, 0) += warming }
+  bills = weather.observe_all(building.bills(weather, 0, 26, seed: seed))
+  estimate(baseline.learn(bills[..12], :celsius), bills[14..], 95)
+}
+
+test "weather that's milder than any in the baseline saves nothing" {
+  seed: u64 = each(1, 2, 3)
+  noise = each(0.0, 0.005)
+  heated = Building { base: 300.0, heating: 20.0, heats_below: 26.0, noise }
+  cooled = Building { base: 300.0, cooling: 20.0, cools_above: 12.0, noise }
+  expect after_warming(heated, :subarctic, 600, seed).verdict() == :within_uncertainty
+  expect after_warming(cooled, :tropical, -600, seed).verdict() == :within_uncertainty
+}
+
+test "milder days widen the margin only if the load may go on falling" {
+  weather = Weather { by_day: Map.of_pairs([(0, 1000), (1, 3500), (2, 3600)]) }
+  later = [weather.observe(Bill { period: Period { first: 0, last: 2 }, usage: 1.0, line: 0 })]
+
+  bills = Building { heating: 12.0, heats_below: 22.0 }.observed(place: :subarctic)
+  warmest = F64(bills.flat_map(seen => copy seen.temperatures).max() else panic("no days")) / 100.0
+  expect is_near(
+    milder_than_seen(baseline.learn(bills, :celsius), later, 2.0),
+    12.0 * (35.0 - warmest + 36.0 - warmest),
+  )
+
+  stops = each(Building {}, Building { heating: 12.0 }, Building { heating: 12.0, cooling: 7.0 })
+  expect milder_than_seen(baseline.learn(stops.observed(), :celsius), later, 2.0) == 0.0
 }
 
 test "exact bills give the exact saving" {
