@@ -1,3 +1,4 @@
+import time { DayNumber }
 import ./bills { Bill, Period }
 import ./buildings { Building, climate, is_near }
 
@@ -25,6 +26,20 @@ test "two winters don't stand in for a summer" {
   expect failures(weather.observe_all(bills)) == [:months]
 }
 
+// Day 30 is January 31, and day 334 is December 1.
+fn months_of(first: DayNumber, last: DayNumber) -> Int {
+  months_covered([climate(1).observe(Bill { period: Period { first, last }, usage: 1.0, line: 0 })])
+}
+
+test months_of {
+  30, 334 => 12
+  30, 333 => 11
+  31, 334 => 11
+  31, 365 => 12
+  30, 30  => 1
+  0, 1000 => 12
+}
+
 test "scatter is the CV(RMSE) of the bills" {
   // Twelve bills of 30 days, which are 10% over and under 3,000 by turns.
   weather = climate(1)
@@ -49,6 +64,39 @@ test "use that was already falling or rising fails" {
   found = learn(Building { heating: 12.0, noise: 0.02, growth }.observed(24), :celsius).quality
   expect found.failed_checks() == [:drift]
   expect found.drift is some(drift) and is_near(drift.per_year, growth, 0.015)
+}
+
+// Twelve bills of 30 days that rise by `step` each, about a mean of 3,000. They're also 100 over
+// and under in a pattern that has no trend of its own.
+fn rising(step: F64) -> Quality {
+  var weather = climate(1)
+  for day in 0..360 { weather.by_day[day] = 1000 }
+  bills = List.filled_by(12, at => Bill {
+    period: Period { first: 30 * at, last: 30 * at + 29 },
+    usage: 3000.0 + step * (F64(at) - 5.5) + [100.0, -100.0, -100.0, 100.0][at % 4],
+    line: 0,
+  })
+
+  learn(weather.observe_all(bills), :celsius).quality
+}
+
+test "drift is the textbook's slope, and it's judged at 99%" {
+  // The squares of the bills' positions about their mean add up to 143. With 10 degrees of freedom,
+  // t is 2.764 at 98% and 3.169 at 99%, so a step is significant from 25.3 or from 29.03.
+  error = (12.0 * 100.0 * 100.0 / 10.0 / 143.0).sqrt()
+  yearly_share = 365.25 / 30.0 / 3000.0
+  drift = rising(20.0).drift else panic("the drift is known")
+  expect is_near(drift.per_year, 20.0 * yearly_share)
+  expect is_near(drift.margin, 3.169 * error * yearly_share, 1e-4)
+
+  sign = each(1.0, -1.0)
+  expect rising(sign * 28.9).failed_checks() == []
+  expect rising(sign * 29.2).failed_checks() == [:drift]
+}
+
+test "nine bills are enough for a model with both loads" {
+  found = learn(Building { heating: 12.0, cooling: 7.0 }.observed(9), :celsius)
+  expect found.fit.model.terms.size == 2 and found.quality.drift is not none
 }
 
 test "each limit is exact, and a NaN fails" {

@@ -1,4 +1,4 @@
-import ./buildings { Building, Place, is_near }
+import ./buildings { Building, Place, climate, is_near }
 
 fn learned(building: Building, seed: u64 = 1) -> Model {
   best_fit(building.observed(seed: seed), :celsius).model
@@ -86,4 +86,48 @@ test "cooling that never stops begins just below the coldest day" {
   bills = Building { cooling: 12.0, cools_above: 16.0 }.observed(place: :tropical)
   coldest = bills.flat_map(seen => copy seen.temperatures).min() else panic("there are days")
   expect balances(best_fit(bills, :celsius).model) == [(:cooling, coldest / 50 * 50)]
+}
+
+test "every half degree from 5 to 28 °C is tried, and every degree from 41 to 82 °F" {
+  var weather = climate(1)
+  for day in 0..366 {
+    weather.by_day[day] = if day % 2 == 0 { -1000 } else { 10_000 }
+  }
+
+  bills = weather.observe_all(Building {}.bills(weather, 0, 12))
+  (scale, expected) = each(
+    (Scale.celsius, List.filled_by(47, at => 500 + 50 * at)),
+    (Scale.fahrenheit, List.filled_by(42, at => 4100 + 100 * at)),
+  )
+  tried = candidates(bills, each(Load.all), scale).map(found => Int(found.balance.temperature))
+  expect tried.sorted() == expected
+}
+
+test "balance points at the ends of the range are found" {
+  store = Building { heating: 12.0, heats_below: 5.0 }
+  hall = Building { cooling: 12.0, cools_above: 28.0 }
+  expect balances(learned(store)) == [(:heating, 500)]
+  expect balances(best_fit(hall.observed(place: :tropical), :celsius).model) == [(:cooling, 2800)]
+}
+
+test "a building may heat right up to where it starts to cool" {
+  building = Building { heating: 12.0, heats_below: 17.0, cooling: 7.0, cools_above: 17.0 }
+  expect balances(learned(building)) == [(:heating, 1700), (:cooling, 1700)]
+}
+
+// The first bills each have this many hot days, and all other days are cold.
+fn is_cooling_tried(hot_days: [Int]) -> Bool {
+  var weather = climate(1)
+  bills = Building {}.bills(weather, 0, 12)
+  for day in 0..366 { weather.by_day[day] = 0 }
+  for at, count in hot_days {
+    for day in 0..count { weather.by_day[bills[at].period.first + day] = 3000 }
+  }
+
+  not candidates(weather.observe_all(bills), :cooling, :celsius).is_empty()
+}
+
+test "a load needs exactly 10 days, in 3 bills" {
+  expect is_cooling_tried([1, 1, 8])
+  expect not is_cooling_tried([1, 1, 7]) and not is_cooling_tried([20, 20])
 }

@@ -118,3 +118,33 @@ test "errors that come in runs widen the interval" {
   expect before.fit.model.terms.is_empty()
   expect is_near(persistence(before), (144.0 + 67.0) / (144.0 - 67.0))
 }
+
+// Bills of 30 days from day `from` on, for 100 a day and 100 more on a cold day. Each has its own
+// temperature throughout, and is off by its own error.
+fn steady_bills(from: Int, months: [(Bool, F64)]) -> List<Observation> {
+  var weather = Weather {}, bills = List<Bill>()
+  for at, (is_cold, error) in months {
+    period = Period { first: from + 30 * at, last: from + 30 * at + 29 }
+    for day in period.first..=period.last {
+      weather.by_day[day] = if is_cold { 0 } else { 3000 }
+    }
+
+    bills.push(Bill { period, usage: (if is_cold { 6000.0 } else { 3000.0 }) + error, line: 0 })
+  }
+
+  weather.observe_all(bills)
+}
+
+test "larger bills get a wider interval, and smaller ones no narrower" {
+  year = List.filled_by(12, at => (at < 6, if at % 2 == 0 { 30.0 } else { -30.0 }))
+  before = baseline.learn(steady_bills(0, year), :celsius)
+
+  // One new bill is compared with the mean of the six like it, with 9 degrees of freedom.
+  textbook = 2.262 * 30.0 * (12.0 / 9.0).sqrt() * (1.0 + 1.0 / 6.0).sqrt()
+  summer = estimate(before, steady_bills(400, [(false, 0.0)]), 95)
+  expect is_near(summer.margin, textbook, 0.02)
+
+  // A cold bill's square is 4 times a warm one's, and the baseline's mean square is 2.5 times.
+  winter = estimate(before, steady_bills(400, [(true, 0.0)]), 95)
+  expect is_near(winter.margin, textbook * (4.0 / 2.5).sqrt(), 0.02)
+}
