@@ -1,4 +1,6 @@
-import ./buildings { Building, climate }
+import random
+import ./buildings { Building, Place, climate, is_near }
+import ./plain
 
 const work = Period { first: 370, last: 400 }
 
@@ -81,4 +83,77 @@ test "incomplete or disputed data is rejected" {
   expect assess(Site { ..office(), bills: [] }, :celsius, 95) fails :no_bills
   expect assess(Site { ..office(), renovations: [] }, :celsius, 95) fails :no_renovation
   expect assess(Site { ..office(), disputed_day: 7 }, :celsius, 95) fails :disputed_temperature(7)
+}
+
+// Bills of very different lengths, with a gap, and the later weather is 2 °C warmer or colder.
+// Returns the site, and its bills before and after the work.
+fn irregular_site(building: Building, place: Place, seed: u64) -> (Site, List<Bill>, List<Bill>) {
+  var rng = random.new(seed), weather = climate(seed, place: place)
+  for day in 600..1200 {
+    weather.by_day.get_or_insert(day, 0) += if place is :tropical { -200 } else { 200 }
+  }
+
+  var before = building.bills(weather, 0, 16 + rng.below(3), seed: seed)
+  for at in [2, 7, 7] {
+    next = before.remove(at + 1)
+    before[at].period = Period { first: before[at].period.first, last: next.period.last }
+    before[at].usage += next.usage
+  }
+
+  _ = before.remove(1)
+  after = building.bills(weather, 600 + rng.below(200), 1 + rng.below(12), 0.9, seed + 1)
+  renovations: List<Period> = [Period { first: 580, last: 599 }]
+  (Site { bills: after + before, weather, renovations }, before, after)
+}
+
+fn agrees(a: F64, b: F64) -> Bool { is_near(a, b, 1e-6 * b.abs()) }
+
+test "every figure agrees with the plain version's" {
+  (building, place) = each(
+    (Building {}, Place.temperate),
+    (Building { heating: 1.0 }, Place.temperate),
+    (Building { heating: 12.0 }, Place.temperate),
+    (Building { base: 0.0, heating: 12.0 }, Place.temperate),
+    (Building { heating: 12.0, cooling: 15.0 }, Place.temperate),
+    (Building { heating: 12.0, heats_below: 22.0 }, Place.subarctic),
+    (Building { cooling: 12.0, cools_above: 16.0 }, Place.tropical),
+  )
+  seed = u64(each(1..5))
+  (site, before, after) = irregular_site(Building { ..building, noise: 0.1 }, place, seed)
+  confidence: Confidence = if seed % 2 == 0 { 95 } else { 80 }
+  :compared(found) = assess(site, :celsius, confidence).finding else panic("the site is sound")
+  wanted = plain.search(plain.rows(before, site.weather))
+
+  model = found.baseline.fit.model
+  expect model.terms.map(term => (term.balance.load, F64(term.balance.temperature) / 100.0))
+    == wanted.knees.map(knee => (knee.load, knee.degrees))
+  for at, multiple in [model.base_per_day] + model.terms.map(term => term.per_degree_day) {
+    expect agrees(multiple, wanted.multiples[at])
+  }
+
+  quality = found.baseline.quality
+  (per_year, margin) = wanted.drift()
+  expect agrees(quality.scatter, wanted.scatter())
+  expect quality.drift is some(drift)
+    and agrees(drift.per_year, per_year)
+    and agrees(drift.margin, margin)
+
+  later = plain.rows(after, site.weather)
+  expect agrees(found.estimate.expected, wanted.expected(later))
+  expect agrees(found.estimate.actual, after.sum(bill => bill.usage))
+  expect agrees(found.estimate.margin, wanted.margin(later, confidence))
+}
+
+test "the meter's unit changes no check and no verdict" {
+  building = Building { heating: 12.0, heats_below: 22.0, noise: 0.02 }
+  (site, _, _) = irregular_site(building, :subarctic, u64(each(1..4)))
+  unit = each(10.0, 1e-9)
+  var scaled = copy site
+  for edit bill in scaled.bills { bill.usage *= unit }
+
+  (usual, found) = (comparison(site), comparison(scaled))
+  expect agrees(found.baseline.quality.scatter, usual.baseline.quality.scatter)
+  expect agrees(found.estimate.expected / unit, usual.estimate.expected)
+  expect agrees(found.estimate.margin / unit, usual.estimate.margin)
+  expect found.verdict == usual.verdict
 }

@@ -1,0 +1,196 @@
+// A slow, plain version of README.md's method, for the tests to compare the program with. It fits
+// each bill's daily mean by the normal equations, with no Python. Don't let it share the program's
+// arithmetic, or one slip would change both.
+import ./bills { Bill }
+import ./regression
+import ./weather { Load, Weather }
+
+// A bill, with its days' temperatures in degrees.
+pub data Row { usage: F64, middle: F64, outdoors: List<F64> }
+
+pub fn rows(bills: [Bill], weather: Weather) -> List<Row> {
+  bills.map(bill => Row {
+    usage: bill.usage,
+    middle: F64(bill.period.first + bill.period.last) / 2.0,
+    outdoors: List.filled_by(
+      bill.period.last - bill.period.first + 1,
+      at => F64(weather.by_day.get(bill.period.first + at) else panic("no temperature")) / 100.0,
+    ),
+  })
+}
+
+fn Row.days(self) -> F64 { F64(@outdoors.size) }
+
+pub data Knee { load: Load, degrees: F64 }
+
+fn Knee.past(self, outdoors: F64) -> F64 {
+  max(if @load is :heating { @degrees - outdoors } else { outdoors - @degrees }, 0.0)
+}
+
+fn Knee.mean_past(self, row: Row) -> F64 { row.outdoors.sum(t => @past(t)) / row.days() }
+
+fn Knee.days_on(self, row: Row) -> Int { row.outdoors.count(t => @past(t) > 0.0) }
+
+fn dot(a: [F64], b: [F64]) -> F64 { List.filled_by(a.size, at => a[at] * b[at]).sum() }
+
+// Solves (X'WX) x = right by elimination, where a bill's weight is its days.
+fn solve(rows: [Row], columns: [List<F64>], right: [F64]) -> List<F64> {
+  var matrix = List<List<F64>>()
+  for at, a in columns {
+    weighted = List.filled_by(rows.size, row => rows[row].days() * a[row])
+    matrix.push(columns.map(b => dot(weighted, b)) + [right[at]])
+  }
+
+  for at in 0..columns.size {
+    pivot = matrix[at].map(cell => cell / matrix[at][at])
+    for row in 0..columns.size {
+      times = matrix[row][at]
+      for cell in 0..pivot.size { matrix[row][cell] -= times * pivot[cell] }
+    }
+
+    matrix[at] = pivot
+  }
+
+  matrix.map(row => row[columns.size])
+}
+
+// `errors` are those of the daily means, each times the root of its bill's days.
+data Line { multiples: List<F64>, errors: List<F64> }
+
+fn regress(rows: [Row], columns: [List<F64>]) -> Line {
+  usage = rows.map(row => row.usage)
+  multiples = solve(rows, columns, columns.map(column => dot(column, usage)))
+  errors = List.filled_by(rows.size, at => {
+    predicted = dot(multiples, columns.map(column => column[at]))
+    (usage[at] / rows[at].days() - predicted) * rows[at].days().sqrt()
+  })
+
+  Line { multiples, errors }
+}
+
+fn design(rows: [Row], knees: [Knee]) -> List<List<F64>> {
+  [rows.map(_ => 1.0)] + knees.map(knee => rows.map(row => knee.mean_past(row)))
+}
+
+// `multiples` are the base load and then each slope.
+pub data Plain { rows: List<Row>, knees: List<Knee>, multiples: List<F64>, errors: List<F64> }
+
+fn Plain.freedom(self) -> Int { @rows.size - 1 - 2 * @knees.size }
+
+pub fn Plain.variance(self) -> F64 { dot(@errors, @errors) / F64(@freedom()) }
+
+pub fn Plain.daily(self, row: Row) -> F64 {
+  dot(@multiples, [1.0] + @knees.map(knee => knee.mean_past(row)))
+}
+
+// Takes bills in Celsius, with enough noise that the scatter's floor doesn't matter.
+pub fn search(rows: [Row]) -> Plain {
+  var heating = List<Knee>(), cooling = List<Knee>()
+  for half in 10..=56 {
+    heating.push(Knee { load: :heating, degrees: F64(half) / 2.0 })
+    cooling.push(Knee { load: :cooling, degrees: F64(66 - half) / 2.0 })
+  }
+
+  heating.retain(knee => is_seen(knee, rows))
+  cooling.retain(knee => is_seen(knee, rows))
+  var choices: List<List<Knee>> = [[]]
+  for knee in heating + cooling { choices.push([knee]) }
+  for heat in heating {
+    for cool in cooling {
+      if heat.degrees <= cool.degrees { choices.push([heat, cool]) }
+    }
+  }
+
+  var best: Plain? = none, lowest = F64.infinity()
+  n = F64(rows.size)
+  for knees in choices {
+    columns = design(rows, knees)
+    var line = regress(rows, columns)
+    if line.multiples[0] < 0.0 {
+      line = regress(rows, columns[1..])
+      line.multiples.insert(0, 0.0)
+    }
+
+    fit = Plain { rows, knees, multiples: line.multiples, errors: line.errors }
+    criterion = n * fit.variance().ln() + F64(1 + 2 * knees.size) * n.ln()
+    if line.multiples[1..].all(slope => slope > 0.0) and criterion < lowest - 1e-7 {
+      best = fit
+      lowest = criterion
+    }
+  }
+
+  best else panic("the flat model fits")
+}
+
+fn is_seen(knee: Knee, rows: [Row]) -> Bool {
+  rows.count(row => knee.days_on(row) > 0) >= 3 and rows.sum(row => knee.days_on(row)) >= 10
+}
+
+pub fn Plain.scatter(self) -> F64 {
+  n = F64(@rows.size)
+  (@variance() * @rows.sum(row => row.days()) / n).sqrt() / (@rows.sum(row => row.usage) / n)
+}
+
+// Returns the drift per year, and its margin.
+pub fn Plain.drift(self) -> (F64, F64) {
+  center = @rows.sum(row => row.middle) / F64(@rows.size)
+  trend = @rows.map(row => @daily(row) * (row.middle - center) / 365.25)
+  columns = [copy trend] + design(@rows, @knees)
+  line = regress(@rows, columns)
+
+  // The squared errors' mean is taken both plainly and by each bill's pull on the trend.
+  pulls = List.filled_by(@rows.size, at => @rows[at].days() * trend[at] * trend[at])
+  squares = line.errors.map(error => error * error)
+  noise = max(squares.sum(), F64(@rows.size) * dot(pulls, squares) / pulls.sum())
+  spread = solve(@rows, columns, [1.0] + List.filled(columns.size - 1, 0.0))[0]
+  freedom = @freedom() - 1
+  error = (noise / F64(freedom) * spread).sqrt()
+  (line.multiples[0], regression.critical_value(99, freedom) * error)
+}
+
+pub fn Plain.expected(self, later: [Row]) -> F64 { later.sum(row => row.days() * @daily(row)) }
+
+// The base load and the slopes' columns, and one for each balance point. If some load is on every
+// day, the last balance point's column would repeat the base load's.
+fn Plain.gradients(self, rows: [Row]) -> List<List<F64>> {
+  var columns = design(rows, @knees)
+  for knee in @knees {
+    columns.push(rows.map(row => F64(knee.days_on(row)) / row.days()))
+  }
+
+  if @rows.all(row => @knees.sum(knee => knee.days_on(row)) == row.outdoors.size) {
+    _ = columns.pop()
+  }
+
+  columns
+}
+
+fn Plain.mean_square(self, rows: [Row]) -> F64 {
+  rows.sum(row => row.days() * @daily(row).powi(2)) / rows.sum(row => row.days())
+}
+
+pub fn Plain.margin(self, later: [Row], confidence: regression.Confidence) -> F64 {
+  days = later.map(row => row.days())
+  totals = @gradients(later).map(column => dot(column, days))
+  parameters = dot(totals, solve(@rows, @gradients(@rows), totals))
+
+  measured = dot(@errors[1..], @errors[..@errors.size - 1]) / dot(@errors, @errors)
+  run = max(1.0 - (1.0 - measured) * (1.0 - F64(1 + @knees.size) / F64(@rows.size)), 0.0)
+  size = max(@mean_square(later) / @mean_square(@rows), 1.0)
+  t = regression.critical_value(confidence, @freedom())
+  t * (@variance() * (days.sum() + parameters) * (1.0 + run) / (1.0 - run) * size).sqrt()
+    + @unseen(later, t)
+}
+
+fn Plain.unseen(self, later: [Row], t: F64) -> F64 {
+  [knee] = @knees else return 0.0
+  sign = if knee.load is :heating { 1.0 } else { -1.0 }
+  var edge = -F64.infinity()
+  for row in @rows {
+    for outdoors in row.outdoors { edge = max(edge, sign * outdoors) }
+  }
+
+  straight = regress(@rows, design(@rows, [Knee { ..knee, degrees: sign * edge }])).errors
+  if (dot(straight, straight) - dot(@errors, @errors)) / @variance() > t * t { return 0.0 }
+  @multiples[1] * later.sum(row => row.outdoors.sum(outdoors => max(sign * outdoors - edge, 0.0)))
+}
