@@ -61,20 +61,72 @@ spec fn Site.owns(self, observations: [Observation]) -> Bool {
   }
 }
 
+spec fn Site.is_before_work(self, bill: Bill) -> Bool {
+  every work in @renovations { bill.period.last < work.first }
+}
+
+spec fn Site.is_after_work(self, bill: Bill) -> Bool {
+  every work in @renovations { bill.period.first > work.last }
+}
+
+// The bills are in order of date, so none of them is there twice.
+spec fn is_in_order(observations: [Observation]) -> Bool {
+  every j in 0..observations.size {
+    every i in 0..j {
+      observations[i].bill.period.last < observations[j].bill.period.first
+    }
+  }
+}
+
+spec fn includes(observations: [Observation], bill: Bill) -> Bool {
+  any seen in observations { identical(seen.bill, bill) }
+}
+
+// Says that these are all of the site's bills from before the work, once each, and no others.
+spec fn Site.is_all_before(self, observations: [Observation]) -> Bool {
+  @owns(observations)
+    and is_in_order(observations)
+    and (every seen in observations { @is_before_work(seen.bill) })
+    and every bill in @bills {
+      if @is_before_work(bill) { includes(observations, bill) }
+    }
+}
+
+spec fn Site.is_all_after(self, observations: [Observation]) -> Bool {
+  @owns(observations)
+    and is_in_order(observations)
+    and (every seen in observations { @is_after_work(seen.bill) })
+    and every bill in @bills {
+      if @is_after_work(bill) { includes(observations, bill) }
+    }
+}
+
 pub fn assess(site: Site, scale: Scale, confidence: Confidence) -> Assessment {
-  // The baseline is learned once, from bills that ended before any of the work began.
+  // The baseline is learned once, from the bills that ended before any of the work began.
   claim baseline.learn.calls.size <= 1
-  claim before baseline.learn(learned_from, _) {
-    site.owns(learned_from) and every seen in learned_from {
-      every work in site.renovations { seen.bill.period.last < work.first }
+  claim before baseline.learn(learned_from, in_scale) {
+    site.is_all_before(learned_from) and in_scale == scale
+  }
+
+  // It's compared with the bills that began after all of the work ended.
+  claim before savings.estimate(_, compared, _) { site.is_all_after(compared) }
+
+  // The finding holds those same bills, and the counts leave no bill out.
+  claim if succeeds {
+    match result.finding {
+      :unfittable(_) => true
+      :no_bills_after(learned) => site.is_all_before(learned.bills) and site.is_all_after([])
+      :failed_checks(learned, later) =>
+        site.is_all_before(learned.bills) and site.is_all_after(later)
+      :compared(found) =>
+        site.is_all_before(found.baseline.bills) and site.is_all_after(found.after)
     }
   }
 
-  // It's compared only with bills that began after all of the work ended.
-  claim before savings.estimate(_, compared, _) {
-    site.owns(compared) and every seen in compared {
-      every work in site.renovations { seen.bill.period.first > work.last }
-    }
+  claim if succeeds {
+    result.bills_before == site.bills.count(bill => site.is_before_work(bill))
+      and result.bills_during
+        == site.bills.count(bill => not site.is_before_work(bill) and not site.is_after_work(bill))
   }
 
   // No day is billed twice.
