@@ -22,6 +22,10 @@ pub fn Estimate.verdict(self) -> Verdict {
 pub fn estimate(before: Baseline, after: [Observation], confidence: Confidence) -> Estimate {
   proved require before.quality.is_sound() and after.size > 0
 
+  // Both figures are for all of the later bills, and the model is given their own weather.
+  claim identical(result.actual, after.sum(seen => seen.bill.usage))
+  claim identical(result.expected, after.sum(seen => before.fit.model.predict(seen)))
+
   fitted = before.fit.model
   freedom = before.bills.size - fitted.parameters()
   critical = regression.critical_value(confidence, freedom)

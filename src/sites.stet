@@ -101,6 +101,19 @@ spec fn Site.is_all_after(self, observations: [Observation]) -> Bool {
     }
 }
 
+spec fn was_learned(learned: Baseline) -> Bool {
+  any baseline.learn(_, _) returned made { identical(made, learned) }
+}
+
+spec fn was_estimated(found: Comparison, confidence: Confidence) -> Bool {
+  any savings.estimate(learned, later, level) returned made {
+    identical(learned, found.baseline)
+      and identical(later, found.after)
+      and level == confidence
+      and identical(made, found.estimate)
+  }
+}
+
 pub fn assess(site: Site, scale: Scale, confidence: Confidence) -> Assessment {
   // The baseline is learned once, from the bills that ended before any of the work began.
   claim baseline.learn.calls.size <= 1
@@ -127,6 +140,16 @@ pub fn assess(site: Site, scale: Scale, confidence: Confidence) -> Assessment {
     result.bills_before == site.bills.count(bill => site.is_before_work(bill))
       and result.bills_during
         == site.bills.count(bill => not site.is_before_work(bill) and not site.is_after_work(bill))
+  }
+
+  // The finding's baseline is the one that was learned, and its estimate is the one that was made
+  // from that baseline and those later bills.
+  claim if succeeds {
+    match result.finding {
+      :unfittable(reason) => baseline.learn failed reason
+      :no_bills_after(learned) | :failed_checks(learned, _) => was_learned(learned)
+      :compared(found) => was_learned(found.baseline) and was_estimated(found, confidence)
+    }
   }
 
   // No day is billed twice.
