@@ -58,6 +58,10 @@ pub type Unfittable = too_few_bills | no_usage
 
 pub fn learn(bills: [Observation], scale: Scale) -> Baseline {
   claim if succeeds { identical(result.bills, bills) }
+  claim if fails Unfittable.too_few_bills { bills.size < 9 }
+  claim if fails Unfittable.no_usage {
+    every seen in bills { seen.bill.usage == 0.0 }
+  }
 
   if bills.size < model.min_bills { fail Unfittable.too_few_bills }
   if bills.all(seen => seen.bill.usage == 0.0) { fail Unfittable.no_usage }

@@ -38,6 +38,7 @@ pub fn Ledger.new(bills: [Bill]) -> Ledger {
       and bills.has(later)
       and earlier.period.covers(later.period.first)
       and later.period.covers(later.period.first)
+      and bills.count(bill => bill.period.covers(later.period.first)) >= 2
   }
 
   // Once they are in order, any overlap shows between two neighbors.

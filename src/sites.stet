@@ -101,6 +101,19 @@ spec fn Site.is_all_after(self, observations: [Observation]) -> Bool {
     }
 }
 
+spec fn Site.has_fault(self, reason: Rejection) -> Bool {
+  match reason {
+    :no_bills => @bills.is_empty()
+    :no_renovation => @renovations.is_empty()
+    :overlap(pair) => @bills.count(bill => bill.period.covers(pair.later.period.first)) >= 2
+    :missing_temperature(gap) => @bills.has(gap.bill)
+      and (@is_before_work(gap.bill) or @is_after_work(gap.bill))
+      and gap.bill.period.covers(gap.day)
+      and not @weather.by_day.has(gap.day)
+    :disputed_temperature(day) => @disputed_day == day
+  }
+}
+
 spec fn was_learned(learned: Baseline) -> Bool {
   any baseline.learn(_, _) returned made { identical(made, learned) }
 }
@@ -152,6 +165,24 @@ pub fn assess(site: Site, scale: Scale, confidence: Confidence) -> Assessment {
     }
   }
 
+  // A site is rejected only for a fault that it has, and a baseline fails only if it's unsound.
+  claim if fails Rejection(reason) { site.has_fault(reason) }
+  claim if succeeds {
+    not site.bills.is_empty() and not site.renovations.is_empty() and site.disputed_day is none
+  }
+
+  claim if succeeds {
+    match result.finding {
+      :unfittable(:too_few_bills) => result.bills_before < 9
+      :unfittable(:no_usage) => every bill in site.bills {
+        if site.is_before_work(bill) { bill.usage == 0.0 }
+      }
+      :failed_checks(learned, _) => not learned.quality.is_sound()
+      :no_bills_after(learned) => learned.quality.is_sound()
+      :compared(found) => found.after.size > 0
+    }
+  }
+
   // No day is billed twice.
   claim if succeeds {
     every day: Int { site.bills.count(bill => bill.period.covers(day)) <= 1 }
@@ -178,6 +209,10 @@ pub fn assess(site: Site, scale: Scale, confidence: Confidence) -> Assessment {
   after = site.weather.observe_all(ledger.after(work)) catch e {
     fail Rejection.missing_temperature(e)
   }
+
+  // Several claims rest on these, and stating them once keeps their proofs quick.
+  prove site.is_all_before(before)
+  prove site.is_all_after(after)
 
   Assessment {
     work,

@@ -25,7 +25,9 @@ pub spec fn Weather.matches(self, seen: Observation) -> Bool {
 // A missing day is never skipped or guessed.
 pub fn Weather.observe(self, bill: Bill) -> Observation {
   claim if succeeds { identical(result.bill, bill) and @matches(result) }
-  claim if fails MissingDay { day, .. } { bill.period.covers(day) and not @by_day.has(day) }
+  claim if fails MissingDay { bill: named, day } {
+    identical(named, bill) and bill.period.covers(day) and not @by_day.has(day)
+  }
 
   var temperatures = List<Temperature>()
   for day in bill.period.first..bill.period.last + 1 {
@@ -40,6 +42,10 @@ pub fn Weather.observe_all(self, bills: [Bill]) -> List<Observation> {
     result.size == bills.size and every at in 0..bills.size {
       identical(result[at].bill, bills[at]) and @matches(result[at])
     }
+  }
+
+  claim if fails MissingDay { bill, day } {
+    bills.has(bill) and bill.period.covers(day) and not @by_day.has(day)
   }
 
   var observations = List<Observation>()
