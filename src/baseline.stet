@@ -1,5 +1,5 @@
 // The model of a site before the work, and the checks that say whether it can be relied on.
-import time { Date }
+import time { Date, DayNumber }
 import ./model { Fit, Model, days, sum_of_squares, weighted }
 import ./regression { Regression }
 import ./weather { Observation, Scale }
@@ -58,6 +58,11 @@ pub type Unfittable = too_few_bills | no_usage
 
 pub fn learn(bills: [Observation], scale: Scale) -> Baseline {
   claim if succeeds { identical(result.bills, bills) }
+  claim if succeeds {
+    result.quality.days == bills.sum(seen => seen.bill.period.days())
+      and (result.quality.months == 12) == every month in 1..=12 { has_month(bills, month) }
+  }
+
   claim if fails Unfittable.too_few_bills { bills.size < 9 }
   claim if fails Unfittable.no_usage {
     every seen in bills { seen.bill.usage == 0.0 }
@@ -79,12 +84,39 @@ pub fn learn(bills: [Observation], scale: Scale) -> Baseline {
   Baseline { bills, fit, quality }
 }
 
+spec fn touches(first: DayNumber, end: Int, month: Int) -> Bool {
+  any day: DayNumber {
+    first <= day < end and Date.from_day_number(day).month == month
+  }
+}
+
+// Says that some billed day is in this calendar month.
+spec fn has_month(bills: [Observation], month: Int) -> Bool {
+  any seen in bills {
+    touches(seen.bill.period.first, seen.bill.period.last + 1, month)
+  }
+}
+
 fn months_covered(bills: [Observation]) -> Int {
+  claim (result == 12) == every month in 1..=12 { has_month(bills, month) }
+
   var months = Set<Int>()
-  for seen in bills {
-    for day in seen.bill.period.first..=seen.bill.period.last {
+  for at, seen in bills {
+    invariant every month: Int { months.has(month) == has_month(bills[..at], month) }
+
+    for day in seen.bill.period.first..seen.bill.period.last + 1 {
+      invariant every month: Int {
+        months.has(month)
+          == (has_month(bills[..at], month) or touches(seen.bill.period.first, day, month))
+      }
+
       months.add(Date.from_day_number(day).month)
     }
+  }
+
+  proof pigeonhole_in_range(months.keys(), month => month, 1, 13)
+  prove if every month in 1..=12 { months.has(month) } { months.size >= 12 } by {
+    pigeonhole(range_list(1, 13), month => month, months.keys())
   }
 
   months.size

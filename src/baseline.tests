@@ -1,4 +1,3 @@
-import time { DayNumber }
 import ./bills { Bill, Period }
 import ./buildings { Building, climate, is_near }
 

@@ -68,11 +68,24 @@ fn Balance.excess(self, outdoors: Temperature) -> Int {
 
 // Each day counts by itself, so a cold week isn't canceled by a warm one in the same bill.
 pub fn Observation.degree_days(self, balance: Balance) -> F64 {
+  spec point = balance.temperature
+  spec hundredths = match balance.load {
+    :heating => @temperatures.sum(outdoors => if outdoors < point { point - outdoors } else { 0 })
+    :cooling => @temperatures.sum(outdoors => if outdoors > point { outdoors - point } else { 0 })
+  }
+
+  claim identical(result, F64(hundredths) / 100.0)
+
   F64(@temperatures.sum(outdoors => balance.excess(outdoors))) / 100.0
 }
 
 // The number of days that needed this heating or cooling.
 pub fn Observation.active_days(self, balance: Balance) -> Int {
+  claim result == match balance.load {
+    :heating => @temperatures.count(outdoors => outdoors < balance.temperature)
+    :cooling => @temperatures.count(outdoors => outdoors > balance.temperature)
+  }
+
   @temperatures.count(outdoors => balance.excess(outdoors) > 0)
 }
 
