@@ -21,6 +21,17 @@ const negligible = 1e-9
 pub data Term { balance: Balance, per_degree_day: F64 }
 pub data Model { base_per_day: F64, terms: List<Term> }
 
+// No load uses less as the weather gets harsher, and no day is both heated and cooled.
+pub spec fn Model.is_physical(self) -> Bool {
+  (every term in @terms { term.per_degree_day > 0.0 })
+    and (@terms.size <= 1
+      or @terms.size == 2 and is_heating_then_cooling(@terms[0].balance, @terms[1].balance))
+}
+
+spec fn is_heating_then_cooling(low: Balance, high: Balance) -> Bool {
+  low.load is :heating and high.load is :cooling and low.temperature <= high.temperature
+}
+
 pub fn Model.predict(self, seen: Observation) -> F64 {
   @base_per_day * days(seen)
     + @terms.sum(term => term.per_degree_day * seen.degree_days(term.balance))
@@ -55,6 +66,8 @@ data Candidate { balance: Balance, column: List<F64> }
 
 // Those that put the load on for the fewest days come first.
 fn candidates(bills: [Observation], load: Load, scale: Scale) -> List<Candidate> {
+  claim every found in result { found.balance.load == load }
+
   var found = List<Candidate>()
   for temperature in scale.lowest..=scale.highest by scale.step {
     balance = Balance { load, temperature }
@@ -73,6 +86,10 @@ data Search { usage: List<F64>, days: List<F64>, min_base: F64, min_variance: F6
 
 // Returns none unless each load uses more energy as the weather gets harsher.
 fn Search.fit(self, loads: [Candidate]) -> Fit? {
+  proved require loads.size <= 1
+    or loads.size == 2 and is_heating_then_cooling(loads[0].balance, loads[1].balance)
+  claim if result is some(fit) { fit.model.is_physical() }
+
   columns = [@days] + loads.map(load => load.column)
   var multiples = try Regression.fit(columns, @usage)
 
@@ -109,6 +126,10 @@ fn Search.score(self, fit: Fit) -> F64 {
 // Returns the first of the fits that tie for the best score. If every day is past a balance point,
 // all those beyond it fit equally well, and the first is the one nearest to the bills' own weather.
 fn Search.choose(self, fits: [Fit]) -> Fit? {
+  claim if result is some(chosen) {
+    any fit in fits { identical(fit, chosen) }
+  }
+
   lowest = try fits.min_by(fit => @score(fit))
   limit = @score(lowest) * (1.0 + negligible)
   fits.first_where(fit => @score(fit) <= limit)
@@ -117,6 +138,7 @@ fn Search.choose(self, fits: [Fit]) -> Fit? {
 // Tries a flat model, heating alone, cooling alone and both, at every balance point.
 pub fn best_fit(bills: [Observation], scale: Scale) -> Fit {
   require bills.size >= min_bills
+  claim result.model.is_physical()
 
   days_per_bill = bills.sum(seen => days(seen)) / F64(bills.size)
   search = Search {
@@ -130,7 +152,15 @@ pub fn best_fit(bills: [Observation], scale: Scale) -> Fit {
   cooling = candidates(bills, :cooling, scale)
   var fits = [search.fit([])] + (heating + cooling).map(load => search.fit([load]))
   for heat in heating {
+    invariant every tried in fits {
+      if tried is some(fit) { fit.model.is_physical() }
+    }
+
     for cool in cooling {
+      invariant every tried in fits {
+        if tried is some(fit) { fit.model.is_physical() }
+      }
+
       if heat.balance.temperature <= cool.balance.temperature {
         fits.push(search.fit([copy heat, cool]))
       }

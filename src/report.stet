@@ -12,6 +12,9 @@ import ./weather { Observation, Scale }
 type Row = List<Text>
 
 pub fn assessed(name: Str, assessment: Assessment, scale: Scale, confidence: Confidence) -> Text {
+  // The first line is the site's name and its own finding's headline.
+  claim result.starts_with("{printf.replace_control_chars(name)}: {headline(assessment.finding)}\n")
+
   left_out = assessment.bills_during.with_noun("bill", "bills")
   var rows: List<Row> = [["Work", "{assessment.work}, {left_out} left out"]]
   match assessment.finding {
