@@ -79,3 +79,61 @@ test "a summer in Fahrenheit isn't taken for Celsius" {
 
   expect site_a("A,1970-01-01,75\n", :fahrenheit).weather.by_day.get(0) == 7500
 }
+
+test "the limits on usage are exact" {
+  expect bill_problem("A,1970-01-01,1970-01-02,{each("1e-9", "1e15")}") == "accepted"
+  expect bill_problem("A,1970-01-01,1970-01-02,{each("0.99e-9", "1.01e15")}").starts_with("usage:")
+}
+
+test "an unknown site's temperature must still be valid" {
+  expect site_a("Other,1970-01-01,-999\n") fails BadFile { .. }
+}
+
+// With so few names and numbers, rows often repeat, overlap and come out of order.
+type Name = hall | shop
+type Few = Int where 0 <= it <= 3
+data Row { name: Name, day: Few, amount: Few }
+
+test "every row reaches its own site, even one that repeats another" (
+  bills: List<Row>,
+  renovations: List<Row>,
+  readings: List<Row>,
+) {
+  var portfolio = Portfolio {}
+  portfolio.add_bills(
+    "site,first_day,last_day,usage\n"
+      + bills.map(row => "{row.name},1970-01-0{row.day + 1},1970-01-09,{row.amount}\n").join("")
+  )
+  portfolio.add_renovations(
+    "site,first_day,last_day\n"
+      + renovations
+        .map(row => "{row.name},1970-01-0{row.day + 1},1970-01-0{row.amount + 5}\n")
+        .join("")
+  )
+  portfolio.add_temperatures(
+    "site,date,temperature\n"
+      + readings.map(row => "{row.name},1970-01-0{row.day + 1},{row.amount}\n").join(""),
+    :celsius,
+  )
+
+  var names = List<Name>()
+  for row in bills + renovations { names.push_unique(row.name) }
+  expect portfolio.sites.keys() == names.map(name => "{name}")
+
+  for name in names {
+    site = portfolio.sites.get(name.name) else panic("it was named")
+    expect site.bills.map(bill => (Int(bill.period.first), Int(bill.period.last), F64(bill.usage)))
+      == bills.filter(row => row.name == name).map(row => (Int(row.day), 8, F64(row.amount)))
+    expect site.renovations.map(work => (Int(work.first), Int(work.last)))
+      == renovations.filter(row => row.name == name).map(row => (Int(row.day), row.amount + 4))
+
+    own = readings.filter(row => row.name == name)
+    for day in 0..=3 {
+      expect site.weather.by_day.get(day).map(found => Int(found))
+        == own.first_where(row => row.day == day).map(row => row.amount * 100)
+    }
+
+    expect (site.disputed_day is not none)
+      == own.any(a => own.any(b => a.day == b.day and a.amount != b.amount))
+  }
+}
