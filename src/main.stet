@@ -38,6 +38,14 @@ fn load(file: cli.File, add: fn(Str) fails BadFile) {
 
 // Returns how many sites were rejected.
 fn run(options: Options) -> Int {
+  // A report is on the assessment just made, and names the scale and the level that it was made at.
+  claim before report.assessed(_, reported, scale, level) {
+    level == options.confidence
+      and (scale is :fahrenheit) == options.fahrenheit
+      and last sites.assess(_, scale, level) returned made
+      and identical(made, reported)
+  }
+
   scale: Scale = if options.fahrenheit { :fahrenheit } else { :celsius }
   var portfolio = Portfolio {}
   load(options.bills, text => portfolio.add_bills(text))

@@ -65,6 +65,43 @@ test "the options reach the report" {
   expect printed().contains("at 90% confidence")
 }
 
+// The margin in the first site's last row.
+fn printed_margin() -> F64 {
+  row = printed().lines().first_where(line => line.contains("Reduction")) else panic("no estimate")
+  (_, some(rest)) = row.cut_text("± ") else panic("no margin")
+  rest.cut(' ').0.to_float() else panic("the margin is a number")
+}
+
+test "the level is 95% unless it's given, and it sets the margin" {
+  expect run_with("bills days work") == 0 and printed().contains("at 95% confidence")
+  usual = printed_margin()
+
+  // With 9 degrees of freedom, t is 2.262 at 95% and 3.250 at 99%.
+  Stdout.out.clear()
+  expect run_with("bills days work --confidence 99") == 0
+  expect (printed_margin() - usual * 3.250 / 2.262).abs() < 1.3  // Both were rounded.
+}
+
+test "sites come in the bills' order, with a blank line between" {
+  Fs.files["work"] =
+    concat(["site,first_day,last_day\nShop,1971-01-05,1971-02-01\nHall,1971-01-05,1971-02-01\n"])
+  expect run_with("bills days work") == 0
+  expect printed().starts_with("Hall: ") and printed().contains("confidence\n\nShop: ")
+}
+
+test "Fahrenheit without its option is refused" {
+  Fs.files = files(in_fahrenheit: true).files
+  expect run_with("bills days work") == 2 and printed() == ""
+  expect Log.lines[0].contains("temperature: must be from -90 to 60 °C")
+}
+
+test "one bill that's given twice rejects its site" {
+  bills = Fs.files.get("bills") else panic("there are bills")
+  add_row("bills", "{bills.utf8_lossy().lines()[20]}\n")
+  expect run_with("bills days work") == 1 and Log.lines == ["sites with rejected data: 1"]
+  expect headlines()[0] == "Hall: rejected"
+}
+
 test "a rejected site doesn't stop the others, and the exit code says so" {
   add_row("bills", "Hall,1970-01-28,1970-01-28,5\n")
   add_row("work", "Shpo,1971-01-05,1971-02-01\n")
@@ -90,7 +127,12 @@ test "files with no rows are an error" {
 }
 
 test "a missing file, swapped files and bad options exit with 2" {
-  arguments =
-    each("bills days nothing", "days bills work", "bills days", "bills days work --confidence 100")
+  arguments = each(
+    "bills days nothing",
+    "days bills work",
+    "bills days",
+    "bills days work --confidence 100",
+    "bills days work --confidence 49",
+  )
   expect run_with(arguments) == 2 and printed() == "" and not Log.lines.is_empty()
 }

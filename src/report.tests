@@ -64,6 +64,22 @@ test "each other finding has its headline" {
     .starts_with("Hall: no savings claimed, as nothing was used")
 }
 
+test "a site with no verdict still shows what's known about it" {
+  expect report_on(Building {}, 0.5, before: 8).ends_with("  Baseline          8 bills\n")
+  expect report_on(Building { heating: 12.0 }, 0.5, after: 0)
+    .contains("12.0 per degree-day below 15.5 °C")
+}
+
+test "a gap's days aren't counted as billed" {
+  bills = Building {}.observed(3)
+  expect coverage([copy bills[0], bills[2]]) == "1970-01-01 to 1970-04-03, 2 bills, 60 days"
+}
+
+test "the drift is printed with its sign" {
+  // Use falls by 10 a year, from 100 at first to 95 in the middle of the baseline.
+  expect report_on(Building { growth: -0.1 }, 0.5).contains("drift -10.5% a year")
+}
+
 test "drift and scatter are named when they fail" {
   expect report_on(Building { growth: -0.2 }, 0.5)
     .contains("use was already changing by over 2.0% a year")
@@ -148,6 +164,7 @@ test "a failed baseline with no later bills shows no later figures" {
 }
 
 test "a site with no renovation, and an unknown drift, are explained" {
+  expect reason(:no_bills) == "it has renovation dates, but no bills"
   expect reason(:no_renovation) == "it has bills, but no renovation dates"
   expect complaint(:drift, Quality { days: 365, months: 12, scatter: 0.1, drift: none })
     == "a drift over time can't be told from the weather"
