@@ -131,3 +131,10 @@ test "a load needs exactly 10 days, in 3 bills" {
   expect is_cooling_tried([1, 1, 8])
   expect not is_cooling_tried([1, 1, 7]) and not is_cooling_tried([20, 20])
 }
+
+test "a load has to pay the Bayesian criterion's price for two parameters" {
+  search = Search { usage: List.filled(12, 0.0), days: [], min_base: 0.0, min_variance: 0.0 }
+  flat = Fit { model: learned(Building {}), variance: 1.0 }
+  heated = Fit { model: learned(Building { heating: 12.0 }), variance: 1.0 }
+  expect is_near(12.0 * (search.score(heated) / search.score(flat)).ln(), 2.0 * 12.0.ln())
+}

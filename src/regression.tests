@@ -19,6 +19,12 @@ test "a column that adds nothing gives no fit" {
   expect Regression.fit([ones, ones.map(_ => 0.0)], steps) is none
 }
 
+test "a column is judged by its share of its own, and not by its size" {
+  size = each(1e-9, 1.0, 1e9)
+  expect Regression.fit([ones, steps.map(x => size * (1.0 + 1e-6 * x))], steps) is not none
+  expect Regression.fit([ones, steps.map(x => size * (1.0 + 1e-12 * x))], steps) is none
+}
+
 // For a line, it's 1/n + (x - mean)^2 / (the sum of squares about the mean).
 test "leverage follows the textbook, and leaves out a repeated column" {
   expect is_near(Regression.leverage([ones, steps], [1.0, 1.5]), 0.25)
@@ -39,4 +45,9 @@ test "critical values are within 1% of the printed tables of t" {
   for (confidence, freedom, t) in printed {
     expect (critical_value(confidence, freedom) / t - 1.0).abs() < 0.01
   }
+}
+
+test "from five degrees of freedom up, they're within 0.15%" {
+  expect (critical_value(99, 5) / 4.032 - 1.0).abs() < 0.0015
+  expect (critical_value(95, 5) / 2.571 - 1.0).abs() < 0.0015
 }

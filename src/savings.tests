@@ -1,6 +1,6 @@
 import ./bills { Bill, Period }
 import ./buildings { Building, Place, climate, is_near }
-import ./weather { Weather }
+import ./weather { Temperature, Weather }
 
 // A year's baseline, and then `count` bills from the next November on, in a mild winter.
 fn after_work(
@@ -119,32 +119,48 @@ test "errors that come in runs widen the interval" {
   expect is_near(persistence(before), (144.0 + 67.0) / (144.0 - 67.0))
 }
 
-// Bills of 30 days from day `from` on, for 100 a day and 100 more on a cold day. Each has its own
-// temperature throughout, and is off by its own error.
-fn steady_bills(from: Int, months: [(Bool, F64)]) -> List<Observation> {
+// Bills of 30 days from day `from` on, each with one temperature throughout and its usage.
+fn steady_bills(from: Int, months: [(Temperature, F64)]) -> List<Observation> {
   var weather = Weather {}, bills = List<Bill>()
-  for at, (is_cold, error) in months {
+  for at, (temperature, usage) in months {
     period = Period { first: from + 30 * at, last: from + 30 * at + 29 }
-    for day in period.first..=period.last {
-      weather.by_day[day] = if is_cold { 0 } else { 3000 }
-    }
-
-    bills.push(Bill { period, usage: (if is_cold { 6000.0 } else { 3000.0 }) + error, line: 0 })
+    for day in period.first..=period.last { weather.by_day[day] = temperature }
+    bills.push(Bill { period, usage, line: 0 })
   }
 
   weather.observe_all(bills)
 }
 
+// Twelve such bills, with a run for each season. They're 30 over and under by turns.
+fn steady_year(seasons: [(Temperature, F64)]) -> Baseline {
+  months = List.filled_by(12, at => {
+    (temperature, usage) = seasons[at * seasons.size / 12]
+    (temperature, usage + if at % 2 == 0 { 30.0 } else { -30.0 })
+  })
+
+  baseline.learn(steady_bills(0, months), :celsius)
+}
+
 test "larger bills get a wider interval, and smaller ones no narrower" {
-  year = List.filled_by(12, at => (at < 6, if at % 2 == 0 { 30.0 } else { -30.0 }))
-  before = baseline.learn(steady_bills(0, year), :celsius)
+  before = steady_year([(0, 6000.0), (3000, 3000.0)])
 
   // One new bill is compared with the mean of the six like it, with 9 degrees of freedom.
   textbook = 2.262 * 30.0 * (12.0 / 9.0).sqrt() * (1.0 + 1.0 / 6.0).sqrt()
-  summer = estimate(before, steady_bills(400, [(false, 0.0)]), 95)
+  summer = estimate(before, steady_bills(400, [(3000, 3000.0)]), 95)
   expect is_near(summer.margin, textbook, 0.02)
 
   // A cold bill's square is 4 times a warm one's, and the baseline's mean square is 2.5 times.
-  winter = estimate(before, steady_bills(400, [(true, 0.0)]), 95)
+  winter = estimate(before, steady_bills(400, [(0, 6000.0)]), 95)
   expect is_near(winter.margin, textbook * (4.0 / 2.5).sqrt(), 0.02)
+}
+
+test "another balance point is ruled out by the F test" {
+  // A straight line misses the seasons by 500, 1,000 and 500, which adds 6,000,000 to the squared
+  // errors. A bill's variance is 1,200, so F is 5,000, whose root is 70.71.
+  before = steady_year([(0, 6000.0), (1000, 3000.0), (2000, 3000.0)])
+  straight = Balance { load: :heating, temperature: 2000 }
+  expect rules_out(before, straight, 70.7) and not rules_out(before, straight, 70.72)
+
+  // One that no day is past explains nothing.
+  expect rules_out(before, Balance { load: :heating, temperature: 0 }, 2.0)
 }
