@@ -12,10 +12,13 @@
   An export that repeats the reading date on two bills is rejected as overlapping.
 - **What if a site was renovated several times?** We judge it all as one piece of work, from the
   earliest first day to the latest last day.
+- **Which balance point, when the bills can't tell?** If every baseline day needed heating, or every
+  one cooling, many fit equally well. We report the one nearest to the baseline's weather, though the
+  real one may be further out, and widen the margin for later days that are milder still.
 
 ## Rules that must always hold
 1. Bills from after the work never influence the baseline, and nor do bills from during it.
-2. Each bill is compared with the weather of exactly the days that it covers.
+2. Every bill before or after the work is used once, with the weather of exactly the days that it covers.
 3. No day is billed twice: overlapping bills are rejected.
 4. No savings are claimed for a site whose baseline fails the fit checks.
 5. Savings are established only if they're larger than the model's own uncertainty.
@@ -36,8 +39,8 @@
   (-130 to 140 °F), and is rounded to a hundredth of a degree.
 - A heating or cooling load needs at least 10 days past its balance point, in at least 3 bills. Its
   slope is positive, the base load isn't negative, and heating's balance point isn't above cooling's.
-- Where balance points fit equally well, as when every baseline day needed heating, the one nearest to
-  the baseline's weather is reported. The building's real one may be further out.
+- Fits whose scores are within a billionth of each other tie, and a base load under a billionth of the
+  mean use is zero.
 - The scatter is taken to be at least 0.1%, so even exact bills have a margin.
 - A baseline also fails if its drift can't be told apart from the weather.
 - Intervals are two-sided, and the verdict is reached before the figures are rounded for printing.

@@ -46,6 +46,9 @@ bad row, or a file or output that fails. A site takes about a tenth of a second.
   plus cooling for each degree above another. It's fitted to the bills before the work, with and
   without each load, at every half degree from 5 to 28 °C (or every degree from 41 to 82 °F). The
   Bayesian information criterion chooses among the fits. Bills that touch the work are left out.
+  If every baseline day needed heating, the bills can't show where it stops. The report then gives
+  the first balance point above the warmest day, and the base load is the use at that temperature. The
+  same goes for cooling and the coldest day.
 - **The fit checks.** The baseline needs at least 9 bills, which cover at least 330 days and part of
   every calendar month. Its scatter, or CV(RMSE), may be at most 20%. It fails if use was already
   drifting by over 2% a year, and that drift is significant at 99%.
@@ -61,17 +64,36 @@ correlated (0.5), 8% did. And the program sees only that use fell, not why. One 
 reveal a slow decline, which then passes for savings, so give it two years if you have them.
 
 ## What's proved
-- A site is assessed only if none of its days is billed twice.
-- The baseline is learned once, and only from the site's bills that ended before any work began.
-  Savings are estimated only from its bills that began after all the work ended.
-- Each of those bills carries the site's temperatures for exactly its own days.
-- Savings are estimated only if the baseline's measured coverage, scatter and drift pass the checks.
-- The headline is "savings established" exactly when such an estimate shows a reduction that's larger
-  than its margin.
+These hold for any site, once its rows have been read, and whatever the Python answers.
+- A site is assessed only if none of its days is billed twice. It's rejected only for a fault that it
+  really has.
+- The baseline is learned once, from all of the site's bills that ended before any work began, and no
+  others. Savings are estimated from all of its bills that began after all the work ended, and no
+  others. No bill is used twice, and the count of those left out is right.
+- Each of those bills carries the site's temperatures for exactly its own days, and its degree-days
+  are added up from them a day at a time.
+- In the chosen model, each load grows as the weather gets harsher, and no day is both heated and
+  cooled.
+- Savings are estimated exactly when there are later bills and a baseline that passes the checks. Its
+  count of days is right, and so is whether it covers every calendar month. Measuring its scatter and
+  drift is only tested.
+- The estimate that's passed to the report is the one made from the baseline and later bills that
+  are passed with it, at the confidence level that was asked for. Its actual use is those bills' total,
+  and its use without the work is the total of the model's predictions for them.
+- A site's report begins with its headline, which is "savings established" exactly when such an
+  estimate shows a reduction that's larger than its margin. The margin's size is only tested.
 
 ## What's only tested
-Reading the files, counting degree-days, the search, measuring coverage, scatter and drift, the
-estimate and its margin, and printing the report. Tests also check that changing the later bills
-leaves the baseline identical, and that the verdicts hold up on 240 sites whose savings are known.
-Nothing is proved about the Python. Each of its answers is checked at run time to be finite and of the
-right size.
+- **The numerics:** the search, a model's prediction, scatter, drift and the margin. They're compared
+  with cases worked out by hand, and with a plain version that does its own fitting
+  (src/plain.tests), on irregular bills in three climates. It follows the same method, so it can't
+  show that the method is right. For that, the verdicts are checked on 240 made-up sites whose savings
+  are known.
+- **That the meter's unit changes neither the model nor the verdict,** that milder weather alone isn't
+  a saving, and that the base load is never negative.
+- **Reading the files,** printing each site under its own name, the rows below the headline, and the
+  exit codes.
+
+Nothing is proved about the Python, not even that it keeps nothing between calls. A test checks that
+changing the later bills leaves the baseline identical. Each of Python's answers is checked at run
+time to be finite and of the right size.
