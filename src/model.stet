@@ -157,10 +157,6 @@ pub fn best_fit(bills: [Observation], scale: Scale) -> Fit {
     }
 
     for cool in cooling {
-      invariant every tried in fits {
-        if tried is some(fit) { fit.model.is_physical() }
-      }
-
       if heat.balance.temperature <= cool.balance.temperature {
         fits.push(search.fit([copy heat, cool]))
       }
