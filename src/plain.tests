@@ -192,5 +192,7 @@ fn Plain.unseen(self, later: [Row], t: F64) -> F64 {
 
   straight = regress(@rows, design(@rows, [Knee { ..knee, degrees: sign * edge }])).errors
   if (dot(straight, straight) - dot(@errors, @errors)) / @variance() > t * t { return 0.0 }
-  @multiples[1] * later.sum(row => row.outdoors.sum(outdoors => max(sign * outdoors - edge, 0.0)))
+  stop = min(edge, sign * knee.degrees)
+  unseen = later.flat_map(row => row.outdoors.filter(outdoors => sign * outdoors > edge))
+  @multiples[1] * unseen.sum(outdoors => sign * outdoors - stop)
 }

@@ -110,7 +110,11 @@ fn milder_than_seen(before: Baseline, after: [Observation], critical: F64) -> F6
     temperature: mildest,
   }
 
-  term.per_degree_day * after.sum(seen => seen.degree_days(beyond))
+  // The model stops falling at its balance point, which may be well short of the mildest day.
+  shortfall = mildest - term.balance.temperature
+  degrees = F64(max(if load is :heating { shortfall } else { -shortfall }, 0)) / 100.0
+  term.per_degree_day
+    * after.sum(seen => seen.degree_days(beyond) + degrees * F64(seen.active_days(beyond)))
 }
 
 // Says whether this balance point fits significantly worse than the model's own.

@@ -154,6 +154,13 @@ test "larger bills get a wider interval, and smaller ones no narrower" {
   expect is_near(winter.margin, textbook * (4.0 / 2.5).sqrt(), 0.02)
 }
 
+test "on an unseen day, the fall is counted from the balance point" {
+  // It stops at 10 °C, having used 10 a degree-day. Here the straight line can't be ruled out.
+  before = steady_year([(0, 6000.0), (500, 4500.0), (2000, 3000.0)])
+  later = steady_bills(400, [(2000, 3000.0), (2300, 3000.0)])
+  expect is_near(milder_than_seen(before, later, 100.0), 30.0 * 10.0 * (23.0 - 10.0))
+}
+
 test "another balance point is ruled out by the F test" {
   // A straight line misses the seasons by 500, 1,000 and 500, which adds 6,000,000 to the squared
   // errors. A bill's variance is 1,200, so F is 5,000, whose root is 70.71.
