@@ -51,6 +51,15 @@ test "weather that's milder than any in the baseline saves nothing" {
   expect after_warming(cooled, :tropical, -600, seed).verdict() == :within_uncertainty
 }
 
+test "a cold winter saves nothing at a cold store, which cools all year" {
+  var weather = climate(u64(each(1..5)))
+  for day in 740..1200 { weather.by_day.get_or_insert(day, 0) -= 400 }
+  store = Building { base: 300.0, cooling: 20.0, cools_above: -20.0, noise: 0.01 }
+  before = baseline.learn(weather.observe_all(store.bills(weather, 0, 24)), :celsius)
+  winter = weather.observe_all(store.bills(weather, 1065, 3, seed: 2))
+  expect estimate(before, winter, 95).verdict() == :within_uncertainty
+}
+
 test "milder days widen the margin only if the load may go on falling" {
   weather = Weather { by_day: Map.of_pairs([(0, 1000), (1, 3500), (2, 3600)]) }
   later = [weather.observe(Bill { period: Period { first: 0, last: 2 }, usage: 1.0, line: 0 })]
