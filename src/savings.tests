@@ -60,6 +60,34 @@ test "a cold winter saves nothing at a cold store, which cools all year" {
   expect estimate(before, winter, 95).verdict() == :within_uncertainty
 }
 
+type HalfDegrees = Int where -60 <= it <= 90
+type Warming = Int where -500 <= it <= 500
+
+test "a change in the weather alone has no effect, wherever a load begins" (
+  place: Place,
+  heats: Bool,
+  begins: HalfDegrees,
+  warming: Warming,
+  seed: u64,
+) {
+  degrees = F64(begins) / 2.0
+  building = if heats {
+    Building { heating: 20.0, heats_below: degrees }
+  } else {
+    Building { cooling: 20.0, cools_above: degrees }
+  }
+
+  // The baseline has to show the load for long enough to learn it.
+  bills = building.observed(seed: seed, place: place)
+  balance = Balance { load: if heats { :heating } else { :cooling }, temperature: begins * 50 }
+  active = bills.map(seen => seen.active_days(balance))
+  if active.count(n => n > 0) < 3 or active.sum() < 10 { return }
+
+  fitted = model.best_fit(bills, :celsius).model
+  expect bills.all(seen => is_near(fitted.predict(seen) / seen.bill.usage, 1.0))
+  expect after_warming(building, place, warming, seed).verdict() == :within_uncertainty
+}
+
 test "milder days widen the margin only if the load may go on falling" {
   weather = Weather { by_day: Map.of_pairs([(0, 1000), (1, 3500), (2, 3600)]) }
   later = [weather.observe(Bill { period: Period { first: 0, last: 2 }, usage: 1.0, line: 0 })]
