@@ -44,8 +44,8 @@ bad row, or a file or output that fails. A site takes about a tenth of a second.
 ## Method
 - **The model.** A day's use is a base load, plus heating for each degree below one temperature,
   plus cooling for each degree above another. It's fitted to the bills before the work, with and
-  without each load, at every half degree from 5 to 28 °C (or every degree from 41 to 82 °F). The
-  Bayesian information criterion chooses among the fits. Bills that touch the work are left out.
+  without each load, at every half degree (or every degree in Fahrenheit) that their weather spans.
+  The Bayesian information criterion chooses among the fits. Bills that touch the work are left out.
   If every baseline day needed heating, the bills can't show where it stops. The report then gives
   the first balance point above the warmest day, and the base load is the use at that temperature. The
   same goes for cooling and the coldest day.

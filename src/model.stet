@@ -68,9 +68,11 @@ data Candidate { balance: Balance, column: List<F64> }
 fn candidates(bills: [Observation], load: Load, scale: Scale) -> List<Candidate> {
   claim every found in result { found.balance.load == load }
 
+  // One further out than these would be past on every day or on none, and would fit no better.
+  (coldest, warmest) = weather.extremes(bills)
   var found = List<Candidate>()
-  for temperature in scale.lowest..=scale.highest by scale.step {
-    balance = Balance { load, temperature }
+  for steps in coldest.floor_div(scale.step)..=warmest.ceil_div(scale.step) {
+    balance = Balance { load, temperature: steps * scale.step }
     active = bills.map(seen => seen.active_days(balance))
     if active.count(n => n > 0) >= min_active_bills and active.sum() >= min_active_days {
       found.push(Candidate { balance, column: weighted(bills, seen => seen.degree_days(balance)) })

@@ -88,26 +88,31 @@ test "cooling that never stops begins just below the coldest day" {
   expect balances(best_fit(bills, :celsius).model) == [(:cooling, coldest / 50 * 50)]
 }
 
-test "every half degree from 5 to 28 °C is tried, and every degree from 41 to 82 °F" {
+test "every half degree that the weather spans is tried, or every degree in Fahrenheit" {
   var weather = climate(1)
   for day in 0..366 {
-    weather.by_day[day] = if day % 2 == 0 { -1000 } else { 10_000 }
+    weather.by_day[day] = if day % 2 == 0 { -1010 } else { 4010 }
   }
 
+  // Heating needs some days below it, and cooling some above.
   bills = weather.observe_all(Building {}.bills(weather, 0, 12))
-  (scale, expected) = each(
-    (Scale.celsius, List.filled_by(47, at => 500 + 50 * at)),
-    (Scale.fahrenheit, List.filled_by(42, at => 4100 + 100 * at)),
+  (scale, load, expected) = each(
+    (Scale.celsius, Load.heating, List.filled_by(102, at => -1000 + 50 * at)),
+    (Scale.celsius, Load.cooling, List.filled_by(102, at => -1050 + 50 * at)),
+    (Scale.fahrenheit, Load.heating, List.filled_by(52, at => -1000 + 100 * at)),
+    (Scale.fahrenheit, Load.cooling, List.filled_by(52, at => -1100 + 100 * at)),
   )
-  tried = candidates(bills, each(Load.all), scale).map(found => Int(found.balance.temperature))
+  tried = candidates(bills, load, scale).map(found => Int(found.balance.temperature))
   expect tried.sorted() == expected
 }
 
-test "balance points at the ends of the range are found" {
-  store = Building { heating: 12.0, heats_below: 5.0 }
-  hall = Building { cooling: 12.0, cools_above: 28.0 }
-  expect balances(learned(store)) == [(:heating, 500)]
-  expect balances(best_fit(hall.observed(place: :tropical), :celsius).model) == [(:cooling, 2800)]
+test "unusually low and high balance points are found" {
+  low = each(500, 100)
+  high = each(2800, 3100)
+  store = Building { heating: 12.0, heats_below: F64(low) / 100.0 }
+  hall = Building { cooling: 12.0, cools_above: F64(high) / 100.0 }
+  expect balances(learned(store)) == [(:heating, low)]
+  expect balances(best_fit(hall.observed(place: :tropical), :celsius).model) == [(:cooling, high)]
 }
 
 test "a building may heat right up to where it starts to cool" {

@@ -83,12 +83,13 @@ pub fn Plain.daily(self, row: Row) -> F64 {
   dot(@multiples, [1.0] + @knees.map(knee => knee.mean_past(row)))
 }
 
-// Takes bills in Celsius, with enough noise that the scatter's floor doesn't matter.
+// Takes bills in Celsius whose days are from -30 to 45, with enough noise that the scatter's floor
+// doesn't matter.
 pub fn search(rows: [Row]) -> Plain {
   var heating = List<Knee>(), cooling = List<Knee>()
-  for half in 10..=56 {
+  for half in -60..=90 {
     heating.push(Knee { load: :heating, degrees: F64(half) / 2.0 })
-    cooling.push(Knee { load: :cooling, degrees: F64(66 - half) / 2.0 })
+    cooling.push(Knee { load: :cooling, degrees: F64(30 - half) / 2.0 })
   }
 
   heating.retain(knee => is_seen(knee, rows))

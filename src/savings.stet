@@ -100,9 +100,8 @@ fn milder_than_seen(before: Baseline, after: [Observation], critical: F64) -> F6
   [term] = before.fit.model.terms else return 0.0
 
   load = term.balance.load
-  temperatures = before.bills.flat_map(seen => copy seen.temperatures)
-  mildest = (if load is :heating { temperatures.max() } else { temperatures.min() })
-    else panic("a baseline has days")
+  (coldest, warmest) = weather.extremes(before.bills)
+  mildest = if load is :heating { warmest } else { coldest }
   if rules_out(before, Balance { load, temperature: mildest }, critical) { return 0.0 }
 
   beyond = Balance {

@@ -53,6 +53,17 @@ pub fn Weather.observe_all(self, bills: [Bill]) -> List<Observation> {
   observations
 }
 
+// The temperatures of the coldest and the warmest of these bills' days.
+pub fn extremes(bills: [Observation]) -> (Temperature, Temperature) {
+  require not bills.is_empty()
+
+  temperatures = bills.flat_map(seen => copy seen.temperatures)
+  (
+    temperatures.min() else panic("a bill has days"),
+    temperatures.max() else panic("a bill has days"),
+  )
+}
+
 pub type Load = heating | cooling
 
 // Heating that begins below a temperature, or cooling that begins above one.
@@ -90,11 +101,10 @@ pub fn Observation.active_days(self, balance: Balance) -> Int {
 }
 
 // A day's mean can be from `coldest` to `hottest` whole degrees, which is about the Earth's record.
-// The balance points that are tried run from `lowest` to `highest`.
-pub table Scale | symbol: Str | coldest: Int | hottest: Int | lowest: Temperature
-    | highest: Temperature | step: Int {
-  celsius    | "°C" | -90  | 60  | 500  | 2800 | 50
-  fahrenheit | "°F" | -130 | 140 | 4100 | 8200 | 100
+// The balance points that are tried are multiples of `step` hundredths.
+pub table Scale | symbol: Str | coldest: Int | hottest: Int | step: Int {
+  celsius       | "°C"        | -90          | 60           | 50
+  fahrenheit    | "°F"        | -130         | 140          | 100
 }
 
 // Rounds to the nearest hundredth. Returns none for an impossible reading, such as a
