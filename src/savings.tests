@@ -103,6 +103,19 @@ test "milder days widen the margin only if the load may go on falling" {
   expect milder_than_seen(baseline.learn(stops.observed(), :celsius), later, 2.0) == 0.0
 }
 
+// Two years' baseline, and then `count` bills from day `from` on, with `share` of the usual use.
+fn after_two_years(building: Building, from: Int, count: Int, share: F64, seed: u64) -> Estimate? {
+  weather = climate(seed)
+  before = baseline.learn(weather.observe_all(building.bills(weather, 0, 24, seed: seed)), :celsius)
+  if not before.quality.failed_checks().is_empty() { return none }
+  estimate(before, weather.observe_all(building.bills(weather, from, count, share, seed)), 95)
+}
+
+test "a slow decline that began before the work isn't its saving" {
+  declining = Building { heating: 12.0, noise: 0.01, growth: -0.015 }
+  expect after_two_years(declining, 800, 12, 1.0, 1)?.verdict() == :within_uncertainty
+}
+
 test "exact bills give the exact saving" {
   found = after_work(Building { heating: 12.0, cooling: 7.0 }, 0.8)
   expect is_near(found.saved() / found.expected, 0.2) and found.verdict() == :established
