@@ -116,6 +116,30 @@ test "a slow decline that began before the work isn't its saving" {
   expect after_two_years(declining, 800, 12, 1.0, 1)?.verdict() == :within_uncertainty
 }
 
+type BasisPoints = Int where 0 <= it <= 400
+type FirstDay = Int where 740 <= it <= 1000
+type Count = Int where 1 <= it <= 6
+
+test "a steady decline that two years of exact bills show is never a saving" (
+  fall: BasisPoints,
+  heats: Bool,
+  cools: Bool,
+  from: FirstDay,
+  count: Count,
+  seed: u64,
+) {
+  building = Building {
+    heating: if heats { 12.0 } else { 0.0 },
+    cooling: if cools { 7.0 } else { 0.0 },
+    growth: -F64(fall) / 10_000.0,
+  }
+
+  match after_two_years(building, from, count, 1.0, seed) {
+    some(found) => expect found.verdict() == :within_uncertainty
+    none => expect fall > 180  // Only a steep one may fail the checks.
+  }
+}
+
 test "exact bills give the exact saving" {
   found = after_work(Building { heating: 12.0, cooling: 7.0 }, 0.8)
   expect is_near(found.saved() / found.expected, 0.2) and found.verdict() == :established
