@@ -23,7 +23,8 @@
 4. No savings are claimed for a site whose baseline fails the fit checks.
 5. Savings are established only if they're larger than the model's own uncertainty.
 6. A mild winter is no saving: bills are judged against the weather that they really had.
-7. The meter's unit changes neither the chosen model nor the verdict.
+7. A decline that the baseline shows to be significant is no saving, however slow it is.
+8. The meter's unit changes neither the chosen model nor the verdict.
 
 ## Other rules
 - A site whose baseline fails still shows its model and the use without the work, marked unreliable,
@@ -42,5 +43,7 @@
 - Fits whose scores are within a billionth of each other tie, and a base load under a billionth of the
   mean use is zero.
 - The scatter is taken to be at least 0.1%, so even exact bills have a margin.
+- A significant decline widens the margin at the steep end of its 99% interval, counted from the middle
+  of the baseline's days. A rise doesn't widen it, and neither changes the use without the work.
 - A baseline also fails if its drift can't be told apart from the weather.
 - Intervals are two-sided, and the verdict is reached before the figures are rounded for printing.

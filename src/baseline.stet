@@ -150,6 +150,6 @@ fn noise_along(column: [F64], errors: [F64]) -> F64 {
   max(sum_of_squares(errors), F64(errors.size) * sum_of_squares(products) / sum_of_squares(column))
 }
 
-fn middle_year(seen: Observation) -> F64 {
+pub fn middle_year(seen: Observation) -> F64 {
   F64(seen.bill.period.first + seen.bill.period.last) / 2.0 / 365.25
 }

@@ -181,6 +181,15 @@ pub fn Plain.margin(self, later: [Row], confidence: regression.Confidence) -> F6
   t = regression.critical_value(confidence, @freedom())
   t * (@variance() * (days.sum() + parameters) * (1.0 + run) / (1.0 - run) * size).sqrt()
     + @unseen(later, t)
+    + @decline(later)
+}
+
+fn Plain.decline(self, later: [Row]) -> F64 {
+  (per_year, margin) = @drift()
+  if per_year + margin >= 0.0 { return 0.0 }
+  center =
+    dot(@rows.map(row => row.days()), @rows.map(row => row.middle)) / @rows.sum(row => row.days())
+  later.sum(row => row.days() * @daily(row) * (margin - per_year) * (row.middle - center) / 365.25)
 }
 
 fn Plain.unseen(self, later: [Row], t: F64) -> F64 {

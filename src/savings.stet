@@ -1,5 +1,5 @@
 // Compares the bills after the work with what the baseline expects in the same weather.
-import ./baseline { Baseline }
+import ./baseline { Baseline, middle_year }
 import ./model { Model, days, sum_of_squares, weighted }
 import ./regression { Confidence, Regression }
 import ./weather { Balance, Observation }
@@ -37,7 +37,9 @@ pub fn estimate(before: Baseline, after: [Observation], confidence: Confidence) 
   Estimate {
     expected: fitted.predict_total(after),
     actual: model.total_usage(after),
-    margin: critical * variance.sqrt() + milder_than_seen(before, after, critical),
+    margin: critical * variance.sqrt()
+      + milder_than_seen(before, after, critical)
+      + decline_under_way(before, after),
   }
 }
 
@@ -127,4 +129,16 @@ fn rules_out(before: Baseline, balance: Balance, critical: F64) -> Bool {
   freedom = before.bills.size - before.fit.model.parameters()
   sum_of_squares(regression.residuals(columns, multiples, usage))
     > before.fit.variance * (F64(freedom) + critical * critical)
+}
+
+// A small drift passes the fit checks even if it's significant, and over years it adds up. Returns
+// how far use would have fallen without the work, at the steepest rate that the baseline allows.
+fn decline_under_way(before: Baseline, after: [Observation]) -> F64 {
+  drift = before.quality.drift else panic("a sound baseline's drift is known")
+  if drift.per_year >= -drift.margin { return 0.0 }
+
+  // The model gives the level of use in the middle of the baseline's days.
+  middle = before.bills.sum(seen => days(seen) * middle_year(seen)) / F64(before.quality.days)
+  (drift.margin - drift.per_year)
+    * after.sum(seen => before.fit.model.predict(seen) * (middle_year(seen) - middle))
 }

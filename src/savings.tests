@@ -114,6 +114,7 @@ fn after_two_years(building: Building, from: Int, count: Int, share: F64, seed: 
 test "a slow decline that began before the work isn't its saving" {
   declining = Building { heating: 12.0, noise: 0.01, growth: -0.015 }
   expect after_two_years(declining, 800, 12, 1.0, 1)?.verdict() == :within_uncertainty
+  expect after_two_years(declining, 800, 12, 0.95, 1)?.verdict() == :established
 }
 
 type BasisPoints = Int where 0 <= it <= 400
@@ -180,6 +181,19 @@ test "a flat building gets the textbook's prediction interval" {
   // For the sum of m new values after n old ones, it's t * s * sqrt(m + m^2 / n).
   deviation = 100.0 * (12.0 / 11.0).sqrt()
   expect is_near(found.margin, 2.201 * deviation * (3.0 + 9.0 / 12.0).sqrt(), 0.1)
+}
+
+test "the margin covers a significant decline, from the middle of the baseline" {
+  // The bills change by `step` each, and are 2 over and under in a pattern that has no trend.
+  step = each(-3.0, -0.5, 3.0)
+  usages =
+    List.filled_by(12, at => 3000.0 + step * (F64(at) - 5.5) + [2.0, -2.0, -2.0, 2.0][at % 4])
+  before = baseline.learn(flat_bills(0, usages), :celsius)
+
+  // At 99% the step is uncertain by 0.58. The later bills are 14.5 and 15.5 steps from the middle.
+  uncertainty = 3.169 * (12.0 * 4.0 / 10.0 / 143.0).sqrt()
+  fall = if step == -3.0 { (3.0 + uncertainty) * (14.5 + 15.5) } else { 0.0 }
+  expect is_near(decline_under_way(before, flat_bills(600, [1.0, 1.0])), fall, 0.01)
 }
 
 test "errors that come in runs widen the interval" {

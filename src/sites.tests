@@ -111,6 +111,7 @@ fn agrees(a: F64, b: F64) -> Bool { is_near(a, b, 1e-6 * b.abs()) }
 test "every figure agrees with the plain version's" {
   (building, place) = each(
     (Building {}, Place.temperate),
+    (Building { growth: -0.015 }, Place.temperate),
     (Building { heating: 1.0 }, Place.temperate),
     (Building { heating: 12.0 }, Place.temperate),
     (Building { base: 0.0, heating: 12.0 }, Place.temperate),
@@ -119,7 +120,10 @@ test "every figure agrees with the plain version's" {
     (Building { cooling: 12.0, cools_above: 16.0 }, Place.tropical),
   )
   seed = u64(each(1..5))
-  (site, before, after) = irregular_site(Building { ..building, noise: 0.1 }, place, seed)
+
+  // A slow decline needs quiet bills to show.
+  noise = if building.growth < 0.0 { 0.01 } else { 0.1 }
+  (site, before, after) = irregular_site(Building { ..building, noise }, place, seed)
   confidence: Confidence = if seed % 2 == 0 { 95 } else { 80 }
   :compared(found) = assess(site, :celsius, confidence).finding else panic("the site is sound")
   wanted = plain.search(plain.rows(before, site.weather))
