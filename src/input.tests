@@ -42,6 +42,18 @@ test "a spreadsheet's export is read, with its own order, case and extra columns
     == [Bill { period: Period { first: 0, last: 1 }, usage: 7.0, line: 2 }]
 }
 
+test "no kind of space around a name makes it another name" {
+  space = each(" ", "\t", "\u{a0}", "\u{3000}")
+  var portfolio = with_bills("A,1970-01-01,1970-01-02,5\nA{space},1970-01-03,1970-01-04,5\n")
+  portfolio.add_renovations("site,first_day,last_day\n{space}A,1970-01-05,1970-01-05\n")
+  portfolio.add_temperatures("site{space},date,temperature\nA{space},1970-01-01,4\n", :celsius)
+  expect portfolio.sites.keys() == ["A"]
+
+  site = portfolio.sites.get("A") else panic("A has bills")
+  expect site.bills.size == 2 and site.renovations.size == 1 and site.weather.by_day.size == 1
+  expect bill_problem("{space},1970-01-01,1970-01-02,5") == "site: can't be blank, on line 2"
+}
+
 test "a file without its columns is refused, even if it has no rows" {
   var portfolio = Portfolio {}
   expect portfolio.add_bills("site,first_day,last_day\n") fails BadFile {
