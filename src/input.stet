@@ -1,6 +1,7 @@
 // Reads the three CSV files, and gathers their rows by site.
 import csv
 import time { Date }
+import unicode
 import ./bills { Bill, Period, Usage }
 import ./sites { Site }
 import ./weather { Scale }
@@ -10,7 +11,7 @@ pub data Portfolio { sites: Map<Text, Site> = Map() }
 
 pub data BadFile { message: Text }
 
-type SiteName = Text where not it.is_empty(), "can't be blank"
+type SiteName = Text where not unicode.trim(it).is_empty(), "can't be blank"
 
 data BillRow { site: SiteName, first_day: Date, last_day: Date, usage: F64 }
 data RenovationRow { site: SiteName, first_day: Date, last_day: Date }
@@ -24,7 +25,7 @@ TemperatureRow is csv.Csv
 fn each_row<Row: csv.Csv + Owned>(text: Str, add: fn(Row, Int) fails BadFile) {
   {
     var reader = csv.named_reader(text, ',')
-    reader.rename_columns(name => name.trim().lower_ascii())
+    reader.rename_columns(name => unicode.trim(name).lower_ascii())
     for name in csv.column_names<Row>() {
       if not reader.names.has(name) { fail BadFile { message: "there's no column named {name}" } }
     }
@@ -54,14 +55,14 @@ pub fn Portfolio.add_bills(edit self, text: Str) {
   each_row<BillRow>(text, (row, line) => {
     period = period_of(row.first_day, row.last_day, line)
     usage = Usage.of(row.usage) else fail bad_line(line, "usage: must be 0, or from 1e-9 to 1e15")
-    @sites.get_or_insert(row.site, Site {}).bills.push(Bill { period, usage, line })
+    @sites.get_or_insert(unicode.trim(row.site), Site {}).bills.push(Bill { period, usage, line })
   })
 }
 
 pub fn Portfolio.add_renovations(edit self, text: Str) {
   each_row<RenovationRow>(text, (row, line) => {
     period = period_of(row.first_day, row.last_day, line)
-    @sites.get_or_insert(row.site, Site {}).renovations.push(period)
+    @sites.get_or_insert(unicode.trim(row.site), Site {}).renovations.push(period)
   })
 }
 
@@ -72,7 +73,7 @@ pub fn Portfolio.add_temperatures(edit self, text: Str, scale: Scale) {
       line,
       "temperature: must be from {scale.coldest} to {scale.hottest} {scale.symbol}",
     )
-    edit site = @sites.get(row.site) else return
+    edit site = @sites.get(unicode.trim(row.site)) else return
     day = row.date.day_number()
     if site.weather.by_day.get_or_insert(day, temperature) != temperature {
       site.disputed_day = day
