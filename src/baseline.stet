@@ -52,12 +52,21 @@ pub type Baseline {
   pub readonly quality: Quality,
 }
   claim @bills.size >= 9
+  claim @fit.model.is_physical()
 
 // Why no model could be fitted at all.
 pub type Unfittable = too_few_bills | no_usage
 
 pub fn learn(bills: [Observation], scale: Scale) -> Baseline {
   claim if succeeds { identical(result.bills, bills) }
+
+  // The model is the one that the search found for all of these bills.
+  claim if succeeds {
+    any model.best_fit(searched, in_scale) returned found {
+      identical(searched, bills) and in_scale == scale and identical(found, result.fit)
+    }
+  }
+
   claim if succeeds {
     result.quality.days == bills.sum(seen => seen.bill.period.days())
       and (result.quality.months == 12) == every month in 1..=12 { has_month(bills, month) }
