@@ -1,11 +1,19 @@
 # Notes
 
 ## Open questions about the spec
+- **Should the margin cover a decline that isn't significant?** It doesn't, so such a decline often
+  passes for savings (README.md has figures). Covering every measured decline would stop most of
+  that, and would cost some real verdicts. In simulation, with one year of bills, false claims at a
+  10% decline fell from 98% to 37%, but a real 10% saving was established 79% of the time, not 99%.
+- **Should a rise be allowed for?** It isn't. If use was growing slowly, the savings are understated,
+  and a site where the work changed nothing can be told that its use rose.
+- **How many days are needed after the work?** Any one bill will do, even a weekend's. A minimum, such
+  as a whole year, would be safer, and would delay every verdict.
 - **Which fit checks?** SPEC.md names none. The program asks for about a year of bills, a small
   scatter and no drift. The limits are ours, and the owner should confirm them.
-- **Is one year of bills enough?** We accept it, as is usual in the trade. But twelve bills can't reveal
-  a slow decline, or errors that run on for months, and either can pass for savings. Asking for two
-  years would be safer, and would leave more sites without a verdict.
+- **Is one year of bills enough?** We accept it, as is usual in the trade. But twelve bills can miss
+  even a steep decline, or errors that run on for months, and either can pass for savings. Asking for
+  two years would be safer, and would leave more sites without a verdict.
 - **How much does an overlap reject?** We reject that site, since nothing says which bill is right,
   and still report the other sites. A bill with a day that has no temperature is treated alike.
 - **Is a bill's end date one of its days?** We say yes, so the columns are `first_day` and `last_day`.
@@ -36,6 +44,8 @@
 - Sites are reported in the order that the bills first name them. Names must match exactly, apart
   from spaces around them. Temperatures for unknown sites are ignored, though their rows must be valid.
 - Rows and columns may be in any order, column names in any case, and other columns are ignored.
+  No two columns may share a name, even ones that are ignored.
+- The temperatures' scale isn't guessed. The wrong one is noticed only if a reading is out of range.
 - Usage is 0, or from 1e-9 to 1e15, so a net export is refused. A temperature is from -90 to 60 °C
   (-130 to 140 °F), and is rounded to a hundredth of a degree.
 - A heating or cooling load needs at least 10 days past its balance point, in at least 3 bills. Its

@@ -39,13 +39,15 @@ are in Celsius unless you pass `--fahrenheit`. `--confidence 90` changes the lev
 
 The exit code is 0 if every site was assessed, whatever the verdicts. It's 1 if a site was rejected
 for overlapping bills or missing data, and the others are still reported. It's 2 for a bad option, a
-bad row, or a file or output that fails. A site takes about a tenth of a second.
+bad row, or a file or output that fails. A site with monthly bills takes 0.1 to 0.4 seconds, and
+one with years of daily bills takes a few.
 
 ## Method
 - **The model.** A day's use is a base load, plus heating for each degree below one temperature,
   plus cooling for each degree above another. It's fitted to the bills before the work, with and
   without each load, at every half degree (or every degree in Fahrenheit) that their weather spans.
-  The Bayesian information criterion chooses among the fits. Bills that touch the work are left out.
+  The Bayesian information criterion chooses among the fits. It uses the unbiased variance, which
+  asks a little more of each load. Bills that touch the work are left out.
   If every baseline day needed heating, the bills can't show where it stops. The report then gives
   the first balance point above the warmest day, and the base load is the use at that temperature. The
   same goes for cooling and the coldest day.
@@ -61,8 +63,15 @@ bad row, or a file or output that fails. A site takes about a tenth of a second.
 
 **The intervals are approximate.** In simulated sites that saved nothing and had a mild winter, 1 to
 4% got a false claim at 95% confidence, where 2.5% is intended. With twelve bills whose errors were
-correlated (0.5), 8% did. And the program sees only that use fell, not why. One year of bills can't
-reveal a slow decline, which then passes for savings, so give it two years if you have them.
+correlated (0.5), 8 to 10% did.
+
+**The program sees only that use fell, not why.** Before you rely on "savings established":
+- **Look at the drift.** A decline that isn't significant passes for savings. One year of bills
+  misses even a steep one, and two years often miss a slow one. Of simulated sites that saved nothing,
+  98% got a false claim with one year of bills that fell by 10% a year, and 56% with two years that
+  fell by 1.8% a year. More years help: with five, none did.
+- **Look at the days after the work.** There's no minimum, so a weekend or a holiday can pass for
+  savings. So can a bill that's too low because the meter wasn't read.
 
 ## What's proved
 These hold for any site, once its rows have been read, and whatever the Python answers.
@@ -73,8 +82,9 @@ These hold for any site, once its rows have been read, and whatever the Python a
   others. No bill is used twice, and the count of those left out is right.
 - Each of those bills carries the site's temperatures for exactly its own days, and its degree-days
   are added up from them a day at a time.
-- In the chosen model, each load grows as the weather gets harsher, and no day is both heated and
-  cooled.
+- The baseline's model is the one that the search chose for those earlier bills. Each of its loads
+  grows as the weather gets harsher, and no day is both heated and cooled. That it fits them best is
+  only tested.
 - Savings are estimated exactly when there are later bills and a baseline that passes the checks. Its
   count of days is right, and so is whether it covers every calendar month. Measuring its scatter and
   drift is only tested.
@@ -90,8 +100,8 @@ These hold for any site, once its rows have been read, and whatever the Python a
   (src/plain.tests), on irregular bills in three climates. It follows the same method, so it can't
   show that the method is right. For that, the verdicts are checked on 240 made-up sites whose savings
   are known.
-- **That the meter's unit changes neither the model nor the verdict,** that milder weather alone isn't
-  a saving, and that the base load is never negative.
+- **That the meter's unit changes neither the model nor the verdict,** that neither the weather alone
+  nor a significant decline is a saving, and that the base load is never negative.
 - **Reading the files,** printing each site under its own name, the rows below the headline, and the
   exit codes.
 

@@ -115,8 +115,8 @@ fn Search.fit(self, loads: [Candidate]) -> Fit? {
   Fit { model, variance }
 }
 
-// Lower is better. This is the Bayesian information criterion without its logarithm, so a load has
-// to explain enough to pay for its two parameters.
+// Lower is better. This is the Bayesian information criterion, with the unbiased variance and
+// without its logarithm, so a load has to explain enough to pay for its two parameters.
 fn Search.score(self, fit: Fit) -> F64 {
   count = F64(@usage.size)
   penalty = count.pow(F64(fit.model.parameters()) / count)
