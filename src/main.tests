@@ -136,3 +136,76 @@ test "a missing file, swapped files and bad options exit with 2" {
   )
   expect run_with(arguments) == 2 and printed() == "" and not Log.lines.is_empty()
 }
+
+// Each file in cases/ is a site that the owner sent. Its first line is the work's period. Each
+// other line is a bill, and then a colon and the temperatures of the bill's days.
+const cases = embed "cases/"
+
+// Runs the command on just these sites, and returns its report.
+fn report_on(names: [Str], options: Str = "") -> Text {
+  Fs.files["bills"] = concat(["site,first_day,last_day,usage\n"])
+  Fs.files["days"] = concat(["site,date,temperature\n"])
+  Fs.files["work"] = concat(["site,first_day,last_day\n"])
+  for name in names {
+    file = "{name.lower_ascii().replace(" ", "_")}.txt"
+    (_, bytes) = cases.first_where(case => case.0 == file) else panic("there's no such case")
+    text = bytes.utf8_lossy()
+    lines = text.lines()
+    add_row("work", "{name},{lines[0]}\n")
+    for line in lines[1..] {
+      (bill, some(temperatures)) = line.cut(':') else panic("a bill has temperatures")
+      add_row("bills", "{name},{bill}\n")
+      first = Date.parse(bill.cut(',').0) else panic("a bill begins with its first day")
+      for at, degrees in temperatures.words().list() {
+        add_row("days", "{name},{Date.from_day_number(first.day_number() + at)},{degrees}\n")
+      }
+    }
+  }
+
+  expect run_with("bills days work {options}") == 0 and Log.lines.is_empty()
+  printed()
+}
+
+test "a fortnight's holiday isn't a saving" {
+  expect report_on(["Office"]) == """
+    Office: no savings claimed, as the bills after the work cover under 84 days
+      Work              2025-11-20 to 2025-12-19, 1 bill left out
+      Baseline          2024-11-21 to 2025-11-19, 12 bills, 364 days
+      Model             base load with heating
+        base load       311 a day
+        heating         20.6 per degree-day below 15 °C
+      Fit               scatter 3.0%, drift -1.8% a year
+      After the work    2025-12-20 to 2026-01-02, 1 bill, 14 days
+      Without the work  7,548 (unreliable)
+      Actual use        3,352
+
+    """
+}
+
+test "a verdict needs 84 billed days after the work, and gaps don't count" {
+  expect report_on(["Short", "Enough"]) == """
+    Short: no savings claimed, as the bills after the work cover under 84 days
+      Work              2025-11-20 to 2025-12-19, 1 bill left out
+      Baseline          2024-11-21 to 2025-11-19, 12 bills, 364 days
+      Model             base load with heating
+        base load       311 a day
+        heating         20.6 per degree-day below 15 °C
+      Fit               scatter 3.0%, drift -1.8% a year
+      After the work    2025-12-20 to 2026-03-25, 3 bills, 83 days
+      Without the work  43,782 (unreliable)
+      Actual use        34,574
+
+    Enough: savings established
+      Work              2025-11-20 to 2025-12-19, 1 bill left out
+      Baseline          2024-11-21 to 2025-11-19, 12 bills, 364 days
+      Model             base load with heating
+        base load       311 a day
+        heating         20.6 per degree-day below 15 °C
+      Fit               scatter 3.0%, drift -1.8% a year
+      After the work    2025-12-20 to 2026-03-26, 3 bills, 84 days
+      Without the work  44,265 ± 2,114 at 95% confidence
+      Actual use        34,957
+      Reduction         9,308 (21.0%) ± 2,114 at 95% confidence
+
+    """
+}
