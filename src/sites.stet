@@ -183,6 +183,11 @@ pub fn assess(site: Site, scale: Scale, confidence: Confidence) -> Assessment {
     }
   }
 
+  // There's no verdict, and no figure for savings, on fewer than 84 billed days after the work.
+  claim if succeeds and result.finding is :compared(found) {
+    found.after.sum(seen => seen.bill.period.days()) >= 84
+  }
+
   // No day is billed twice.
   claim if succeeds {
     every day: Int { site.bills.count(bill => bill.period.covers(day)) <= 1 }
