@@ -7,8 +7,6 @@
   10% decline fell from 98% to 37%, but a real 10% saving was established 79% of the time, not 99%.
 - **Should a rise be allowed for?** It isn't. If use was growing slowly, the savings are understated,
   and a site where the work changed nothing can be told that its use rose.
-- **How many days are needed after the work?** Any one bill will do, even a weekend's. A minimum, such
-  as a whole year, would be safer, and would delay every verdict.
 - **Which fit checks?** SPEC.md names none. The program asks for about a year of bills, a small
   scatter and no drift. The limits are ours, and the owner should confirm them.
 - **Is one year of bills enough?** We accept it, as is usual in the trade. But twelve bills can miss
@@ -33,10 +31,13 @@
 6. A mild winter is no saving: bills are judged against the weather that they really had.
 7. A decline that the baseline shows to be significant is no saving, however slow it is.
 8. The meter's unit changes neither the chosen model nor the verdict.
+9. No savings are claimed on fewer than 84 billed days after the work.
 
 ## Other rules
 - A site whose baseline fails still shows its model and the use without the work, marked unreliable,
   but no reduction or interval. With under 9 bills, or no use, before the work, it gets no model.
+- A site with 1 to 83 billed days after the work shows the same rows, less the failed checks. Every
+  other reason to claim nothing comes first.
 - A site is rejected if it lacks bills or renovation dates, or if one day has two different
   temperatures. A bill that touches the work needs no temperatures.
 - Gaps between bills are allowed, and their days count on neither side. Savings are for the billed

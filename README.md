@@ -54,7 +54,8 @@ one with years of daily bills takes a few.
 - **The fit checks.** The baseline needs at least 9 bills, which cover at least 330 days and part of
   every calendar month. Its scatter, or CV(RMSE), may be at most 20%. It fails if use was already
   drifting by over 2% a year, and that drift is significant at 99%.
-- **The verdict.** Savings are established if the reduction is larger than its margin. The margin
+- **The verdict.** It needs at least 84 billed days after the work, and gaps between bills don't
+  count. Savings are established if the reduction is larger than its margin. The margin
   allows for noise in the later bills, uncertain slopes and balance points, a small number of bills,
   errors that run on from bill to bill, and the larger errors of larger bills. If the baseline
   doesn't show heating or cooling ever stop, the margin also covers what that load would have lost on
@@ -70,7 +71,7 @@ correlated (0.5), 8 to 10% did.
   misses even a steep one, and two years often miss a slow one. Of simulated sites that saved nothing,
   98% got a false claim with one year of bills that fell by 10% a year, and 56% with two years that
   fell by 1.8% a year. More years help: with five, none did.
-- **Look at the days after the work.** There's no minimum, so a weekend or a holiday can pass for
+- **Look at the days after the work.** A closure that fills enough of them can still pass for
   savings. So can a bill that's too low because the meter wasn't read.
 
 ## What's proved
@@ -85,9 +86,9 @@ These hold for any site, once its rows have been read, and whatever the Python a
 - The baseline's model is the one that the search chose for those earlier bills. Each of its loads
   grows as the weather gets harsher, and no day is both heated and cooled. That it fits them best is
   only tested.
-- Savings are estimated exactly when there are later bills and a baseline that passes the checks. Its
-  count of days is right, and so is whether it covers every calendar month. Measuring its scatter and
-  drift is only tested.
+- Savings are estimated exactly when the later bills cover at least 84 days and the baseline passes
+  the checks. Its count of days is right, and so is whether it covers every calendar month. Measuring
+  its scatter and drift is only tested.
 - The estimate that's passed to the report is the one made from the baseline and later bills that
   are passed with it, at the confidence level that was asked for. Its actual use is those bills' total,
   and its use without the work is the total of the model's predictions for them.

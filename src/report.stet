@@ -20,7 +20,7 @@ pub fn assessed(name: Str, assessment: Assessment, scale: Scale, confidence: Con
   match assessment.finding {
     :unfittable(_) => rows.push(["Baseline", assessment.bills_before.with_noun("bill", "bills")])
     :no_bills_after(before) => rows += baseline_rows(before, scale)
-    :failed_checks(before, after) =>
+    :failed_checks(before, after) | :too_few_days_after(before, after) =>
       rows += baseline_rows(before, scale) + unreliable_rows(before.fit.model, after)
     :compared(found) => {
       rows += baseline_rows(found.baseline, scale)
@@ -51,6 +51,8 @@ fn headline(finding: Finding) -> Str {
     :unfittable(:no_usage) => "no savings claimed, as nothing was used before the work"
     :failed_checks(_, _) => "no savings claimed, as the baseline fails its fit checks"
     :no_bills_after(_) => "no savings claimed, as there are no bills after the work"
+    :too_few_days_after(_, _) =>
+      "no savings claimed, as the bills after the work cover under 84 days"
     :compared(found) => match found.verdict {
       :established => "savings established"
       :within_uncertainty => "savings not established, as the change is within the uncertainty"

@@ -64,6 +64,17 @@ test "each other finding has its headline" {
     .starts_with("Hall: no savings claimed, as nothing was used")
 }
 
+test "every other reason to claim nothing comes before too few days after the work" {
+  expect report_on(Building {}, 0.5, after: 1)
+    .starts_with("Hall: no savings claimed, as the bills after the work cover under 84 days\n")
+  expect report_on(Building {}, 0.5, before: 9, after: 1)
+    .starts_with("Hall: no savings claimed, as the baseline fails")
+  expect report_on(Building {}, 0.5, before: 8, after: 1)
+    .starts_with("Hall: no savings claimed, as there are too few bills")
+  expect report_on(Building { base: 0.0 }, 0.5, after: 1)
+    .starts_with("Hall: no savings claimed, as nothing was used")
+}
+
 test "a site with no verdict still shows what's known about it" {
   expect report_on(Building {}, 0.5, before: 8).ends_with("  Baseline          8 bills\n")
   expect report_on(Building { heating: 12.0 }, 0.5, after: 0)

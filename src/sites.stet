@@ -6,6 +6,9 @@ import ./regression { Confidence }
 import ./savings { Estimate, Verdict }
 import ./weather { MissingDay, Observation, Scale, Weather }
 
+// Over less time than this, a holiday could pass for savings.
+const min_days_after = 84
+
 // All that the files say about a site. `disputed_day` is one that was given two temperatures.
 pub data Site {
   bills: List<Bill> = [],
@@ -33,6 +36,7 @@ pub type Finding =
   | unfittable(Unfittable)
   | failed_checks(Baseline, after: List<Observation>)
   | no_bills_after(Baseline)
+  | too_few_days_after(Baseline, after: List<Observation>)
   | compared(Comparison)
 
 pub data Assessment { work: Period, bills_before: Int, bills_during: Int, finding: Finding }
@@ -142,7 +146,7 @@ pub fn assess(site: Site, scale: Scale, confidence: Confidence) -> Assessment {
     match result.finding {
       :unfittable(_) => true
       :no_bills_after(learned) => site.is_all_before(learned.bills) and site.is_all_after([])
-      :failed_checks(learned, later) =>
+      :failed_checks(learned, later) | :too_few_days_after(learned, later) =>
         site.is_all_before(learned.bills) and site.is_all_after(later)
       :compared(found) =>
         site.is_all_before(found.baseline.bills) and site.is_all_after(found.after)
@@ -160,7 +164,8 @@ pub fn assess(site: Site, scale: Scale, confidence: Confidence) -> Assessment {
   claim if succeeds {
     match result.finding {
       :unfittable(reason) => baseline.learn failed reason
-      :no_bills_after(learned) | :failed_checks(learned, _) => was_learned(learned)
+      :no_bills_after(learned) | :failed_checks(learned, _) | :too_few_days_after(learned, _) =>
+        was_learned(learned)
       :compared(found) => was_learned(found.baseline) and was_estimated(found, confidence)
     }
   }
@@ -179,6 +184,9 @@ pub fn assess(site: Site, scale: Scale, confidence: Confidence) -> Assessment {
       }
       :failed_checks(learned, _) => not learned.quality.is_sound()
       :no_bills_after(learned) => learned.quality.is_sound()
+      :too_few_days_after(learned, later) => learned.quality.is_sound()
+        and later.size > 0
+        and later.sum(seen => seen.bill.period.days()) < 84
       :compared(found) => found.after.size > 0
     }
   }
@@ -236,6 +244,9 @@ fn find(
   learned = baseline.learn(before, scale) catch reason { return :unfittable(reason) }
   if not learned.quality.failed_checks().is_empty() { return :failed_checks(learned, after) }
   if after.is_empty() { return :no_bills_after(learned) }
+  if after.sum(seen => seen.bill.period.days()) < min_days_after {
+    return :too_few_days_after(learned, after)
+  }
 
   estimate = savings.estimate(learned, after, confidence)
   :compared(Comparison { baseline: learned, after, estimate, verdict: estimate.verdict() })
