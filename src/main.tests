@@ -209,3 +209,81 @@ test "a verdict needs 84 billed days after the work, and gaps don't count" {
 
     """
 }
+
+test "a decline that merely goes on isn't a saving" {
+  expect report_on(["Depot"]) == """
+    Depot: savings not established, as the change is within the uncertainty
+      Work              2025-06-01 to 2025-06-30, 1 bill left out
+      Baseline          2023-06-04 to 2025-05-31, 24 bills, 728 days
+      Model             base load with heating
+        base load       310 a day
+        heating         20.6 per degree-day below 15 °C
+      Fit               scatter 2.1%, drift -1.8% a year
+      After the work    2025-07-01 to 2026-07-01, 12 bills, 366 days
+      Without the work  153,274 ± 7,118 at 95% confidence
+      Actual use        149,209
+      Reduction         4,065 (2.7%) ± 7,118 at 95% confidence
+      Note              the margin includes 4,505 for a decline that began before the work
+
+    """
+}
+
+test "a decline is judged at 90%, whatever the confidence level" {
+  expect report_on(["Barely falling", "Falling"], "--confidence 80") == """
+    Barely falling: savings established
+      Work              2025-06-01 to 2025-06-30, 1 bill left out
+      Baseline          2024-05-31 to 2025-05-31, 12 bills, 366 days
+      Model             base load with heating
+        base load       308 a day
+        heating         18.7 per degree-day below 16.5 °C
+      Fit               scatter 2.7%, drift -5.9% a year
+      After the work    2025-07-01 to 2026-06-28, 12 bills, 363 days
+      Without the work  155,522 ± 2,434 at 80% confidence
+      Actual use        116,958
+      Reduction         38,564 (24.8%) ± 2,434 at 80% confidence
+
+    Falling: savings established
+      Work              2025-06-01 to 2025-06-30, 1 bill left out
+      Baseline          2024-06-01 to 2025-05-31, 12 bills, 365 days
+      Model             base load with heating
+        base load       308 a day
+        heating         18.2 per degree-day below 16 °C
+      Fit               scatter 2.8%, drift -6.7% a year
+      After the work    2025-07-01 to 2026-06-29, 12 bills, 364 days
+      Without the work  150,308 ± 14,628 at 80% confidence
+      Actual use        118,261
+      Reduction         32,047 (21.3%) ± 14,628 at 80% confidence
+      Note              the margin includes 10,953 for a decline that began before the work
+
+    """
+}
+
+test "a decline that's significant at 99% is noted too, and a rise isn't allowed for" {
+  expect report_on(["Archive", "Growing"]) == """
+    Archive: savings established
+      Work              2025-06-01 to 2025-06-30, 1 bill left out
+      Baseline          2023-06-03 to 2025-05-31, 24 bills, 729 days
+      Model             base load with heating
+        base load       305 a day
+        heating         20.1 per degree-day below 15.5 °C
+      Fit               scatter 1.2%, drift -1.7% a year
+      After the work    2025-07-01 to 2025-12-29, 6 bills, 182 days
+      Without the work  70,153 ± 4,025 at 95% confidence
+      Actual use        58,331
+      Reduction         11,822 (16.9%) ± 4,025 at 95% confidence
+      Note              the margin includes 2,402 for a decline that began before the work
+
+    Growing: savings not established, as use rose by more than the uncertainty
+      Work              2025-06-01 to 2025-06-30, 1 bill left out
+      Baseline          2023-06-03 to 2025-05-31, 24 bills, 729 days
+      Model             base load with heating
+        base load       294 a day
+        heating         19.9 per degree-day below 15.5 °C
+      Fit               scatter 1.1%, drift 1.5% a year
+      After the work    2025-07-01 to 2025-12-29, 6 bills, 182 days
+      Without the work  67,892 ± 1,291 at 95% confidence
+      Actual use        69,422
+      Reduction         -1,530 (-2.3%) ± 1,291 at 95% confidence
+
+    """
+}
