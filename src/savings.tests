@@ -259,3 +259,35 @@ test "another balance point is ruled out by the F test" {
   // One that no day is past explains nothing.
   expect rules_out(before, Balance { load: :heating, temperature: 0 }, 2.0)
 }
+
+type Years = Int where 1 <= it <= 3
+type Wobble = Int where 5 <= it <= 100
+type Pause = Int where 1 <= it <= 12
+type Months = Int where 3 <= it <= 12
+
+// In hundredths. With one to three years of bills, these are all significant at 90% and not at 99%.
+type StudentT = Int where 182 <= it <= 272
+
+test "a decline that noisy bills show at 90% is never a saving" (
+  years: Years,
+  wobble: Wobble,
+  t: StudentT,
+  pause: Pause,
+  months: Months,
+  confidence: Confidence,
+) {
+  // The baseline's bills are `wobble` over and under a straight line, in a pattern that has no
+  // trend. `error` is the textbook's standard error of that line's slope.
+  count = 12 * years
+  n = F64(count)
+  error = F64(wobble) * (n / (n - 2.0) / (n * (n * n - 1.0) / 12.0)).sqrt()
+  line = List.filled_by(count + pause + months, at => 3000.0 - F64(t) / 100.0 * error * F64(at))
+  bills = steady_bills(0, List.filled_by(line.size, at => {
+    noise = if at < count { wobble * [1, -1, -1, 1][at % 4] } else { 0 }
+    (1000, line[at] + F64(noise))
+  }))
+
+  before = baseline.learn(bills[..count], :celsius)
+  expect before.quality.failed_checks() == []
+  expect estimate(before, bills[count + pause..], confidence).verdict() == :within_uncertainty
+}
