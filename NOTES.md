@@ -1,10 +1,6 @@
 # Notes
 
 ## Open questions about the spec
-- **Should the margin cover a decline that isn't significant?** It doesn't, so such a decline often
-  passes for savings (README.md has figures). Covering every measured decline would stop most of
-  that, and would cost some real verdicts. In simulation, with one year of bills, false claims at a
-  10% decline fell from 98% to 37%, but a real 10% saving was established 79% of the time, not 99%.
 - **Should a rise be allowed for?** It isn't. If use was growing slowly, the savings are understated,
   and a site where the work changed nothing can be told that its use rose.
 - **Which fit checks?** SPEC.md names none. The program asks for about a year of bills, a small
@@ -29,7 +25,7 @@
 4. No savings are claimed for a site whose baseline fails the fit checks.
 5. Savings are established only if they're larger than the model's own uncertainty.
 6. A mild winter is no saving: bills are judged against the weather that they really had.
-7. A decline that the baseline shows to be significant is no saving, however slow it is.
+7. A decline that the baseline shows to be significant at 90% is no saving, however slow it is.
 8. The meter's unit changes neither the chosen model nor the verdict.
 9. No savings are claimed on fewer than 84 billed days after the work.
 
@@ -51,10 +47,14 @@
   (-130 to 140 °F), and is rounded to a hundredth of a degree.
 - A heating or cooling load needs at least 10 days past its balance point, in at least 3 bills. Its
   slope is positive, the base load isn't negative, and heating's balance point isn't above cooling's.
-- Fits whose scores are within a billionth of each other tie, and a base load under a billionth of the
-  mean use is zero.
+- Fits whose scores are within a billionth of each other tie. A base load under a billionth of the
+  mean use is zero, and so is a decline of under a billionth a year, which is only a rounding error.
 - The scatter is taken to be at least 0.1%, so even exact bills have a margin.
-- A significant decline widens the margin at the steep end of its 99% interval, counted from the middle
-  of the baseline's days. A rise doesn't widen it, and neither changes the use without the work.
+- A decline that's significant at 99% widens the margin at the steep end of that interval, and one
+  that's significant only at 90% at its measured rate, before rounding. Both tests are two-sided, and
+  `--confidence` changes neither. The fall is counted from the middle of the baseline's days. A weaker
+  decline or a rise doesn't widen the margin, and no drift changes the use without the work.
+- The note on a decline is the site's last row, and its amount has the margin's decimal places. It's
+  there even if that amount is 0, as for a meter that only heats and is judged on a summer.
 - A baseline also fails if its drift can't be told apart from the weather.
 - Intervals are two-sided, and the verdict is reached before the figures are rounded for printing.

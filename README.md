@@ -59,8 +59,9 @@ one with years of daily bills takes a few.
   allows for noise in the later bills, uncertain slopes and balance points, a small number of bills,
   errors that run on from bill to bill, and the larger errors of larger bills. If the baseline
   doesn't show heating or cooling ever stop, the margin also covers what that load would have lost on
-  later days that are milder than any of the baseline's. And if the baseline shows a significant
-  decline that's too slow to fail the checks, the margin covers its going on.
+  later days that are milder than any of the baseline's. And if the baseline passes the checks but
+  shows a decline that's significant at 90%, the margin covers its going on, and a note says how much
+  that adds.
 
 **The intervals are approximate.** In simulated sites that saved nothing and had a mild winter, 1 to
 4% got a false claim at 95% confidence, where 2.5% is intended. With twelve bills whose errors were

@@ -9,7 +9,18 @@ pub const max_scatter = 0.2
 pub const max_drift = 0.02
 
 // The change in use that the weather doesn't explain, as a share per year. `margin` is at 99%.
-pub data Drift { per_year: F64, margin: F64 }
+pub data Drift { per_year: F64, margin: F64, margin_at_90: F64 }
+
+// The yearly share by which use is taken to go on falling, or none if no decline is significant at
+// 90%. One that's significant at 99% is taken at the steep end of that interval.
+pub fn Drift.decline(self) -> F64? {
+  // With exact bills the margins are rounding errors too, so even one of those can be significant.
+  if @per_year > -model.negligible { return none }
+
+  if @per_year < -@margin { return @margin - @per_year }
+  if @per_year < -@margin_at_90 { return -@per_year }
+  none
+}
 
 pub data Quality {
   days: Int,
@@ -149,7 +160,11 @@ fn measure_drift(bills: [Observation], fitted: Model) -> Drift? {
   variance = noise_along(columns[0], regression.residuals(columns, multiples, usage)) / F64(freedom)
   drift_alone = List.filled_by(columns.size, at => if at == 0 { 1.0 } else { 0.0 })
   error = (variance * Regression.leverage(columns, drift_alone)).sqrt()
-  Drift { per_year: multiples[0], margin: regression.critical_value(99, freedom) * error }
+  Drift {
+    per_year: multiples[0],
+    margin: regression.critical_value(99, freedom) * error,
+    margin_at_90: regression.critical_value(90, freedom) * error,
+  }
 }
 
 // The errors' sum of squares, raised if the bills that weigh most in this column are the noisiest.

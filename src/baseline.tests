@@ -93,6 +93,16 @@ test "drift is the textbook's slope, and it's judged at 99%" {
   expect rising(sign * 29.2).failed_checks() == [:drift]
 }
 
+fn decline_at(per_year: F64) -> F64? {
+  Drift { per_year, margin: 0.5, margin_at_90: 0.25 }.decline()
+}
+
+test "a decline counts at its measured rate past 90%, and at its steepest past 99%" {
+  expect decline_at(-0.25) is none and decline_at(0.75) is none
+  expect decline_at(-0.375) == 0.375 and decline_at(-0.5) == 0.5
+  expect decline_at(-0.75) == 1.25
+}
+
 test "nine bills are enough for a model with both loads" {
   found = learn(Building { heating: 12.0, cooling: 7.0 }.observed(9), :celsius)
   expect found.fit.model.terms.size == 2 and found.quality.drift is not none
@@ -103,7 +113,7 @@ test "each limit is exact, and a NaN fails" {
     days: 330,
     months: 12,
     scatter: 0.2,
-    drift: Drift { per_year: -0.02, margin: 0.0 },
+    drift: Drift { per_year: -0.02, margin: 0.0, margin_at_90: 0.0 },
   }
 
   expect edge.failed_checks() == []
@@ -111,9 +121,16 @@ test "each limit is exact, and a NaN fails" {
   expect Quality { ..edge, months: 11 }.failed_checks() == [:months]
   expect Quality { ..edge, scatter: each(0.2001, F64.infinity() * 0.0) }.failed_checks()
     == [:scatter]
-  expect Quality { ..edge, drift: Drift { per_year: -0.021, margin: 0.02 } }.failed_checks()
-    == [:drift]
-  expect Quality { ..edge, drift: Drift { per_year: -0.021, margin: 0.03 } }.failed_checks() == []
+  expect Quality {
+    ..edge,
+    drift: Drift { per_year: -0.021, margin: 0.02, margin_at_90: 0.0 },
+  }.failed_checks() == [:drift]
+
+  expect Quality {
+    ..edge,
+    drift: Drift { per_year: -0.021, margin: 0.03, margin_at_90: 0.0 },
+  }.failed_checks() == []
+
   expect Quality { ..edge, drift: none }.failed_checks() == [:drift]
 }
 

@@ -16,7 +16,7 @@ const min_scatter = 0.001
 
 // Figures that differ by less than this share are taken to be equal. Rounding errors are far
 // smaller, but they change with the meter's unit, so they mustn't decide anything.
-const negligible = 1e-9
+pub const negligible = 1e-9
 
 pub data Term { balance: Balance, per_degree_day: F64 }
 pub data Model { base_per_day: F64, terms: List<Term> }

@@ -132,8 +132,8 @@ pub fn Plain.scatter(self) -> F64 {
   (@variance() * @rows.sum(row => row.days()) / n).sqrt() / (@rows.sum(row => row.usage) / n)
 }
 
-// Returns the drift per year, and its margin.
-pub fn Plain.drift(self) -> (F64, F64) {
+// Returns the drift per year, and its margin at this level.
+pub fn Plain.drift(self, level: regression.Confidence) -> (F64, F64) {
   center = @rows.sum(row => row.middle) / F64(@rows.size)
   trend = @rows.map(row => @daily(row) * (row.middle - center) / 365.25)
   columns = [copy trend] + design(@rows, @knees)
@@ -146,7 +146,7 @@ pub fn Plain.drift(self) -> (F64, F64) {
   spread = solve(@rows, columns, [1.0] + List.filled(columns.size - 1, 0.0))[0]
   freedom = @freedom() - 1
   error = (noise / F64(freedom) * spread).sqrt()
-  (line.multiples[0], regression.critical_value(99, freedom) * error)
+  (line.multiples[0], regression.critical_value(level, freedom) * error)
 }
 
 pub fn Plain.expected(self, later: [Row]) -> F64 { later.sum(row => row.days() * @daily(row)) }
@@ -181,15 +181,17 @@ pub fn Plain.margin(self, later: [Row], confidence: regression.Confidence) -> F6
   t = regression.critical_value(confidence, @freedom())
   t * (@variance() * (days.sum() + parameters) * (1.0 + run) / (1.0 - run) * size).sqrt()
     + @unseen(later, t)
-    + @decline(later)
+    + (@decline(later) else 0.0)
 }
 
-fn Plain.decline(self, later: [Row]) -> F64 {
-  (per_year, margin) = @drift()
-  if per_year + margin >= 0.0 { return 0.0 }
+pub fn Plain.decline(self, later: [Row]) -> F64? {
+  (per_year, at_90) = @drift(90)
+  (_, at_99) = @drift(99)
+  if per_year + at_90 >= 0.0 { return none }
+  slope = if per_year + at_99 < 0.0 { per_year - at_99 } else { per_year }
   center =
     dot(@rows.map(row => row.days()), @rows.map(row => row.middle)) / @rows.sum(row => row.days())
-  later.sum(row => row.days() * @daily(row) * (margin - per_year) * (row.middle - center) / 365.25)
+  later.sum(row => row.days() * @daily(row) * slope * (center - row.middle) / 365.25)
 }
 
 fn Plain.unseen(self, later: [Row], t: F64) -> F64 {

@@ -29,6 +29,7 @@ pub fn assessed(name: Str, assessment: Assessment, scale: Scale, confidence: Con
     }
   }
 
+  rows += notes(assessment.finding).map(note => ["Note", note])
   section(name, headline(assessment.finding), rows)
 }
 
@@ -124,8 +125,7 @@ fn unreliable_rows(fitted: Model, after: [Observation]) -> List<Row> {
 }
 
 fn estimate_rows(estimate: Estimate, confidence: Confidence) -> List<Row> {
-  // All get the same places, and enough of them to show the margin.
-  places = places_for(estimate.margin, digits: 2)
+  places = places_of(estimate)
 
   // The reduction is taken after rounding, so that the printed figures add up.
   reduction = estimate.expected.round_to(places) - estimate.actual.round_to(places)
@@ -141,6 +141,16 @@ fn estimate_rows(estimate: Estimate, confidence: Confidence) -> List<Row> {
     ["Actual use", fixed(estimate.actual, places)],
     ["Reduction", "{fixed(reduction, places)}{share} {margin}"],
   ]
+}
+
+// All of an estimate's figures get the same places, and enough of them to show the margin.
+fn places_of(estimate: Estimate) -> Int { places_for(estimate.margin, digits: 2) }
+
+fn notes(finding: Finding) -> List<Text> {
+  :compared(found) = finding else return []
+  decline = found.estimate.decline else return []
+  amount = fixed(decline, places_of(found.estimate))
+  ["the margin includes {amount} for a decline that began before the work"]
 }
 
 fn coverage(bills: [Observation]) -> Text {

@@ -91,6 +91,37 @@ test "the drift is printed with its sign" {
   expect report_on(Building { growth: -0.1 }, 0.5).contains("drift -10.5% a year")
 }
 
+test "a decline's note has the margin's places" {
+  (base, margin, amount) = each((0.1, "0.49", "0.23"), (3.0, "15", "7"))
+  text = report_on(Building { base, growth: -0.015 }, 0.8)
+  expect text.contains("± {margin} at") and text.contains("the margin includes {amount} for")
+}
+
+test "a decline is noted even if it adds nothing, as for heating in a hot summer" {
+  var weather = climate(1)
+  for day in 900..1000 { weather.by_day[day] = 2500 }
+  gas = Building { base: 0.0, heating: 12.0, growth: -0.015 }
+  site = Site {
+    bills: gas.bills(weather, 0, 24) + gas.bills(weather, 900, 3),
+    weather,
+    renovations: [Period { first: 800, last: 800 }],
+  }
+
+  expect assessed("Hall", sites.assess(site, :celsius, 95), :celsius, 95)
+    .ends_with("the margin includes 0 for a decline that began before the work\n")
+}
+
+test "rounding errors aren't noted as a decline, in any unit" {
+  unit = each(1.0, 3.0, 0.0341, 29.3, 1e6)
+  building = Building {
+    base: 100.0 * unit,
+    heating: each(0.0, 12.0) * unit,
+    cooling: each(0.0, 7.0) * unit,
+  }
+
+  expect not report_on(building, 0.8).contains("decline")
+}
+
 test "drift and scatter are named when they fail" {
   expect report_on(Building { growth: -0.2 }, 0.5)
     .contains("use was already changing by over 2.0% a year")

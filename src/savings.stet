@@ -5,7 +5,8 @@ import ./regression { Confidence, Regression }
 import ./weather { Balance, Observation }
 
 // `expected` is the probable use without the work, and it's uncertain by `margin` either way.
-pub data Estimate { expected: F64, actual: F64, margin: F64 }
+// `decline` is the part of the margin that covers a decline, if the baseline shows one.
+pub data Estimate { expected: F64, actual: F64, margin: F64, decline: F64? = none }
 
 pub fn Estimate.saved(self) -> F64 { @expected - @actual }
 
@@ -34,12 +35,14 @@ pub fn estimate(before: Baseline, after: [Observation], confidence: Confidence) 
   variance = before.fit.variance * (after.sum(seen => days(seen)) + leverage(before, after))
     * persistence(before) * heaviness(before, after)
 
+  decline = decline_under_way(before, after)
   Estimate {
     expected: fitted.predict_total(after),
     actual: model.total_usage(after),
     margin: critical * variance.sqrt()
       + milder_than_seen(before, after, critical)
-      + decline_under_way(before, after),
+      + (decline else 0.0),
+    decline,
   }
 }
 
@@ -131,14 +134,13 @@ fn rules_out(before: Baseline, balance: Balance, critical: F64) -> Bool {
     > before.fit.variance * (F64(freedom) + critical * critical)
 }
 
-// A small drift passes the fit checks even if it's significant, and over years it adds up. Returns
-// how far use would have fallen without the work, at the steepest rate that the baseline allows.
-fn decline_under_way(before: Baseline, after: [Observation]) -> F64 {
+// A drift passes the fit checks unless it's both steep and significant at 99%, and over years it
+// adds up. Returns how far use would have fallen without the work, if the baseline shows a decline.
+fn decline_under_way(before: Baseline, after: [Observation]) -> F64? {
   drift = before.quality.drift else panic("a sound baseline's drift is known")
-  if drift.per_year >= -drift.margin { return 0.0 }
+  rate = try drift.decline()
 
   // The model gives the level of use in the middle of the baseline's days.
   middle = before.bills.sum(seen => days(seen) * middle_year(seen)) / F64(before.quality.days)
-  (drift.margin - drift.per_year)
-    * after.sum(seen => before.fit.model.predict(seen) * (middle_year(seen) - middle))
+  rate * after.sum(seen => before.fit.model.predict(seen) * (middle_year(seen) - middle))
 }

@@ -185,15 +185,21 @@ test "a flat building gets the textbook's prediction interval" {
 
 test "the margin covers a significant decline, from the middle of the baseline" {
   // The bills change by `step` each, and are 2 over and under in a pattern that has no trend.
-  step = each(-3.0, -0.5, 3.0)
+  step = each(-3.0, -0.5, -0.34, -0.33, 0.5, 3.0)
   usages =
     List.filled_by(12, at => 3000.0 + step * (F64(at) - 5.5) + [2.0, -2.0, -2.0, 2.0][at % 4])
   before = baseline.learn(flat_bills(0, usages), :celsius)
 
-  // At 99% the step is uncertain by 0.58. The later bills are 14.5 and 15.5 steps from the middle.
+  // The step is uncertain by 0.58 at 99%, and by 0.332 at 90%. The later bills are 14.5 and 15.5
+  // steps from the middle.
   uncertainty = 3.169 * (12.0 * 4.0 / 10.0 / 143.0).sqrt()
-  fall = if step == -3.0 { (3.0 + uncertainty) * (14.5 + 15.5) } else { 0.0 }
-  expect is_near(decline_under_way(before, flat_bills(600, [1.0, 1.0])), fall, 0.01)
+  covered = if step == -3.0 { 3.0 + uncertainty } else { -step }
+  found = decline_under_way(before, flat_bills(600, [1.0, 1.0]))
+  if step < -0.332 {
+    expect found is some(fall) and is_near(fall, covered * (14.5 + 15.5), 0.01)
+  } else {
+    expect found is none
+  }
 }
 
 test "errors that come in runs widen the interval" {

@@ -112,6 +112,7 @@ test "every figure agrees with the plain version's" {
   (building, place) = each(
     (Building {}, Place.temperate),
     (Building { growth: -0.015 }, Place.temperate),
+    (Building { heating: 12.0, growth: -0.006 }, Place.temperate),
     (Building { heating: 1.0 }, Place.temperate),
     (Building { heating: 12.0 }, Place.temperate),
     (Building { base: 0.0, heating: 12.0 }, Place.temperate),
@@ -136,16 +137,21 @@ test "every figure agrees with the plain version's" {
   }
 
   quality = found.baseline.quality
-  (per_year, margin) = wanted.drift()
+  (per_year, margin) = wanted.drift(99)
   expect agrees(quality.scatter, wanted.scatter())
   expect quality.drift is some(drift)
     and agrees(drift.per_year, per_year)
     and agrees(drift.margin, margin)
+    and agrees(drift.margin_at_90, wanted.drift(90).1)
 
   later = plain.rows(after, site.weather)
   expect agrees(found.estimate.expected, wanted.expected(later))
   expect agrees(found.estimate.actual, after.sum(bill => bill.usage))
   expect agrees(found.estimate.margin, wanted.margin(later, confidence))
+  match wanted.decline(later) {
+    some(fall) => expect found.estimate.decline is some(decline) and agrees(decline, fall)
+    none => expect found.estimate.decline is none
+  }
 }
 
 test "the meter's unit changes no check and no verdict" {
