@@ -287,3 +287,34 @@ test "a decline that's significant at 99% is noted too, and a rise isn't allowed
 
     """
 }
+
+test "a balance point is noted as uncertain if under 10 days show its load stop" {
+  expect report_on(["Nine", "Ten"]) == """
+    Nine: savings established
+      Work              2025-06-01 to 2025-06-30, 1 bill left out
+      Baseline          2024-06-02 to 2025-05-31, 12 bills, 364 days
+      Model             base load with heating
+        base load       383 a day
+        heating         41.4 per degree-day below 11 °C
+      Fit               scatter 3.5%, drift -9.5% a year
+      After the work    2025-07-01 to 2025-12-27, 6 bills, 180 days
+      Without the work  126,295 ± 20,854 at 95% confidence
+      Actual use        102,635
+      Reduction         23,660 (18.7%) ± 20,854 at 95% confidence
+      Note              the bills hardly show heating stop, so its balance point and the base load are uncertain
+      Note              the margin includes 10,378 for a decline that began before the work
+
+    Ten: savings established
+      Work              2025-06-01 to 2025-06-30, 1 bill left out
+      Baseline          2024-06-02 to 2025-05-31, 12 bills, 364 days
+      Model             base load with heating
+        base load       352 a day
+        heating         38.7 per degree-day below 12 °C
+      Fit               scatter 2.3%, drift 0.9% a year
+      After the work    2025-07-01 to 2025-12-28, 6 bills, 181 days
+      Without the work  125,908 ± 4,454 at 95% confidence
+      Actual use        106,590
+      Reduction         19,318 (15.3%) ± 4,454 at 95% confidence
+
+    """
+}
