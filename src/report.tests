@@ -1,11 +1,16 @@
 import ./bills { Bill, Overlap, Period }
 import ./buildings { Building, climate }
 import ./sites { Site }
-import ./weather { MissingDay }
+import ./weather { Load, MissingDay, Weather }
 
 // The work is in the thirteenth bill after day 0, and use then falls to `share`.
-fn report_on(building: Building, share: F64, before: Int = 12, after: Int = 6) -> Text {
-  weather = climate(1)
+fn report_on(
+  building: Building,
+  share: F64,
+  before: Int = 12,
+  after: Int = 6,
+  weather: Weather = climate(1),
+) -> Text {
   site = Site {
     bills: building.bills(weather, 0, before)
       + building.bills(weather, 366, 1)
@@ -213,4 +218,38 @@ test "a site with no renovation, and an unknown drift, are explained" {
   expect reason(:no_renovation) == "it has bills, but no renovation dates"
   expect complaint(:drift, Quality { days: 365, months: 12, scatter: 0.1, drift: none })
     == "a drift over time can't be told from the weather"
+}
+
+type IdleDays = Int where 0 <= it <= 20
+type Outcome = failed_checks | no_bills_after | too_few_days_after | compared
+
+test "any model is noted as uncertain exactly when under 10 baseline days show its load stop" (
+  load: Load,
+  idle: IdleDays,
+  is_right_at_balance: Bool,
+  outcome: Outcome,
+  seed: u64,
+) {
+  // Every tropical day needs the load, apart from those that are set to `mild`.
+  beyond = if is_right_at_balance { 0 } else { 300 }
+  (building, mild) = match load {
+    :heating => (Building { heating: 12.0, heats_below: 45.0 }, 4500 + beyond)
+    :cooling => (Building { cooling: 12.0, cools_above: 11.0 }, 1100 - beyond)
+  }
+
+  var weather = climate(seed, place: :tropical)
+  for at in 0..idle { weather.by_day[13 * at] = mild }
+  for day in 366..420 { weather.by_day[day] = mild }  // These aren't the baseline's.
+  (before, after) = match outcome {
+    :failed_checks => (9, 6)
+    :no_bills_after => (12, 0)
+    :too_few_days_after => (12, 1)
+    :compared => (12, 6)
+  }
+
+  text = report_on(building, 0.8, before, after, weather)
+  expect text.count("  Note") == if idle < 10 { 1 } else { 0 }
+  expect (idle < 10) == text.ends_with(
+    "the bills hardly show {load.name} stop, so its balance point and the base load are uncertain\n"
+  )
 }
