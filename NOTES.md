@@ -54,6 +54,9 @@
   that's significant only at 90% at its measured rate, before rounding. Both tests are two-sided, and
   `--confidence` changes neither. The fall is counted from the middle of the baseline's days. A weaker
   decline or a rise doesn't widen the margin, and no drift changes the use without the work.
+- The note on an uncertain balance point comes with any headline that has a model, after every row but
+  the note on a decline, and changes no figure or verdict. A day right at the balance point is one
+  without the load.
 - The note on a decline is the site's last row, and its amount has the margin's decimal places. It's
   there even if that amount is 0, as for a meter that only heats and is judged on a summer.
 - A baseline also fails if its drift can't be told apart from the weather.

@@ -50,7 +50,8 @@ one with years of daily bills takes a few.
   asks a little more of each load. Bills that touch the work are left out.
   If every baseline day needed heating, the bills can't show where it stops. The report then gives
   the first balance point above the warmest day, and the base load is the use at that temperature. The
-  same goes for cooling and the coldest day.
+  same goes for cooling and the coldest day. If fewer than 10 of the baseline's billed days did
+  without a load, a note says that its balance point and the base load are uncertain.
 - **The fit checks.** The baseline needs at least 9 bills, which cover at least 330 days and part of
   every calendar month. Its scatter, or CV(RMSE), may be at most 20%. It fails if use was already
   drifting by over 2% a year, and that drift is significant at 99%.

@@ -2,11 +2,14 @@
 import time { Date, DayNumber }
 import ./model { Fit, Model, days, sum_of_squares, weighted }
 import ./regression { Regression }
-import ./weather { Observation, Scale }
+import ./weather { Balance, Observation, Scale }
 
 pub const min_days = 330
 pub const max_scatter = 0.2
 pub const max_drift = 0.02
+
+// Fewer days than this without a load hardly show where it stops.
+const min_idle_days = 10
 
 // The change in use that the weather doesn't explain, as a share per year. `margin` is at 99%.
 pub data Drift { per_year: F64, margin: F64, margin_at_90: F64 }
@@ -64,6 +67,10 @@ pub type Baseline {
 }
   claim @bills.size >= 9
   claim @fit.model.is_physical()
+
+pub fn Baseline.hardly_shows_stop(self, balance: Balance) -> Bool {
+  @quality.days - @bills.sum(seen => seen.active_days(balance)) < min_idle_days
+}
 
 // Why no model could be fitted at all.
 pub type Unfittable = too_few_bills | no_usage

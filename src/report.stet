@@ -147,9 +147,25 @@ fn estimate_rows(estimate: Estimate, confidence: Confidence) -> List<Row> {
 fn places_of(estimate: Estimate) -> Int { places_for(estimate.margin, digits: 2) }
 
 fn notes(finding: Finding) -> List<Text> {
-  :compared(found) = finding else return []
-  decline = found.estimate.decline else return []
-  amount = fixed(decline, places_of(found.estimate))
+  match finding {
+    :unfittable(_) => []
+    :no_bills_after(before) | :failed_checks(before, _) | :too_few_days_after(before, _) =>
+      balance_notes(before)
+    :compared(found) => balance_notes(found.baseline) + decline_notes(found.estimate)
+  }
+}
+
+fn balance_notes(before: Baseline) -> List<Text> {
+  before.fit.model.terms
+    .filter(term => before.hardly_shows_stop(term.balance))
+    .map(
+      term => "the bills hardly show {term.balance.load.name} stop, so its balance point and the base load are uncertain"
+    )
+}
+
+fn decline_notes(estimate: Estimate) -> List<Text> {
+  decline = estimate.decline else return []
+  amount = fixed(decline, places_of(estimate))
   ["the margin includes {amount} for a decline that began before the work"]
 }
 
