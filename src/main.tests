@@ -318,3 +318,23 @@ test "a balance point is noted as uncertain if under 10 days show its load stop"
 
     """
 }
+
+test "a drift that can't be measured is printed as unknown" {
+  expect report_on(["Kiosk"]) == """
+    Kiosk: no savings claimed, as the baseline fails its fit checks
+      Work              2025-07-20 to 2025-07-30, 0 bills left out
+      Baseline          2025-07-01 to 2025-07-10, 10 bills, 10 days
+      Model             base load with cooling
+        base load       250 a day
+        cooling         100 per degree-day above 12.5 °C
+      Fit               scatter 0.1%, drift unknown
+      Failed check      the bills cover 10 days, and 330 are needed
+      Failed check      the bills cover 1 of the 12 calendar months
+      Failed check      a drift over time can't be told from the weather
+      After the work    2025-07-31 to 2025-07-31, 1 bill, 1 day
+      Without the work  500 (unreliable)
+      Actual use        201
+      Note              the bills hardly show cooling stop, so its balance point and the base load are uncertain
+
+    """
+}
