@@ -1,22 +1,7 @@
 # Notes
 
 ## Open questions about the spec
-- **Should a rise be allowed for?** It isn't. If use was growing slowly, the savings are understated,
-  and a site where the work changed nothing can be told that its use rose.
-- **Which fit checks?** SPEC.md names none. The program asks for about a year of bills, a small
-  scatter and no drift. The limits are ours, and the owner should confirm them.
-- **Is one year of bills enough?** We accept it, as is usual in the trade. But twelve bills can miss
-  even a steep decline, or errors that run on for months, and either can pass for savings. Asking for
-  two years would be safer, and would leave more sites without a verdict.
-- **How much does an overlap reject?** We reject that site, since nothing says which bill is right,
-  and still report the other sites. A bill with a day that has no temperature is treated alike.
-- **Is a bill's end date one of its days?** We say yes, so the columns are `first_day` and `last_day`.
-  An export that repeats the reading date on two bills is rejected as overlapping.
-- **What if a site was renovated several times?** We judge it all as one piece of work, from the
-  earliest first day to the latest last day.
-- **Which balance point, when the bills can't tell?** If every baseline day needed heating, or every
-  one cooling, many fit equally well. We report the one nearest to the baseline's weather, though the
-  real one may be further out, and widen the margin for later days that are milder still.
+None.
 
 ## Rules that must always hold
 1. Bills from after the work never influence the baseline, and nor do bills from during it.
@@ -34,8 +19,11 @@
   but no reduction or interval. With under 9 bills, or no use, before the work, it gets no model.
 - A site with 1 to 83 billed days after the work shows the same rows, less the failed checks. Every
   other reason to claim nothing comes first.
-- A site is rejected if it lacks bills or renovation dates, or if one day has two different
-  temperatures. A bill that touches the work needs no temperatures.
+- An overlap rejects only its own site. A bill's last day is one of its days, so an export that repeats
+  the reading date on two bills is rejected as overlapping.
+- A site is also rejected if it lacks bills or renovation dates, or if a billed day has no temperature,
+  or any day has two different ones. A bill that touches the work needs no temperatures.
+- Several renovations count as one piece of work, from the earliest first day to the latest last day.
 - Gaps between bills are allowed, and their days count on neither side. Savings are for the billed
   days, and aren't scaled to a year.
 - Sites are reported in the order that the bills first name them. Names must match exactly, apart
@@ -47,8 +35,10 @@
   (-130 to 140 °F), and is rounded to a hundredth of a degree.
 - A heating or cooling load needs at least 10 days past its balance point, in at least 3 bills. Its
   slope is positive, the base load isn't negative, and heating's balance point isn't above cooling's.
-- Fits whose scores are within a billionth of each other tie. A base load under a billionth of the
-  mean use is zero, and so is a decline of under a billionth a year, which is only a rounding error.
+- Fits whose scores are within a billionth of each other tie. Of tied balance points, the one nearest
+  to the baseline's weather is reported, though the real one may be further out.
+- A base load under a billionth of the mean use is zero. So is a decline of under a billionth a year,
+  which is only a rounding error.
 - The scatter is taken to be at least 0.1%, so even exact bills have a margin.
 - A decline that's significant at 99% widens the margin at the steep end of that interval, and one
   that's significant only at 90% at its measured rate, before rounding. Both tests are two-sided, and

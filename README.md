@@ -34,6 +34,9 @@ first and its last day.**
 | Temperatures | `site,date,temperature`, which is the day's outdoor mean |
 | Renovations | `site,first_day,last_day` |
 
+A file that's cut off inside its last number can't be told from a whole one, so check that an export
+is complete.
+
 A site is one meter, in any unit, so give a building's gas and electricity a name each. Temperatures
 are in Celsius unless you pass `--fahrenheit`. `--confidence 90` changes the level from 95%.
 
@@ -52,9 +55,9 @@ one with years of daily bills takes a few.
   the first balance point above the warmest day, and the base load is the use at that temperature. The
   same goes for cooling and the coldest day. If fewer than 10 of the baseline's billed days did
   without a load, a note says that its balance point and the base load are uncertain.
-- **The fit checks.** The baseline needs at least 9 bills, which cover at least 330 days and part of
-  every calendar month. Its scatter, or CV(RMSE), may be at most 20%. It fails if use was already
-  drifting by over 2% a year, and that drift is significant at 99%.
+- **The fit checks.** One year is enough for a baseline. It needs at least 9 bills, which cover at
+  least 330 days and part of every calendar month. Its scatter, or CV(RMSE), may be at most 20%. It
+  fails if use was already drifting by over 2% a year, and that drift is significant at 99%.
 - **The verdict.** It needs at least 84 billed days after the work, and gaps between bills don't
   count. Savings are established if the reduction is larger than its margin. The margin
   allows for noise in the later bills, uncertain slopes and balance points, a small number of bills,
@@ -75,6 +78,9 @@ correlated (0.5), 8 to 10% did.
   fell by 1.8% a year. More years help: with five, none did.
 - **Look at the days after the work.** A closure that fills enough of them can still pass for
   savings. So can a bill that's too low because the meter wasn't read.
+
+**"Use rose" doesn't blame the work.** A rise that was already under way isn't allowed for, and it
+also makes real savings look smaller.
 
 ## What's proved
 These hold for any site, once its rows have been read, and whatever the Python answers.
