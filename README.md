@@ -59,25 +59,37 @@ one with years of daily bills takes a few.
   least 330 days and part of every calendar month. Its scatter, or CV(RMSE), may be at most 20%. It
   fails if use was already drifting by over 2% a year, and that drift is significant at 99%.
 - **The verdict.** It needs at least 84 billed days after the work, and gaps between bills don't
-  count. Savings are established if the reduction is larger than its margin. The margin
-  allows for noise in the later bills, uncertain slopes and balance points, a small number of bills,
-  errors that run on from bill to bill, and the larger errors of larger bills. If the baseline
-  doesn't show heating or cooling ever stop, the margin also covers what that load would have lost on
-  later days that are milder than any of the baseline's. And if the baseline passes the checks but
-  shows a decline that's significant at 90%, the margin covers its going on, and a note says how much
-  that adds.
+  count. Savings are established if the reduction is larger than its margin. The margin allows for
+  noise in the later bills, uncertain slopes and balance points, a small number of bills, errors that
+  run on from bill to bill, and the larger errors of larger bills. If the baseline doesn't show heating
+  or cooling ever stop, the margin also covers what that load would have lost on later days that are
+  milder than any of the baseline's. And if the baseline passes the checks but shows a decline that's
+  significant at 90%, the margin covers its going on, and a note says how much that adds.
 
-**The intervals are approximate.** In simulated sites that saved nothing and had a mild winter, 1 to
-4% got a false claim at 95% confidence, where 2.5% is intended. With twelve bills whose errors were
-correlated (0.5), 8 to 10% did.
+## Limits
+Each figure below is from 300 sites made by demo/made_up.py, with a mild winter after the work. Unless
+it says otherwise, they have heating, a year of monthly bills on each side of the work and 4% noise
+in each bill, and the work saved nothing.
+
+**The intervals are approximate.** With no load, one or both, 0 to 2% of sites got a false claim at 95%
+confidence, where 2.5% is intended. With errors that were correlated (0.5), 4 to 8% did.
 
 **The program sees only that use fell, not why.** Before you rely on "savings established":
-- **Look at the drift.** A decline that isn't significant passes for savings. One year of bills
-  misses even a steep one, and two years often miss a slow one. Of simulated sites that saved nothing,
-  98% got a false claim with one year of bills that fell by 10% a year, and 56% with two years that
-  fell by 1.8% a year. More years help: with five, none did.
-- **Look at the days after the work.** A closure that fills enough of them can still pass for
-  savings. So can a bill that's too low because the meter wasn't read.
+- **Look at the drift.** A decline that isn't significant at 90% still passes for savings. One year of
+  bills often misses even a steep one, and two years often miss a slow one. This many sites got a false
+  claim:
+
+  | Bills before the work | Decline | With 2% noise | With 4% noise |
+  |-|-|-|-|
+  | One year | 10% a year | 58% | 77% |
+  | Two years | 1.8% a year | 32% | 22% |
+  | Five years | 1.8% a year | none | 4% |
+
+  Covering every measured decline would cost too many real verdicts. A real saving of 10% is
+  established at 95% of sites, and it would then be at 78%.
+- **Look at the days after the work.** The 84 days only dilute a holiday. With a fortnight's closure
+  that cut use by 55%, 53% of sites got a false claim on three later bills, and 18% on twelve. A bill
+  that's too low because the meter wasn't read can pass for savings too.
 
 **"Use rose" doesn't blame the work.** A rise that was already under way isn't allowed for, and it
 also makes real savings look smaller.
@@ -95,8 +107,8 @@ These hold for any site, once its rows have been read, and whatever the Python a
   grows as the weather gets harsher, and no day is both heated and cooled. That it fits them best is
   only tested.
 - Savings are estimated exactly when the later bills cover at least 84 days and the baseline passes
-  the checks. Its count of days is right, and so is whether it covers every calendar month. Measuring
-  its scatter and drift is only tested.
+  the checks. The baseline's count of days is right, and so is whether it covers every calendar month.
+  Measuring its scatter and drift is only tested.
 - The estimate that's passed to the report is the one made from the baseline and later bills that
   are passed with it, at the confidence level that was asked for. Its actual use is those bills' total,
   and its use without the work is the total of the model's predictions for them.
@@ -110,9 +122,9 @@ These hold for any site, once its rows have been read, and whatever the Python a
   show that the method is right. For that, the verdicts are checked on 240 made-up sites whose savings
   are known.
 - **That the meter's unit changes neither the model nor the verdict,** that neither the weather alone
-  nor a significant decline is a saving, and that the base load is never negative.
-- **Reading the files,** printing each site under its own name, the rows below the headline, and the
-  exit codes.
+  nor a decline that's significant at 90% is a saving, and that the base load is never negative.
+- **Reading the files,** printing each site under its own name, the rows below the headline, which
+  include the notes, and the exit codes.
 
 Nothing is proved about the Python, not even that it keeps nothing between calls. A test checks that
 changing the later bills leaves the baseline identical. Each of Python's answers is checked at run
