@@ -212,6 +212,10 @@ pub fn assess(site: Site, scale: Scale, confidence: Confidence) -> Assessment {
 
   if site.bills.is_empty() { fail Rejection.no_bills }
   ledger = Ledger(site.bills) catch overlap { fail Rejection.overlap(overlap) }
+
+  // This is quicker to prove once here than for each finding.
+  prove every day: Int { site.bills.count(bill => bill.period.covers(day)) <= 1 }
+
   work = whole_work(site.renovations) else fail Rejection.no_renovation
   if site.disputed_day is some(day) { fail Rejection.disputed_temperature(day) }
 
