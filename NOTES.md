@@ -4,25 +4,33 @@
 None.
 
 ## Rules that must always hold
-1. Bills from after the work never influence the baseline, and nor do bills from during it.
-2. Every bill before or after the work is used once, with the weather of exactly the days that it covers.
+1. Bills and activity levels from during or after the work never influence the baseline.
+2. Every bill before the work is used once, and every bill after it is either used once or set aside.
+   Each has the weather and the activity of exactly the days that it covers.
 3. No day is billed twice: overlapping bills are rejected.
 4. No savings are claimed for a site whose baseline fails the fit checks.
 5. Savings are established only if they're larger than the model's own uncertainty.
 6. A mild winter is no saving: bills are judged against the weather that they really had.
 7. A decline that the baseline shows to be significant at 90% is no saving, however slow it is.
-8. The meter's unit changes neither the chosen model nor the verdict.
-9. No savings are claimed on fewer than 84 billed days after the work.
+8. The meter's unit changes neither the chosen model nor the verdict, and nor does the levels' unit.
+9. No savings are claimed on fewer than 84 billed days after the work. Bills set aside don't count.
+10. A fall in use that activity explains is no saving, and no verdict rests on a bill that's set aside.
+11. A site with no activity rows gets the same report with `--activity` as without it.
 
 ## Other rules
 - A site whose baseline fails still shows its model and the use without the work, marked unreliable,
-  but no reduction or interval. With under 9 bills, or no use, before the work, it gets no model.
+  but no reduction or interval. With under 9 bills (10 if activity varied), or no use, before the
+  work, it gets no model.
 - A site with 1 to 83 billed days after the work shows the same rows, less the failed checks. Every
-  other reason to claim nothing comes first.
+  other reason to claim nothing comes first, apart from unusual activity.
 - An overlap rejects only its own site. A bill's last day is one of its days, so an export that repeats
   the reading date on two bills is rejected as overlapping.
 - A site is also rejected if it lacks bills or renovation dates, or if a billed day has no temperature,
   or any day has two different ones. A bill that touches the work needs no temperatures.
+- Activity rows that overlap reject their site even if they agree, or share no billed day. A bill that
+  touches the work needs no levels, and one that's set aside still needs its temperatures.
+- A site that only the activity file names is rejected for having no bills, whatever else is wrong with
+  its rows. Such sites come last, in that file's order.
 - Several renovations count as one piece of work, from the earliest first day to the latest last day.
 - Gaps between bills are allowed, and their days count on neither side. Savings are for the billed
   days, and aren't scaled to a year.
@@ -39,6 +47,10 @@ None.
   to the baseline's weather is reported, though the real one may be further out.
 - A base load under a billionth of the mean use is zero. So is a decline of under a billionth a year,
   which is only a rounding error.
+- An activity load that accounts for under a billionth of the baseline's use is zero.
+- A level that misses a limit by under a billionth of the baseline's highest level is at that limit, so
+  rounding decides neither whether activity is steady nor whether a bill is kept.
+- If every baseline level is 0, activity is steady, and a later bill with any activity is set aside.
 - The scatter is taken to be at least 0.1%, so even exact bills have a margin.
 - A decline that's significant at 99% widens the margin at the steep end of that interval, and one
   that's significant only at 90% at its measured rate, before rounding. Both tests are two-sided, and
