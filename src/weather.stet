@@ -1,5 +1,6 @@
 // A site's daily temperatures, and the pairing of each bill with its own days.
 import time { DayNumber }
+import ./activity { Level }
 import ./bills { Bill }
 
 // Hundredths of a degree, so that sums of degree-days are exact. The range covers both scales.
@@ -10,9 +11,23 @@ pub data Weather { by_day: Map<Int, Temperature> = Map() }
 
 pub data MissingDay { bill: Bill, day: DayNumber }
 
-// A bill, with a temperature for each of its days.
-pub type Observation { pub readonly bill: Bill, pub readonly temperatures: List<Temperature> }
+// A bill, with a temperature for each of its days, and a level for each if its site has any.
+pub type Observation {
+  pub readonly bill: Bill,
+  pub readonly temperatures: List<Temperature>,
+  pub readonly levels: List<Level> = [],
+}
   claim @temperatures.size == @bill.period.days()
+
+pub fn Observation.with_levels(self, take levels: List<Level>) -> Observation {
+  Observation { ..self, levels }
+}
+
+// This is to an activity load what degree-days are to heating.
+pub fn Observation.level_days(self) -> F64 { @levels.sum(level => F64(level)) }
+
+// The mean over the bill's days. At a site with no levels it's always 0, so activity is steady.
+pub fn Observation.level(self) -> F64 { @level_days() / F64(@bill.period.days()) }
 
 // Says that the temperatures are those of the bill's own days, all of them and no others.
 pub spec fn Weather.matches(self, seen: Observation) -> Bool {

@@ -1,0 +1,55 @@
+// How busy a site was on each day, and the pairing of each bill with its own days' levels.
+import ./bills { Bill, Period, Usage }
+import ./weather { MissingDay, Observation }
+
+// In any unit, such as rooms let or tonnes a day. It has usage's limits, for the same reason.
+pub type Level = Usage
+
+// A run of days that each had this level. `line` is where it is in its file, for messages.
+pub data Spell { period: Period, level: Level, line: Int }
+
+pub data Overlap { earlier: Spell, later: Spell }
+
+// One site's spells, in order of date.
+pub type Calendar { pub readonly spells: List<Spell> }
+  // No day has two levels.
+  claim every j in 0..@spells.size {
+    every i in 0..j { @spells[i].period.last < @spells[j].period.first }
+  }
+
+// Takes the spells in any order, and fails with the overlap that begins first.
+pub fn Calendar.new(spells: [Spell]) -> Calendar {
+  sorted = spells.sorted_by(spell => spell.period.first)
+  for at in 1..sorted.size {
+    if sorted[at].period.first <= sorted[at - 1].period.last {
+      fail Overlap { earlier: sorted[at - 1], later: sorted[at] }
+    }
+  }
+
+  Calendar { spells: sorted }
+}
+
+// A spell may run to the year 9999, so it's searched for, and never spread out into its days.
+fn Calendar.level_on(self, day: Int) -> Level? {
+  spell = try @spells.get(@spells.partition_point(one => one.period.last < day))
+  if spell.period.first <= day { spell.level } else { none }
+}
+
+// A missing day is never skipped or guessed.
+fn Calendar.levels(self, bill: Bill) -> List<Level> {
+  var levels = List<Level>()
+  for day in bill.period.first..bill.period.last + 1 {
+    levels.push(@level_on(day) else fail MissingDay { bill, day })
+  }
+
+  levels
+}
+
+// Gives each bill its days' levels, unless the site has none at all.
+pub fn Calendar.observe_all(self, bills: [Observation]) -> List<Observation> {
+  if @spells.is_empty() { return bills }
+
+  var observations = List<Observation>()
+  for seen in bills { observations.push(seen.with_levels(@levels(seen.bill))) }
+  observations
+}

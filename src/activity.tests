@@ -1,0 +1,51 @@
+import time { DayNumber }
+import ./buildings { climate }
+
+fn spell(first: DayNumber, last: DayNumber, level: Level = 1.0) -> Spell {
+  Spell { period: Period { first, last }, level, line: 0 }
+}
+
+fn observed(spells: [Spell], first: DayNumber, last: DayNumber) -> Observation {
+  bill = Bill { period: Period { first, last }, usage: 1.0, line: 0 }
+  Calendar(spells).observe_all([climate(1).observe(bill)])[0]
+}
+
+test "a bill's level is the mean over its own days" {
+  seen = observed([spell(5, 2_000_000, 8.0), spell(-9, 2, 2.0), spell(3, 4, 0.0)], 2, 6)
+  expect seen.levels == [2.0, 0.0, 0.0, 8.0, 8.0]
+  expect seen.level_days() == 18.0 and seen.level() == 3.6
+}
+
+test "the first day with no level is named, unless the site has no levels at all" {
+  expect observed([spell(0, 2), spell(5, 6)], 0, 9) fails MissingDay { day: 3, .. }
+  expect observed([], 0, 9).levels.is_empty()
+}
+
+test "the earliest overlap is named, even if its levels agree" {
+  expect Calendar([spell(50, 59), spell(55, 56), spell(9, 19), spell(0, 9)]) fails Overlap {
+    earlier: spell(0, 9),
+    later: spell(9, 19),
+  }
+}
+
+type Small = Int where 0 <= it <= 20
+
+test "a day gets the level of the one row that covers it" (rows: List<(Small, Small)>, day: Small) {
+  spells = rows.map(((first, extra)) => spell(first, first + extra / 4, F64(extra)))
+  for shared in 0..30 {
+    if spells.count(one => one.period.first <= shared <= one.period.last) > 1 {
+      _ = Calendar(spells) catch overlap {
+        expect overlap.later.period.first == shared
+        return
+      }
+
+      panic("the overlap was missed")
+    }
+  }
+
+  match spells.first_where(one => one.period.first <= day <= one.period.last) {
+    some(own) => expect observed(spells, day, day).level() == own.level
+    none if spells.is_empty() => expect observed(spells, day, day).level() == 0.0
+    none => expect observed(spells, day, day) fails MissingDay { .. }
+  }
+}
