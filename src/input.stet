@@ -1,7 +1,8 @@
-// Reads the three CSV files, and gathers their rows by site.
+// Reads the CSV files, and gathers their rows by site.
 import csv
 import time { Date }
 import unicode
+import ./activity { Level, Spell }
 import ./bills { Bill, Period, Usage }
 import ./sites { Site }
 import ./weather { Scale }
@@ -16,10 +17,12 @@ type SiteName = Text where not unicode.trim(it).is_empty(), "can't be blank"
 data BillRow { site: SiteName, first_day: Date, last_day: Date, usage: F64 }
 data RenovationRow { site: SiteName, first_day: Date, last_day: Date }
 data TemperatureRow { site: SiteName, date: Date, temperature: F64 }
+data ActivityRow { site: SiteName, first_day: Date, last_day: Date, level: F64 }
 
 BillRow is csv.Csv
 RenovationRow is csv.Csv
 TemperatureRow is csv.Csv
+ActivityRow is csv.Csv
 
 // Calls `add` with each row and its line number.
 fn each_row<Row: csv.Csv + Owned>(text: Str, add: fn(Row, Int) fails BadFile) {
@@ -66,7 +69,7 @@ pub fn Portfolio.add_renovations(edit self, text: Str) {
   })
 }
 
-// Call this last, since it keeps temperatures only for the sites that are known by then.
+// Call this after the bills, since it keeps temperatures only for the sites that are known by then.
 pub fn Portfolio.add_temperatures(edit self, text: Str, scale: Scale) {
   each_row<TemperatureRow>(text, (row, line) => {
     temperature = scale.temperature(row.temperature) else fail bad_line(
@@ -78,5 +81,14 @@ pub fn Portfolio.add_temperatures(edit self, text: Str, scale: Scale) {
     if site.weather.by_day.get_or_insert(day, temperature) != temperature {
       site.disputed_day = day
     }
+  })
+}
+
+pub fn Portfolio.add_activity(edit self, text: Str) {
+  each_row<ActivityRow>(text, (row, line) => {
+    period = period_of(row.first_day, row.last_day, line)
+    level = Level.of(row.level) else fail bad_line(line, "level: must be 0, or from 1e-9 to 1e15")
+    edit site = @sites.get_or_insert(unicode.trim(row.site), Site {})
+    site.activity.push(Spell { period, level, line })
   })
 }

@@ -47,6 +47,7 @@ test "no kind of space around a name makes it another name" {
   var portfolio = with_bills("A,1970-01-01,1970-01-02,5\nA{space},1970-01-03,1970-01-04,5\n")
   portfolio.add_renovations("site,first_day,last_day\n{space}A,1970-01-05,1970-01-05\n")
   portfolio.add_temperatures("site{space},date,temperature\nA{space},1970-01-01,4\n", :celsius)
+  portfolio.add_activity("site,first_day,last_day,level\nA{space},1970-01-01,1970-01-04,1\n")
   expect portfolio.sites.keys() == ["A"]
 
   site = portfolio.sites.get("A") else panic("A has bills")
@@ -148,4 +149,22 @@ test "every row reaches its own site, even one that repeats another" (
     expect (site.disputed_day is not none)
       == own.any(a => own.any(b => a.day == b.day and a.amount != b.amount))
   }
+}
+
+fn activity_problem(rows: Str) -> Text {
+  var portfolio = Portfolio {}
+  portfolio.add_activity("site,first_day,last_day,level\n{rows}") catch e { return e.message }
+  "accepted"
+}
+
+test activity_problem {
+  "A,1970-01-01,9999-12-31,0"       => "accepted"
+  "A,1970-01-01,1970-01-01,1e-9"    => "accepted"
+  "A,1970-01-01,1970-01-01,1e15"    => "accepted"
+  "A,1970-01-01,1970-01-01,0.99e-9" => "level: must be 0, or from 1e-9 to 1e15, on line 2"
+  "A,1970-01-01,1970-01-01,1.01e15" => "level: must be 0, or from 1e-9 to 1e15, on line 2"
+  "A,1970-01-01,1970-01-01,NaN"     => "level: must be 0, or from 1e-9 to 1e15, on line 2"
+  "A,1970-01-01,1970-01-01,"        => "level: is empty, but must be a number, on line 2"
+  "A,1970-01-02,1970-01-01,1"       => "last_day: is before first_day, on line 2"
+  " ,1970-01-01,1970-01-01,1"       => "site: can't be blank, on line 2"
 }

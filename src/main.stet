@@ -1,4 +1,5 @@
-// energy-savings BILLS TEMPERATURES RENOVATIONS [--fahrenheit] [--confidence PERCENT]
+// energy-savings BILLS TEMPERATURES RENOVATIONS
+//   [--activity FILE] [--fahrenheit] [--confidence PERCENT]
 //
 // Exits with 0 if every site was assessed, whatever the verdicts, and with 1 if some site's data
 // was rejected. It exits with 2, and reports on no site, if a file can't be read or has a bad row.
@@ -16,6 +17,7 @@ data Options {
   bills: cli.File,              // CSV with site, first_day, last_day and usage
   temperatures: cli.File,       // CSV with site, date and temperature, which is the day's mean
   renovations: cli.File,        // CSV with site, first_day and last_day
+  activity: cli.File?,          // CSV with site, first_day, last_day and level: how busy it was
   fahrenheit: Bool,             // the temperatures are in Fahrenheit, and not Celsius
   confidence: Confidence = 95,  // the intervals' confidence level
 }
@@ -24,6 +26,7 @@ Options is cli.Cli {
   bills as "BILLS",
   temperatures as "TEMPERATURES",
   renovations as "RENOVATIONS",
+  activity as "--activity FILE",
   confidence as "--confidence PERCENT"
 }
 
@@ -51,6 +54,7 @@ fn run(options: Options) -> Int {
   load(options.bills, text => portfolio.add_bills(text))
   load(options.renovations, text => portfolio.add_renovations(text))
   load(options.temperatures, text => portfolio.add_temperatures(text, scale))
+  if options.activity is some(file) { load(file, text => portfolio.add_activity(text)) }
   if portfolio.sites.is_empty() {
     fail Failure { message: "{options.bills}: there are no bills" }
   }

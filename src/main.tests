@@ -121,6 +121,24 @@ test "a bad row stops the run before anything is reported" {
   expect Log.lines == ["bills: usage: must be 0, or from 1e-9 to 1e15, on line 50"]
 }
 
+test "a bad level stops the run before anything is reported" {
+  add_row("levels", "site,first_day,last_day,level\n")
+  add_row("levels", "Kiln,2024-01-01,2024-01-31,60\nKiln,2024-02-01,2024-02-29,-80\n")
+  expect run_with("bills days work --activity levels") == 2 and printed() == ""
+  expect Log.lines == ["levels: level: must be 0, or from 1e-9 to 1e15, on line 3"]
+}
+
+test "a misspelled site in the activity file is rejected last, and changes no other report" {
+  expect run_with("bills days work") == 0
+  usual = printed()
+
+  Stdout.out.clear()
+  add_row("levels", "site,first_day,last_day,level\nHal,1970-01-01,1975-01-01,1\n")
+  expect run_with("bills days work --activity levels") == 1
+  expect printed()
+    == "{usual}\nHal: rejected\n  Reason            it has activity levels, but no bills\n"
+}
+
 test "files with no rows are an error" {
   Fs.files["empty"] = concat(["site,first_day,last_day,usage\n"])
   expect run_with("empty days empty") == 2 and Log.lines == ["empty: there are no bills"]
@@ -131,6 +149,8 @@ test "a missing file, swapped files and bad options exit with 2" {
     "bills days nothing",
     "days bills work",
     "bills days",
+    "bills days work --activity nothing",
+    "bills days work --activity bills",
     "bills days work --confidence 100",
     "bills days work --confidence 49",
   )

@@ -69,6 +69,9 @@ fn reason(rejection: Rejection) -> Text {
     :overlap(pair) => "the bills on lines {pair.earlier.line} ({pair.earlier.period}) and {pair.later.line} ({pair.later.period}) overlap"
     :missing_temperature(gap) => "{Date.from_day_number(gap.day)} has no temperature, and the bill on line {gap.bill.line} covers it"
     :disputed_temperature(day) => "{Date.from_day_number(day)} has two different temperatures"
+    :only_activity => "it has activity levels, but no bills"
+    :activity_overlap(pair) => "the activity rows on lines {pair.earlier.line} ({pair.earlier.period}) and {pair.later.line} ({pair.later.period}) overlap"
+    :missing_level(gap) => "{Date.from_day_number(gap.day)} has no activity level, and the bill on line {gap.bill.line} covers it"
   }
 }
 

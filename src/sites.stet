@@ -1,5 +1,6 @@
 // Takes one site from its bills, weather and renovation dates to a finding.
 import time { DayNumber }
+import ./activity { Calendar, Spell }
 import ./baseline { Baseline, Unfittable }
 import ./bills { Bill, Ledger, Overlap, Period }
 import ./regression { Confidence }
@@ -15,6 +16,7 @@ pub data Site {
   weather: Weather = Weather {},
   renovations: List<Period> = [],
   disputed_day: DayNumber? = none,
+  activity: List<Spell> = [],
 }
 
 // A fault in a site's data, which has to be mended before the site can be assessed.
@@ -24,6 +26,9 @@ pub type Rejection =
   | overlap(Overlap)
   | missing_temperature(MissingDay)
   | disputed_temperature(DayNumber)
+  | only_activity
+  | activity_overlap(activity.Overlap)
+  | missing_level(MissingDay)
 
 pub data Comparison {
   baseline: Baseline,
@@ -105,16 +110,26 @@ spec fn Site.is_all_after(self, observations: [Observation]) -> Bool {
     }
 }
 
+// Says that the day is billed before or after the work.
+spec fn Site.is_needed(self, gap: MissingDay) -> Bool {
+  @bills.has(gap.bill)
+    and (@is_before_work(gap.bill) or @is_after_work(gap.bill))
+    and gap.bill.period.covers(gap.day)
+}
+
 spec fn Site.has_fault(self, reason: Rejection) -> Bool {
   match reason {
     :no_bills => @bills.is_empty()
     :no_renovation => @renovations.is_empty()
     :overlap(pair) => @bills.count(bill => bill.period.covers(pair.later.period.first)) >= 2
-    :missing_temperature(gap) => @bills.has(gap.bill)
-      and (@is_before_work(gap.bill) or @is_after_work(gap.bill))
-      and gap.bill.period.covers(gap.day)
-      and not @weather.by_day.has(gap.day)
+    :missing_temperature(gap) => @is_needed(gap) and not @weather.by_day.has(gap.day)
     :disputed_temperature(day) => @disputed_day == day
+    :only_activity => @bills.is_empty() and @renovations.is_empty()
+    :activity_overlap(pair) =>
+      @activity.count(spell => spell.period.covers(pair.later.period.first)) >= 2
+    :missing_level(gap) => @is_needed(gap)
+      and not @activity.is_empty()
+      and every spell in @activity { not spell.period.covers(gap.day) }
   }
 }
 
@@ -210,6 +225,7 @@ pub fn assess(site: Site, scale: Scale, confidence: Confidence) -> Assessment {
           and found.estimate.expected - found.estimate.actual > found.estimate.margin)
   }
 
+  if site.bills.is_empty() and site.renovations.is_empty() { fail Rejection.only_activity }
   if site.bills.is_empty() { fail Rejection.no_bills }
   ledger = Ledger(site.bills) catch overlap { fail Rejection.overlap(overlap) }
 
@@ -219,13 +235,7 @@ pub fn assess(site: Site, scale: Scale, confidence: Confidence) -> Assessment {
   work = whole_work(site.renovations) else fail Rejection.no_renovation
   if site.disputed_day is some(day) { fail Rejection.disputed_temperature(day) }
 
-  before = site.weather.observe_all(ledger.before(work)) catch e {
-    fail Rejection.missing_temperature(e)
-  }
-
-  after = site.weather.observe_all(ledger.after(work)) catch e {
-    fail Rejection.missing_temperature(e)
-  }
+  (before, after) = site.observe(ledger.before(work), ledger.after(work))
 
   // Several claims rest on these, and stating them once keeps their proofs quick.
   prove site.is_all_before(before)
@@ -236,6 +246,18 @@ pub fn assess(site: Site, scale: Scale, confidence: Confidence) -> Assessment {
     bills_before: before.size,
     bills_during: ledger.bills.size - before.size - after.size,
     finding: find(before, after, scale, confidence),
+  }
+}
+
+// Gives these bills their days' temperatures and levels. Any fault in the temperatures comes first.
+fn Site.observe(self, before: [Bill], after: [Bill]) -> (List<Observation>, List<Observation>) {
+  (earlier, later) = (@weather.observe_all(before), @weather.observe_all(after)) catch gap {
+    fail Rejection.missing_temperature(gap)
+  }
+
+  calendar = Calendar(@activity) catch overlap { fail Rejection.activity_overlap(overlap) }
+  (calendar.observe_all(earlier), calendar.observe_all(later)) catch gap {
+    fail Rejection.missing_level(gap)
   }
 }
 

@@ -85,6 +85,31 @@ test "incomplete or disputed data is rejected" {
   expect assess(Site { ..office(), disputed_day: 7 }, :celsius, 95) fails :disputed_temperature(7)
 }
 
+fn spell(first: DayNumber, last: DayNumber, level: F64 = 1.0) -> Spell {
+  Spell { period: Period { first, last }, level, line: 0 }
+}
+
+test "a level may be missing only for a day that isn't compared" {
+  var site = Site { ..office(), activity: [spell(440, 805), spell(0, 365)] }
+  expect comparison(site).estimate == comparison(office()).estimate
+
+  site.activity[0] = spell(440, 804)
+  expect assess(site, :celsius, 95) fails :missing_level(MissingDay { day: 805, .. })
+  site.activity[1] = spell(1, 365)
+  expect assess(site, :celsius, 95) fails :missing_level(MissingDay { day: 0, .. })
+}
+
+test "an overlap in activity comes before a missing level, and after every other fault" {
+  var site = Site { ..office(), activity: [spell(5000, 5001), spell(5001, 5002)] }
+  expect assess(site, :celsius, 95) fails :activity_overlap(_)
+  expect assess(Site { ..site, bills: [] }, :celsius, 95) fails :no_bills
+  expect assess(Site { ..site, renovations: [] }, :celsius, 95) fails :no_renovation
+  expect assess(Site { activity: site.activity }, :celsius, 95) fails :only_activity
+
+  _ = site.weather.by_day.swap_remove(805)
+  expect assess(site, :celsius, 95) fails :missing_temperature(_)
+}
+
 // Bills of very different lengths, with a gap, and the later weather is 2 °C warmer or colder.
 // Returns the site, and its bills before and after the work.
 fn irregular_site(building: Building, place: Place, seed: u64) -> (Site, List<Bill>, List<Bill>) {
