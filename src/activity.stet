@@ -1,6 +1,10 @@
 // How busy a site was on each day, and the pairing of each bill with its own days' levels.
 import ./bills { Bill, Period, Usage }
+import ./model { negligible }
 import ./weather { MissingDay, Observation }
+
+// Levels that differ by no more than this share of the highest say nothing about an activity load.
+const steady_share = 0.001
 
 // In any unit, such as rooms let or tonnes a day. It has usage's limits, for the same reason.
 pub type Level = Usage
@@ -53,3 +57,21 @@ pub fn Calendar.observe_all(self, bills: [Observation]) -> List<Observation> {
   for seen in bills { observations.push(seen.with_levels(@levels(seen.bill))) }
   observations
 }
+
+// The lowest and the highest of some bills' levels.
+pub data Spread { lowest: F64, highest: F64 }
+
+pub fn spread(bills: [Observation]) -> Spread {
+  require not bills.is_empty()
+
+  levels = bills.map(seen => seen.level())
+  Spread {
+    lowest: levels.min() else panic("there are bills"),
+    highest: levels.max() else panic("there are bills"),
+  }
+}
+
+// A little is added, so that a level that's exactly at a limit is within it in every unit.
+fn Spread.allowance(self, share: F64) -> F64 { (share + negligible) * @highest }
+
+pub fn Spread.is_steady(self) -> Bool { @highest - @lowest <= @allowance(steady_share) }

@@ -1,5 +1,6 @@
 // The model of a site before the work, and the checks that say whether it can be relied on.
 import time { Date, DayNumber }
+import ./activity
 import ./model { Fit, Model, days, sum_of_squares, weighted }
 import ./regression { Regression }
 import ./weather { Balance, Observation, Scale }
@@ -90,12 +91,15 @@ pub fn learn(bills: [Observation], scale: Scale) -> Baseline {
       and (result.quality.months == 12) == every month in 1..=12 { has_month(bills, month) }
   }
 
-  claim if fails Unfittable.too_few_bills { bills.size < 9 }
+  claim if fails Unfittable.too_few_bills {
+    bills.size < 9 or bills.size < 10 and not activity.spread(bills).is_steady()
+  }
+
   claim if fails Unfittable.no_usage {
     every seen in bills { seen.bill.usage == 0.0 }
   }
 
-  if bills.size < model.min_bills { fail Unfittable.too_few_bills }
+  if not model.has_enough_bills(bills) { fail Unfittable.too_few_bills }
   if bills.all(seen => seen.bill.usage == 0.0) { fail Unfittable.no_usage }
 
   fit = model.best_fit(bills, scale)
@@ -160,6 +164,8 @@ fn measure_drift(bills: [Observation], fitted: Model) -> Drift? {
   for term in fitted.terms {
     columns.push(weighted(bills, seen => seen.degree_days(term.balance)))
   }
+
+  if fitted.per_level is not none { columns.push(weighted(bills, seen => seen.level_days())) }
 
   usage = weighted(bills, seen => seen.bill.usage)
   multiples = try Regression.fit(columns, usage)

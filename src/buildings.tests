@@ -2,6 +2,7 @@
 // program's arithmetic.
 import math { tau }
 import random
+import ./activity { Calendar, Spell }
 import ./bills { Bill, Period }
 import ./weather { Observation, Weather }
 
@@ -26,6 +27,17 @@ pub fn climate(seed: u64, mild_from: Int = 9999, place: Place = :temperate) -> W
   weather
 }
 
+// A new level every 25 days, from 20 to 100 of this unit.
+pub fn orders(seed: u64, unit: F64 = 1.0) -> List<Spell> {
+  var rng = random.new(seed +% 99), spells = List<Spell>()
+  for first in 0..1200 by 25 {
+    level = F64(20 + rng.below(81)) * unit
+    spells.push(Spell { period: Period { first, last: first + 24 }, level, line: 0 })
+  }
+
+  spells
+}
+
 // `noise` is the largest share by which a bill may be off, and `growth` is a share per year.
 pub data Building {
   base: F64 = 100.0,
@@ -35,6 +47,8 @@ pub data Building {
   cools_above: F64 = 19.0,
   noise: F64 = 0.0,
   growth: F64 = 0.0,
+  per_level: F64 = 0.0,
+  activity: List<Spell> = [],
 }
 
 // Bills of 28 to 33 days that follow one another, with `share` of the building's usual use.
@@ -55,6 +69,10 @@ pub fn Building.bills(
       var today = @base
       if outdoors < @heats_below { today += @heating * (@heats_below - outdoors) }
       if outdoors > @cools_above { today += @cooling * (outdoors - @cools_above) }
+      for spell in @activity {
+        if spell.period.first <= day <= spell.period.last { today += @per_level * spell.level }
+      }
+
       usage += today * (1.0 + @growth * F64(day) / 365.0)
     }
 
@@ -75,7 +93,7 @@ pub fn Building.observed(
   unit: F64 = 1.0,
 ) -> List<Observation> {
   weather = climate(seed, place: place)
-  weather.observe_all(@bills(weather, 0, count, unit, seed))
+  Calendar(@activity).observe_all(weather.observe_all(@bills(weather, 0, count, unit, seed)))
 }
 
 pub fn is_near(a: F64, b: F64, tolerance: F64 = 1e-6) -> Bool { (a - b).abs() <= tolerance }

@@ -157,32 +157,52 @@ test "a missing file, swapped files and bad options exit with 2" {
   expect run_with(arguments) == 2 and printed() == "" and not Log.lines.is_empty()
 }
 
-// Each file in cases/ is a site that the owner sent. Its first line is the work's period. Each
-// other line is a bill, and then a colon and the temperatures of the bill's days.
+// Each .txt file in cases/ is a site that the owner sent. Its first line is the work's period. Each
+// other line is a bill, and then a colon and the temperatures of the bill's days. Each .csv file is
+// an activity file.
 const cases = embed "cases/"
 
-// Runs the command on just these sites, and returns its report.
-fn report_on(names: [Str], options: Str = "") -> Text {
+fn case_file(file: Str) -> Text {
+  (_, bytes) = cases.first_where(case => case.0 == file) else panic("there's no such case")
+  bytes.utf8_lossy()
+}
+
+fn clear_sites() {
   Fs.files["bills"] = concat(["site,first_day,last_day,usage\n"])
   Fs.files["days"] = concat(["site,date,temperature\n"])
   Fs.files["work"] = concat(["site,first_day,last_day\n"])
-  for name in names {
-    file = "{name.lower_ascii().replace(" ", "_")}.txt"
-    (_, bytes) = cases.first_where(case => case.0 == file) else panic("there's no such case")
-    text = bytes.utf8_lossy()
-    lines = text.lines()
-    add_row("work", "{name},{lines[0]}\n")
-    for line in lines[1..] {
-      (bill, some(temperatures)) = line.cut(':') else panic("a bill has temperatures")
-      add_row("bills", "{name},{bill}\n")
-      first = Date.parse(bill.cut(',').0) else panic("a bill begins with its first day")
-      for at, degrees in temperatures.words().list() {
-        add_row("days", "{name},{Date.from_day_number(first.day_number() + at)},{degrees}\n")
-      }
+}
+
+// `skip_first` and `skip_last` are how many of the file's bills to leave out at each end.
+fn add_site(name: Str, file: Str, skip_first: Int = 0, skip_last: Int = 0) {
+  text = case_file(file)
+  lines = text.lines()
+  add_row("work", "{name},{lines[0]}\n")
+  for line in lines[1 + skip_first..lines.size - skip_last] {
+    (bill, some(temperatures)) = line.cut(':') else panic("a bill has temperatures")
+    add_row("bills", "{name},{bill}\n")
+    first = Date.parse(bill.cut(',').0) else panic("a bill begins with its first day")
+    for at, degrees in temperatures.words().list() {
+      add_row("days", "{name},{Date.from_day_number(first.day_number() + at)},{degrees}\n")
     }
   }
+}
 
+fn use_sites(names: [Str]) {
+  clear_sites()
+  for name in names { add_site(name, "{name.lower_ascii().replace(" ", "_")}.txt") }
+}
+
+// Runs the command on just these sites, and returns its report.
+fn report_on(names: [Str], options: Str = "") -> Text {
+  use_sites(names)
   expect run_with("bills days work {options}") == 0 and Log.lines.is_empty()
+  printed()
+}
+
+fn report_with_activity(file: Str, options: Str = "") -> Text {
+  add_row("levels", case_file(file))
+  expect run_with("bills days work --activity levels {options}") == 0 and Log.lines.is_empty()
   printed()
 }
 
@@ -355,6 +375,91 @@ test "a drift that can't be measured is printed as unknown" {
       Without the work  500 (unreliable)
       Actual use        201
       Note              the bills hardly show cooling stop, so its balance point and the base load are uncertain
+
+    """
+}
+
+test "a factory's slow year isn't a saving, and a site with no levels is judged without them" {
+  use_sites(["Factory"])
+  add_site("Factory without levels", "factory.txt")
+  expect report_with_activity("factory.csv") == """
+    Factory: savings not established, as the change is within the uncertainty
+      Work              2025-10-01 to 2025-10-30, 1 bill left out
+      Baseline          2024-10-03 to 2025-09-30, 12 bills, 363 days
+      Model             base load with heating and activity
+        base load       370 a day
+        heating         16.7 per degree-day below 18 °C
+        activity        30.5 a day per unit of level
+      Fit               scatter 3.7%, drift -6.3% a year
+      After the work    2025-10-31 to 2026-10-28, 12 bills, 363 days
+      Without the work  585,165 ± 42,819 at 95% confidence
+      Actual use        585,886
+      Reduction         -721 (-0.1%) ± 42,819 at 95% confidence
+
+    Factory without levels: savings established
+      Work              2025-10-01 to 2025-10-30, 1 bill left out
+      Baseline          2024-10-03 to 2025-09-30, 12 bills, 363 days
+      Model             base load only
+        base load       2,150 a day
+      Fit               scatter 19.6%, drift -18.1% a year
+      After the work    2025-10-31 to 2026-10-28, 12 bills, 363 days
+      Without the work  780,542 ± 137,653 at 95% confidence
+      Actual use        585,886
+      Reduction         194,656 (24.9%) ± 137,653 at 95% confidence
+
+    """
+}
+
+test "a school's holidays don't hide its saving" {
+  use_sites(["School"])
+  expect report_with_activity("school.csv") == """
+    School: savings established
+      Work              2025-07-25 to 2025-08-23, 1 bill left out
+      Baseline          2024-07-24 to 2025-07-24, 12 bills, 366 days
+      Model             base load with heating and activity
+        base load       111 a day
+        heating         8.20 per degree-day below 19 °C
+        activity        171 a day per unit of level
+      Fit               scatter 3.8%, drift -0.4% a year
+      After the work    2025-08-24 to 2026-08-21, 12 bills, 363 days
+      Without the work  110,310 ± 4,015 at 95% confidence
+      Actual use        97,369
+      Reduction         12,941 (11.7%) ± 4,015 at 95% confidence
+
+    """
+}
+
+test "the refits for a decline, and for heating that may not stop, allow for activity" {
+  use_sites(["Hotel", "Lodge"])
+  expect report_with_activity("hotel_and_lodge.csv", "--fahrenheit --confidence 90") == """
+    Hotel: savings established
+      Work              2025-03-26 to 2025-04-24, 1 bill left out
+      Baseline          2023-03-28 to 2025-03-25, 24 bills, 729 days
+      Model             base load with heating, cooling and activity
+        base load       495 a day
+        heating         18.8 per degree-day below 65 °F
+        cooling         34.4 per degree-day above 66 °F
+        activity        13.2 a day per unit of level
+      Fit               scatter 1.4%, drift -1.1% a year
+      After the work    2025-04-25 to 2026-04-22, 12 bills, 363 days
+      Without the work  628,588 ± 16,498 at 90% confidence
+      Actual use        544,426
+      Reduction         84,162 (13.4%) ± 16,498 at 90% confidence
+      Note              the margin includes 10,653 for a decline that began before the work
+
+    Lodge: savings established
+      Work              2025-06-15 to 2025-07-14, 1 bill left out
+      Baseline          2024-06-14 to 2025-06-14, 12 bills, 366 days
+      Model             base load with heating and activity
+        base load       458 a day
+        heating         19.4 per degree-day below 62 °F
+        activity        8.52 a day per unit of level
+      Fit               scatter 5.0%, drift 8.5% a year
+      After the work    2025-07-15 to 2026-07-13, 12 bills, 364 days
+      Without the work  529,515 ± 21,667 at 90% confidence
+      Actual use        473,581
+      Reduction         55,934 (10.6%) ± 21,667 at 90% confidence
+      Note              the bills hardly show heating stop, so its balance point and the base load are uncertain
 
     """
 }

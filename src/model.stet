@@ -1,10 +1,14 @@
 // The search for the model that best explains a set of bills. A day's use is a base load, plus so
 // much for each degree below the heating balance point, and so much for each above the cooling one.
+// If activity varied, there's also so much for each unit of its level.
+import ./activity
 import ./regression { Regression }
 import ./weather { Balance, Load, Observation, Scale }
 
-// The largest model has five parameters, and this leaves enough over to measure the scatter by.
-pub const min_bills = 9
+// The largest model has five parameters, or six with activity, and these leave enough over to
+// measure the scatter by.
+const min_bills = 9
+const min_bills_with_activity = 10
 
 // A slope that rests on less than this could be one odd bill, or one hot weekend.
 const min_active_bills = 3
@@ -19,7 +23,9 @@ const min_scatter = 0.001
 pub const negligible = 1e-9
 
 pub data Term { balance: Balance, per_degree_day: F64 }
-pub data Model { base_per_day: F64, terms: List<Term> }
+
+// `per_level` is the activity load. It's none if activity was steady, which isn't the same as 0.
+pub data Model { base_per_day: F64, terms: List<Term>, per_level: F64? }
 
 // No load uses less as the weather gets harsher, and no day is both heated and cooled.
 pub spec fn Model.is_physical(self) -> Bool {
@@ -35,12 +41,18 @@ spec fn is_heating_then_cooling(low: Balance, high: Balance) -> Bool {
 pub fn Model.predict(self, seen: Observation) -> F64 {
   @base_per_day * days(seen)
     + @terms.sum(term => term.per_degree_day * seen.degree_days(term.balance))
+    + (@per_level.map(load => load * seen.level_days()) else 0.0)
 }
 
 pub fn Model.predict_total(self, bills: [Observation]) -> F64 { bills.sum(seen => @predict(seen)) }
 
+// This counts the base load and any activity load, even at 0.
+pub fn Model.loads(self) -> Int {
+  @terms.size + if @per_level is none { 1 } else { 2 }
+}
+
 // A balance point is learned from the bills, so it counts as well as its slope.
-pub fn Model.parameters(self) -> Int { 1 + 2 * @terms.size }
+pub fn Model.parameters(self) -> Int { @loads() + @terms.size }
 
 pub fn days(seen: Observation) -> F64 { F64(seen.temperatures.size) }
 
@@ -83,8 +95,17 @@ fn candidates(bills: [Observation], load: Load, scale: Scale) -> List<Candidate>
   found
 }
 
+// The bills' weighted level-days, and the least activity load that's more than a rounding error.
+data Activity { column: List<F64>, min_load: F64 }
+
 // What all the fits of one search have in common.
-data Search { usage: List<F64>, days: List<F64>, min_base: F64, min_variance: F64 }
+data Search {
+  usage: List<F64>,
+  days: List<F64>,
+  min_base: F64,
+  min_variance: F64,
+  activity: Activity? = none,
+}
 
 // Returns none unless each load uses more energy as the weather gets harsher.
 fn Search.fit(self, loads: [Candidate]) -> Fit? {
@@ -92,25 +113,50 @@ fn Search.fit(self, loads: [Candidate]) -> Fit? {
     or loads.size == 2 and is_heating_then_cooling(loads[0].balance, loads[1].balance)
   claim if result is some(fit) { fit.model.is_physical() }
 
-  columns = [@days] + loads.map(load => load.column)
-  var multiples = try Regression.fit(columns, @usage)
+  best = try (@solve(loads, has_base: true, has_activity: true) else @fit_at_zero(loads))
+  if best.model.terms.any(term => term.per_degree_day <= 0.0) { return none }
+  best
+}
 
-  // A meter that only heats has no base load, and noise often takes its estimate below zero.
-  if multiples[0] < @min_base and not loads.is_empty() {
-    multiples = [0.0] + try Regression.fit(columns[1..], @usage)
+// A meter that only heats has no base load, and noise often takes its estimate below zero. The same
+// goes for an activity load. The best fit that's allowed then holds one of them, or both, at zero.
+fn Search.fit_at_zero(self, loads: [Candidate]) -> Fit? {
+  neither = @solve(loads, has_base: false, has_activity: false)
+  if @activity is none { return neither }
+
+  only_base = @solve(loads, has_base: true, has_activity: false)
+  only_activity = @solve(loads, has_base: false, has_activity: true)
+  @choose([neither, only_base, only_activity].filter_map(fit => fit))
+}
+
+// Fits these loads, with the base load and any activity load each either free or held at zero.
+// Returns none if one that's free comes out negative or negligible.
+fn Search.solve(self, loads: [Candidate], has_base: Bool, has_activity: Bool) -> Fit? {
+  var columns = loads.map(load => load.column)
+  if has_base { columns.insert(0, @days) }
+  if has_activity and @activity is some(levels) { columns.push(levels.column) }
+  if columns.is_empty() { return none }
+
+  multiples = try Regression.fit(columns, @usage)
+  if has_base and multiples[0] < @min_base { return none }
+
+  var per_level = @activity.map(_ => 0.0)
+  if has_activity and @activity is some(levels) {
+    if multiples[columns.size - 1] < levels.min_load { return none }
+    per_level = multiples[columns.size - 1]
   }
 
-  if multiples[1..].any(slope => slope <= 0.0) { return none }
-
-  residuals = regression.residuals(columns, multiples, @usage)
+  first_slope = if has_base { 1 } else { 0 }
   model = Model {
-    base_per_day: multiples[0],
+    base_per_day: if has_base { multiples[0] } else { 0.0 },
     terms: List.filled_by(loads.size, at => Term {
       balance: loads[at].balance,
-      per_degree_day: multiples[at + 1],
+      per_degree_day: multiples[first_slope + at],
     }),
+    per_level,
   }
 
+  residuals = regression.residuals(columns, multiples, @usage)
   variance = sum_of_squares(residuals) / F64(@usage.size - model.parameters())
   Fit { model, variance }
 }
@@ -137,9 +183,23 @@ fn Search.choose(self, fits: [Fit]) -> Fit? {
   fits.first_where(fit => @score(fit) <= limit)
 }
 
+pub fn has_enough_bills(bills: [Observation]) -> Bool {
+  bills.size >= min_bills_with_activity
+    or bills.size >= min_bills and activity.spread(bills).is_steady()
+}
+
+fn varied_activity(bills: [Observation]) -> Activity? {
+  if activity.spread(bills).is_steady() { return none }
+
+  Activity {
+    column: weighted(bills, seen => seen.level_days()),
+    min_load: negligible * total_usage(bills) / bills.sum(seen => seen.level_days()),
+  }
+}
+
 // Tries a flat model, heating alone, cooling alone and both, at every balance point.
 pub fn best_fit(bills: [Observation], scale: Scale) -> Fit {
-  require bills.size >= min_bills
+  require has_enough_bills(bills)
   claim result.model.is_physical()
 
   days_per_bill = bills.sum(seen => days(seen)) / F64(bills.size)
@@ -148,6 +208,7 @@ pub fn best_fit(bills: [Observation], scale: Scale) -> Fit {
     days: weighted(bills, seen => days(seen)),
     min_base: negligible * mean_per_day(bills),
     min_variance: (min_scatter * mean_per_day(bills)).powi(2) * days_per_bill,
+    activity: varied_activity(bills),
   }
 
   heating = candidates(bills, :heating, scale)

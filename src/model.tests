@@ -1,4 +1,4 @@
-import ./buildings { Building, Place, climate, is_near }
+import ./buildings { Building, Place, climate, is_near, orders }
 
 fn learned(building: Building, seed: u64 = 1) -> Model {
   best_fit(building.observed(seed: seed), :celsius).model
@@ -142,4 +142,19 @@ test "a load has to pay the Bayesian criterion's price for two parameters" {
   flat = Fit { model: learned(Building {}), variance: 1.0 }
   heated = Fit { model: learned(Building { heating: 12.0 }), variance: 1.0 }
   expect is_near(12.0 * (search.score(heated) / search.score(flat)).ln(), 2.0 * 12.0.ln())
+}
+
+test "exact bills give back the activity load, and one that isn't there is exactly 0" {
+  (base, per_level) = (each(0.0, 100.0), each(0.0, 3.0))
+  unit = each(1.0, 1e-9, 1e12)
+  model = learned(Building {
+    base,
+    heating: 12.0,
+    per_level: per_level / unit,
+    activity: orders(1, unit),
+  })
+
+  expect balances(model) == [(:heating, 1550)] and model.parameters() == 4
+  expect is_near(model.base_per_day, base, 1e-9 * base)
+  expect model.per_level is some(load) and is_near(load * unit, per_level, 1e-9 * per_level)
 }

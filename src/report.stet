@@ -78,19 +78,30 @@ fn reason(rejection: Rejection) -> Text {
 fn baseline_rows(before: Baseline, scale: Scale) -> List<Row> {
   fitted = before.fit.model
   quality = before.quality
-  loads = fitted.terms.map(term => term.balance.load.name).join(" and ")
   var rows: List<Row> = [
     ["Baseline", coverage(before.bills)],
-    ["Model", if loads.is_empty() { "base load only" } else { "base load with {loads}" }],
+    ["Model", model_name(fitted)],
     ["  base load", "{figure(fitted.base_per_day)} a day"],
   ]
   for term in fitted.terms {
     rows.push(["  {term.balance.load.name}", slope(term, scale)])
   }
 
+  if fitted.per_level is some(load) {
+    rows.push(["  activity", "{figure(load)} a day per unit of level"])
+  }
+
   drift = quality.drift.map(found => "{percent(found.per_year)} a year") else "unknown"
   rows.push(["Fit", "scatter {percent(quality.scatter)}, drift {drift}"])
   rows + quality.failed_checks().map(check => ["Failed check", complaint(check, quality)])
+}
+
+fn model_name(fitted: Model) -> Text {
+  var loads = fitted.terms.map(term => Text(term.balance.load.name))
+  if fitted.per_level is not none { loads.push("activity") }
+  last = loads.pop() else return "base load only"
+  if loads.is_empty() { return "base load with {last}" }
+  "base load with {loads.join(", ")} and {last}"
 }
 
 fn slope(term: Term, scale: Scale) -> Text {

@@ -1,4 +1,5 @@
-// Compares the bills after the work with what the baseline expects in the same weather.
+// Compares the bills after the work with what the baseline expects in the same weather, and at the
+// same levels of activity.
 import ./baseline { Baseline, middle_year }
 import ./model { Model, days, sum_of_squares, weighted }
 import ./regression { Confidence, Regression }
@@ -50,6 +51,7 @@ pub fn estimate(before: Baseline, after: [Observation], confidence: Confidence) 
 // point adds to each of its active days.
 fn sensitivities(fitted: Model, seen: Observation) -> List<F64> {
   var amounts: List<F64> = [days(seen)]
+  if fitted.per_level is not none { amounts.push(seen.level_days()) }
   for term in fitted.terms {
     amounts.push(seen.degree_days(term.balance))
     amounts.push(F64(seen.active_days(term.balance)))
@@ -58,7 +60,7 @@ fn sensitivities(fitted: Model, seen: Observation) -> List<F64> {
   amounts
 }
 
-// This grows as the weather after the work departs from the weather that the model learned from.
+// This grows as the weather and activity after the work depart from what the model learned from.
 fn leverage(before: Baseline, after: [Observation]) -> F64 {
   fitted = before.fit.model
   columns = List.filled_by(
@@ -82,7 +84,7 @@ fn persistence(before: Baseline) -> F64 {
   measured = carried / total
 
   // Each fitted load absorbs part of a run, so a short baseline measures too little of it.
-  absorbed = F64(1 + before.fit.model.terms.size) / F64(errors.size)
+  absorbed = F64(before.fit.model.loads()) / F64(errors.size)
   correlation = max(measured + (1.0 - measured) * absorbed, 0.0)
   (1.0 + correlation) / (1.0 - correlation)
 }
@@ -124,10 +126,14 @@ fn milder_than_seen(before: Baseline, after: [Observation], critical: F64) -> F6
 // Says whether this balance point fits significantly worse than the model's own.
 fn rules_out(before: Baseline, balance: Balance, critical: F64) -> Bool {
   usage = weighted(before.bills, seen => seen.bill.usage)
-  columns: List<List<F64>> = [
+  var columns: List<List<F64>> = [
     weighted(before.bills, seen => days(seen)),
     weighted(before.bills, seen => seen.degree_days(balance)),
   ]
+  if before.fit.model.per_level is not none {
+    columns.push(weighted(before.bills, seen => seen.level_days()))
+  }
+
   multiples = Regression.fit(columns, usage) else return true
   freedom = before.bills.size - before.fit.model.parameters()
   sum_of_squares(regression.residuals(columns, multiples, usage))
