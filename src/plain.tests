@@ -1,14 +1,15 @@
 // A slow, plain version of README.md's method, for the tests to compare the program with. It fits
 // each bill's daily mean by the normal equations, with no Python. Don't let it share the program's
 // arithmetic, or one slip would change both.
+import ./activity { Spell }
 import ./bills { Bill }
 import ./regression
 import ./weather { Load, Weather }
 
-// A bill, with its days' temperatures in degrees.
-pub data Row { usage: F64, middle: F64, outdoors: List<F64> }
+// A bill, with its days' temperatures in degrees, and their mean level.
+pub data Row { usage: F64, middle: F64, outdoors: List<F64>, level: F64 }
 
-pub fn rows(bills: [Bill], weather: Weather) -> List<Row> {
+pub fn rows(bills: [Bill], weather: Weather, activity: [Spell]) -> List<Row> {
   bills.map(bill => Row {
     usage: bill.usage,
     middle: F64(bill.period.first + bill.period.last) / 2.0,
@@ -16,8 +17,16 @@ pub fn rows(bills: [Bill], weather: Weather) -> List<Row> {
       bill.period.last - bill.period.first + 1,
       at => F64(weather.by_day.get(bill.period.first + at) else panic("no temperature")) / 100.0,
     ),
+    level: activity.sum(spell => spell.level * share_in(bill, spell)),
   })
 }
+
+fn share_in(bill: Bill, spell: Spell) -> F64 {
+  shared = min(bill.period.last, spell.period.last) - max(bill.period.first, spell.period.first) + 1
+  F64(max(shared, 0)) / F64(bill.period.last - bill.period.first + 1)
+}
+
+fn has_varied(rows: [Row]) -> Bool { rows.any(a => rows.any(b => a.level < 0.999 * b.level)) }
 
 fn Row.days(self) -> F64 { F64(@outdoors.size) }
 
@@ -68,19 +77,40 @@ fn regress(rows: [Row], columns: [List<F64>]) -> Line {
   Line { multiples, errors }
 }
 
-fn design(rows: [Row], knees: [Knee]) -> List<List<F64>> {
-  [rows.map(_ => 1.0)] + knees.map(knee => rows.map(row => knee.mean_past(row)))
+fn design(rows: [Row], knees: [Knee], has_activity: Bool) -> List<List<F64>> {
+  var columns = [rows.map(_ => 1.0)] + knees.map(knee => rows.map(row => knee.mean_past(row)))
+  if has_activity { columns.push(rows.map(row => row.level)) }
+  columns
 }
 
-// `multiples` are the base load and then each slope.
+// The closest line whose base load and activity load aren't negative. It tries each at zero.
+fn allowed_line(rows: [Row], knees: [Knee], has_activity: Bool) -> Line {
+  columns = design(rows, knees, has_activity)
+  var lines = List<Line>()
+  for from in 0..=1 {
+    for to in 1 + knees.size..=columns.size {
+      var line = regress(rows, columns[from..to])
+      line.multiples = List.filled(from, 0.0) + line.multiples + List.filled(columns.size - to, 0.0)
+      if line.multiples[0] >= 0.0 and line.multiples[1 + knees.size..].all(load => load >= 0.0) {
+        lines.push(line)
+      }
+    }
+  }
+
+  lines.min_by(line => dot(line.errors, line.errors)) else panic("both may be zero")
+}
+
+// `multiples` are the base load, each slope and then any activity load.
 pub data Plain { rows: List<Row>, knees: List<Knee>, multiples: List<F64>, errors: List<F64> }
 
-fn Plain.freedom(self) -> Int { @rows.size - 1 - 2 * @knees.size }
+fn Plain.has_activity(self) -> Bool { @multiples.size > 1 + @knees.size }
+
+fn Plain.freedom(self) -> Int { @rows.size - @multiples.size - @knees.size }
 
 pub fn Plain.variance(self) -> F64 { dot(@errors, @errors) / F64(@freedom()) }
 
 pub fn Plain.daily(self, row: Row) -> F64 {
-  dot(@multiples, [1.0] + @knees.map(knee => knee.mean_past(row)))
+  dot(@multiples, [1.0] + @knees.map(knee => knee.mean_past(row)) + [row.level])
 }
 
 // Takes bills in Celsius whose days are from -30 to 45, with enough noise that the scatter's floor
@@ -104,17 +134,12 @@ pub fn search(rows: [Row]) -> Plain {
 
   var best: Plain? = none, lowest = F64.infinity()
   n = F64(rows.size)
+  has_activity = has_varied(rows)
   for knees in choices {
-    columns = design(rows, knees)
-    var line = regress(rows, columns)
-    if line.multiples[0] < 0.0 {
-      line = regress(rows, columns[1..])
-      line.multiples.insert(0, 0.0)
-    }
-
+    line = allowed_line(rows, knees, has_activity)
     fit = Plain { rows, knees, multiples: line.multiples, errors: line.errors }
-    criterion = n * fit.variance().ln() + F64(1 + 2 * knees.size) * n.ln()
-    if line.multiples[1..].all(slope => slope > 0.0) and criterion < lowest - 1e-7 {
+    criterion = n * fit.variance().ln() + F64(rows.size - fit.freedom()) * n.ln()
+    if line.multiples[1..1 + knees.size].all(slope => slope > 0.0) and criterion < lowest - 1e-7 {
       best = fit
       lowest = criterion
     }
@@ -136,7 +161,7 @@ pub fn Plain.scatter(self) -> F64 {
 pub fn Plain.drift(self, level: regression.Confidence) -> (F64, F64) {
   center = @rows.sum(row => row.middle) / F64(@rows.size)
   trend = @rows.map(row => @daily(row) * (row.middle - center) / 365.25)
-  columns = [copy trend] + design(@rows, @knees)
+  columns = [copy trend] + design(@rows, @knees, @has_activity())
   line = regress(@rows, columns)
 
   // The squared errors' mean is taken both plainly and by each bill's pull on the trend.
@@ -151,10 +176,10 @@ pub fn Plain.drift(self, level: regression.Confidence) -> (F64, F64) {
 
 pub fn Plain.expected(self, later: [Row]) -> F64 { later.sum(row => row.days() * @daily(row)) }
 
-// The base load and the slopes' columns, and one for each balance point. If some load is on every
+// Each load's column, and one for each balance point. If some load is on every
 // day, the last balance point's column would repeat the base load's.
 fn Plain.gradients(self, rows: [Row]) -> List<List<F64>> {
-  var columns = design(rows, @knees)
+  var columns = design(rows, @knees, @has_activity())
   for knee in @knees {
     columns.push(rows.map(row => F64(knee.days_on(row)) / row.days()))
   }
@@ -176,7 +201,7 @@ pub fn Plain.margin(self, later: [Row], confidence: regression.Confidence) -> F6
   parameters = dot(totals, solve(@rows, @gradients(@rows), totals))
 
   measured = dot(@errors[1..], @errors[..@errors.size - 1]) / dot(@errors, @errors)
-  run = max(1.0 - (1.0 - measured) * (1.0 - F64(1 + @knees.size) / F64(@rows.size)), 0.0)
+  run = max(1.0 - (1.0 - measured) * (1.0 - F64(@multiples.size) / F64(@rows.size)), 0.0)
   size = max(@mean_square(later) / @mean_square(@rows), 1.0)
   t = regression.critical_value(confidence, @freedom())
   t * (@variance() * (days.sum() + parameters) * (1.0 + run) / (1.0 - run) * size).sqrt()
@@ -202,7 +227,8 @@ fn Plain.unseen(self, later: [Row], t: F64) -> F64 {
     for outdoors in row.outdoors { edge = max(edge, sign * outdoors) }
   }
 
-  straight = regress(@rows, design(@rows, [Knee { ..knee, degrees: sign * edge }])).errors
+  at_edge = Knee { ..knee, degrees: sign * edge }
+  straight = regress(@rows, design(@rows, [at_edge], @has_activity())).errors
   if (dot(straight, straight) - dot(@errors, @errors)) / @variance() > t * t { return 0.0 }
   stop = min(edge, sign * knee.degrees)
   unseen = later.flat_map(row => row.outdoors.filter(outdoors => sign * outdoors > edge))

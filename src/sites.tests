@@ -1,5 +1,5 @@
 import random
-import ./buildings { Building, Place, climate, is_near }
+import ./buildings { Building, Place, climate, is_near, orders }
 import ./plain
 
 const work = Period { first: 370, last: 400 }
@@ -128,10 +128,44 @@ fn irregular_site(building: Building, place: Place, seed: u64) -> (Site, List<Bi
   _ = before.remove(1)
   after = building.bills(weather, 600 + rng.below(200), 1 + rng.below(12), 0.9, seed + 1)
   renovations: List<Period> = [Period { first: 580, last: 599 }]
-  (Site { bills: after + before, weather, renovations }, before, after)
+  (Site { bills: after + before, weather, renovations, activity: building.activity }, before, after)
 }
 
 fn agrees(a: F64, b: F64) -> Bool { is_near(a, b, 1e-6 * b.abs()) }
+
+fn compare_with_plain(building: Building, place: Place, seed: u64) {
+  // A slow decline needs quiet bills to show.
+  noise = if building.growth < 0.0 { 0.01 } else { 0.1 }
+  (site, before, after) = irregular_site(Building { ..building, noise }, place, seed)
+  confidence: Confidence = if seed % 2 == 0 { 95 } else { 80 }
+  :compared(found) = assess(site, :celsius, confidence).finding else panic("the site is sound")
+  wanted = plain.search(plain.rows(before, site.weather, site.activity))
+
+  model = found.baseline.fit.model
+  expect model.terms.map(term => (term.balance.load, F64(term.balance.temperature) / 100.0))
+    == wanted.knees.map(knee => (knee.load, knee.degrees))
+  var multiples = [model.base_per_day] + model.terms.map(term => term.per_degree_day)
+  if model.per_level is some(load) { multiples.push(load) }
+  expect multiples.size == wanted.multiples.size
+  for at, multiple in multiples { expect agrees(multiple, wanted.multiples[at]) }
+
+  quality = found.baseline.quality
+  (per_year, margin) = wanted.drift(99)
+  expect agrees(quality.scatter, wanted.scatter())
+  expect quality.drift is some(drift)
+    and agrees(drift.per_year, per_year)
+    and agrees(drift.margin, margin)
+    and agrees(drift.margin_at_90, wanted.drift(90).1)
+
+  later = plain.rows(after, site.weather, site.activity)
+  expect agrees(found.estimate.expected, wanted.expected(later))
+  expect agrees(found.estimate.actual, after.sum(bill => bill.usage))
+  expect agrees(found.estimate.margin, wanted.margin(later, confidence))
+  match wanted.decline(later) {
+    some(fall) => expect found.estimate.decline is some(decline) and agrees(decline, fall)
+    none => expect found.estimate.decline is none
+  }
+}
 
 test "every figure agrees with the plain version's" {
   (building, place) = each(
@@ -145,38 +179,22 @@ test "every figure agrees with the plain version's" {
     (Building { heating: 12.0, heats_below: 22.0 }, Place.subarctic),
     (Building { cooling: 12.0, cools_above: 16.0 }, Place.tropical),
   )
+  compare_with_plain(building, place, u64(each(1..5)))
+}
+
+test "every figure agrees with the plain version's where activity varies" {
+  (building, place) = each(
+    (Building { per_level: 3.0 }, Place.temperate),
+    (Building { base: 0.0, per_level: 3.0 }, Place.temperate),
+    (Building { per_level: 3.0, growth: -0.015 }, Place.temperate),
+    (Building { heating: 12.0, per_level: -0.1 }, Place.temperate),
+    (Building { base: 0.0, heating: 12.0 }, Place.temperate),
+    (Building { heating: 12.0, cooling: 25.0, per_level: 1.0 }, Place.temperate),
+    (Building { heating: 12.0, heats_below: 22.0, per_level: 3.0 }, Place.subarctic),
+    (Building { cooling: 12.0, cools_above: 16.0, per_level: 1.0 }, Place.tropical),
+  )
   seed = u64(each(1..5))
-
-  // A slow decline needs quiet bills to show.
-  noise = if building.growth < 0.0 { 0.01 } else { 0.1 }
-  (site, before, after) = irregular_site(Building { ..building, noise }, place, seed)
-  confidence: Confidence = if seed % 2 == 0 { 95 } else { 80 }
-  :compared(found) = assess(site, :celsius, confidence).finding else panic("the site is sound")
-  wanted = plain.search(plain.rows(before, site.weather))
-
-  model = found.baseline.fit.model
-  expect model.terms.map(term => (term.balance.load, F64(term.balance.temperature) / 100.0))
-    == wanted.knees.map(knee => (knee.load, knee.degrees))
-  for at, multiple in [model.base_per_day] + model.terms.map(term => term.per_degree_day) {
-    expect agrees(multiple, wanted.multiples[at])
-  }
-
-  quality = found.baseline.quality
-  (per_year, margin) = wanted.drift(99)
-  expect agrees(quality.scatter, wanted.scatter())
-  expect quality.drift is some(drift)
-    and agrees(drift.per_year, per_year)
-    and agrees(drift.margin, margin)
-    and agrees(drift.margin_at_90, wanted.drift(90).1)
-
-  later = plain.rows(after, site.weather)
-  expect agrees(found.estimate.expected, wanted.expected(later))
-  expect agrees(found.estimate.actual, after.sum(bill => bill.usage))
-  expect agrees(found.estimate.margin, wanted.margin(later, confidence))
-  match wanted.decline(later) {
-    some(fall) => expect found.estimate.decline is some(decline) and agrees(decline, fall)
-    none => expect found.estimate.decline is none
-  }
+  compare_with_plain(Building { ..building, activity: orders(seed) }, place, seed)
 }
 
 test "the meter's unit changes no check and no verdict" {
