@@ -6,6 +6,10 @@ import ./weather { MissingDay, Observation }
 // Levels that differ by no more than this share of the highest say nothing about an activity load.
 const steady_share = 0.001
 
+// An activity load is trusted this far past the levels that it was fitted to, as a share of the
+// highest.
+const reach_share = 0.1
+
 // In any unit, such as rooms let or tonnes a day. It has usage's limits, for the same reason.
 pub type Level = Usage
 
@@ -75,3 +79,9 @@ pub fn spread(bills: [Observation]) -> Spread {
 fn Spread.allowance(self, share: F64) -> F64 { (share + negligible) * @highest }
 
 pub fn Spread.is_steady(self) -> Bool { @highest - @lowest <= @allowance(steady_share) }
+
+// Says whether a baseline with this spread can be trusted at this level.
+pub fn Spread.allows(self, level: F64) -> Bool {
+  reach = @allowance(if @is_steady() { steady_share } else { reach_share })
+  @lowest - reach <= level <= @highest + reach
+}

@@ -463,3 +463,98 @@ test "the refits for a decline, and for heating that may not stop, allow for act
 
     """
 }
+
+test "a closure that the baseline never saw is set aside, and doesn't count towards the 84 days" {
+  clear_sites()
+  add_site("Office", "closed_office.txt")
+  add_site("Office on three bills", "closed_office.txt", skip_last: 1)
+  add_site("Office on two bills", "closed_office.txt", skip_last: 2)
+  add_site("Office on half days", "closed_office.txt")
+  expect report_with_activity("closed_office.csv") == """
+    Office: savings not established, as the change is within the uncertainty
+      Work              2025-10-01 to 2025-10-30, 1 bill left out
+      Baseline          2024-10-02 to 2025-09-30, 12 bills, 364 days
+      Model             base load with heating
+        base load       296 a day
+        heating         19.9 per degree-day below 15.5 °C
+      Fit               scatter 3.2%, drift 7.7% a year
+      Set aside         2025-11-30 to 2026-01-01, 1 bill, 33 days, for unusual activity
+      After the work    2025-10-31 to 2026-02-27, 3 bills, 87 days
+      Without the work  45,111 ± 2,248 at 95% confidence
+      Actual use        45,760
+      Reduction         -649 (-1.4%) ± 2,248 at 95% confidence
+
+    Office on three bills: no savings claimed, as activity after the work is unlike the baseline's
+      Work              2025-10-01 to 2025-10-30, 1 bill left out
+      Baseline          2024-10-02 to 2025-09-30, 12 bills, 364 days
+      Model             base load with heating
+        base load       296 a day
+        heating         19.9 per degree-day below 15.5 °C
+      Fit               scatter 3.2%, drift 7.7% a year
+      Set aside         2025-11-30 to 2026-01-01, 1 bill, 33 days, for unusual activity
+      After the work    2025-10-31 to 2026-01-31, 2 bills, 60 days
+      Without the work  30,254 (unreliable)
+      Actual use        30,528
+
+    Office on two bills: no savings claimed, as the bills after the work cover under 84 days
+      Work              2025-10-01 to 2025-10-30, 1 bill left out
+      Baseline          2024-10-02 to 2025-09-30, 12 bills, 364 days
+      Model             base load with heating
+        base load       296 a day
+        heating         19.9 per degree-day below 15.5 °C
+      Fit               scatter 3.2%, drift 7.7% a year
+      Set aside         2025-11-30 to 2026-01-01, 1 bill, 33 days, for unusual activity
+      After the work    2025-10-31 to 2025-11-29, 1 bill, 30 days
+      Without the work  13,017 (unreliable)
+      Actual use        13,342
+
+    Office on half days: no savings claimed, as activity after the work is unlike the baseline's
+      Work              2025-10-01 to 2025-10-30, 1 bill left out
+      Baseline          2024-10-02 to 2025-09-30, 12 bills, 364 days
+      Model             base load with heating
+        base load       296 a day
+        heating         19.9 per degree-day below 15.5 °C
+      Fit               scatter 3.2%, drift 7.7% a year
+      Set aside         2025-10-31 to 2026-02-27, 4 bills, 120 days, for unusual activity
+
+    """
+}
+
+test "a bill exactly at the limit is kept, and an activity load needs ten bills" {
+  use_sites(["Kiln"])
+  add_site("Kiln on nine bills", "kiln.txt", skip_first: 3)
+  add_site("Kiln on ten bills", "kiln.txt", skip_first: 2)
+  expect report_with_activity("kiln.csv") == """
+    Kiln: savings established
+      Work              2025-01-01 to 2025-01-31, 1 bill left out
+      Baseline          2024-01-01 to 2024-12-31, 12 bills, 366 days
+      Model             base load with activity
+        base load       100 a day
+        activity        5.00 a day per unit of level
+      Fit               scatter 0.1%, drift 0.0% a year
+      Set aside         2025-04-01 to 2025-05-31, 2 bills, 61 days, for unusual activity
+      After the work    2025-02-01 to 2025-07-31, 4 bills, 120 days
+      Without the work  57,520 ± 90 at 95% confidence
+      Actual use        51,768
+      Reduction         5,752 (10.0%) ± 90 at 95% confidence
+
+    Kiln on nine bills: no savings claimed, as there are too few bills before the work
+      Work              2025-01-01 to 2025-01-31, 1 bill left out
+      Baseline          9 bills
+
+    Kiln on ten bills: no savings claimed, as the baseline fails its fit checks
+      Work              2025-01-01 to 2025-01-31, 1 bill left out
+      Baseline          2024-03-01 to 2024-12-31, 10 bills, 306 days
+      Model             base load with activity
+        base load       100 a day
+        activity        5.00 a day per unit of level
+      Fit               scatter 0.1%, drift 0.0% a year
+      Failed check      the bills cover 306 days, and 330 are needed
+      Failed check      the bills cover 10 of the 12 calendar months
+      Set aside         2025-04-01 to 2025-05-31, 2 bills, 61 days, for unusual activity
+      After the work    2025-02-01 to 2025-07-31, 4 bills, 120 days
+      Without the work  57,520 (unreliable)
+      Actual use        51,768
+
+    """
+}

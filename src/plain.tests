@@ -174,6 +174,14 @@ pub fn Plain.drift(self, level: regression.Confidence) -> (F64, F64) {
   (line.multiples[0], regression.critical_value(level, freedom) * error)
 }
 
+// Takes levels that aren't right at a limit.
+pub fn Plain.kept(self, later: [Row]) -> List<Row> {
+  levels = @rows.map(row => row.level).sorted()
+  top = levels[levels.size - 1]
+  limit = top / if @has_activity() { 10.0 } else { 1000.0 }
+  later.filter(row => max(levels[0] - row.level, row.level - top) <= limit)
+}
+
 pub fn Plain.expected(self, later: [Row]) -> F64 { later.sum(row => row.days() * @daily(row)) }
 
 // Each load's column, and one for each balance point. If some load is on every

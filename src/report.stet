@@ -5,7 +5,7 @@ import ./baseline { Baseline, Check, Quality }
 import ./model { Model, Term }
 import ./regression { Confidence }
 import ./savings { Estimate, Verdict }
-import ./sites { Assessment, Finding, Rejection }
+import ./sites { Assessment, Finding, Later, Rejection }
 import ./weather { Observation, Scale }
 
 // A label and its value.
@@ -20,11 +20,15 @@ pub fn assessed(name: Str, assessment: Assessment, scale: Scale, confidence: Con
   match assessment.finding {
     :unfittable(_) => rows.push(["Baseline", assessment.bills_before.with_noun("bill", "bills")])
     :no_bills_after(before) => rows += baseline_rows(before, scale)
-    :failed_checks(before, after) | :too_few_days_after(before, after) =>
-      rows += baseline_rows(before, scale) + unreliable_rows(before.fit.model, after)
+    :failed_checks(before, after)
+        | :too_few_days_after(before, after)
+        | :unusual_activity(before, after) => {
+      rows += baseline_rows(before, scale) + set_aside_rows(after)
+      rows += unreliable_rows(before.fit.model, after.kept)
+    }
     :compared(found) => {
-      rows += baseline_rows(found.baseline, scale)
-      rows.push(["After the work", coverage(found.after)])
+      rows += baseline_rows(found.baseline, scale) + set_aside_rows(found.after)
+      rows.push(["After the work", coverage(found.after.kept)])
       rows += estimate_rows(found.estimate, confidence)
     }
   }
@@ -54,6 +58,8 @@ fn headline(finding: Finding) -> Str {
     :no_bills_after(_) => "no savings claimed, as there are no bills after the work"
     :too_few_days_after(_, _) =>
       "no savings claimed, as the bills after the work cover under 84 days"
+    :unusual_activity(_, _) =>
+      "no savings claimed, as activity after the work is unlike the baseline's"
     :compared(found) => match found.verdict {
       :established => "savings established"
       :within_uncertainty => "savings not established, as the change is within the uncertainty"
@@ -127,6 +133,11 @@ fn complaint(check: Check, quality: Quality) -> Text {
   }
 }
 
+fn set_aside_rows(after: Later) -> List<Row> {
+  if after.set_aside.is_empty() { return [] }
+  [["Set aside", "{coverage(after.set_aside)}, for unusual activity"]]
+}
+
 // The model's figure is shown, but with no interval, and no saving is worked out from it.
 fn unreliable_rows(fitted: Model, after: [Observation]) -> List<Row> {
   if after.is_empty() { return [] }
@@ -163,8 +174,10 @@ fn places_of(estimate: Estimate) -> Int { places_for(estimate.margin, digits: 2)
 fn notes(finding: Finding) -> List<Text> {
   match finding {
     :unfittable(_) => []
-    :no_bills_after(before) | :failed_checks(before, _) | :too_few_days_after(before, _) =>
-      balance_notes(before)
+    :no_bills_after(before)
+      | :failed_checks(before, _)
+      | :too_few_days_after(before, _)
+      | :unusual_activity(before, _) => balance_notes(before)
     :compared(found) => balance_notes(found.baseline) + decline_notes(found.estimate)
   }
 }

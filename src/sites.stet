@@ -30,18 +30,18 @@ pub type Rejection =
   | activity_overlap(activity.Overlap)
   | missing_level(MissingDay)
 
-pub data Comparison {
-  baseline: Baseline,
-  after: List<Observation>,
-  estimate: Estimate,
-  verdict: Verdict,
-}
+// The bills after the work. The baseline says little about levels of activity that it never saw, so
+// a bill with such a level is set aside.
+pub data Later { kept: List<Observation>, set_aside: List<Observation> }
+
+pub data Comparison { baseline: Baseline, after: Later, estimate: Estimate, verdict: Verdict }
 
 pub type Finding =
   | unfittable(Unfittable)
-  | failed_checks(Baseline, after: List<Observation>)
+  | failed_checks(Baseline, Later)
   | no_bills_after(Baseline)
-  | too_few_days_after(Baseline, after: List<Observation>)
+  | too_few_days_after(Baseline, Later)
+  | unusual_activity(Baseline, Later)
   | compared(Comparison)
 
 pub data Assessment { work: Period, bills_before: Int, bills_during: Int, finding: Finding }
@@ -101,12 +101,30 @@ spec fn Site.is_all_before(self, observations: [Observation]) -> Bool {
     }
 }
 
-spec fn Site.is_all_after(self, observations: [Observation]) -> Bool {
+spec fn Site.is_some_after(self, observations: [Observation]) -> Bool {
   @owns(observations)
     and is_in_order(observations)
-    and (every seen in observations { @is_after_work(seen.bill) })
+    and every seen in observations { @is_after_work(seen.bill) }
+}
+
+spec fn Site.is_all_after(self, observations: [Observation]) -> Bool {
+  @is_some_after(observations) and every bill in @bills {
+    if @is_after_work(bill) { includes(observations, bill) }
+  }
+}
+
+// Says that each of the site's bills from after the work is either kept or set aside, once, and
+// that it's kept exactly if the baseline's levels allow its own.
+spec fn Site.is_split(self, learned: Baseline, later: Later) -> Bool {
+  usual = activity.spread(learned.bills)
+  @is_some_after(later.kept)
+    and @is_some_after(later.set_aside)
+    and (every seen in later.kept { usual.allows(seen.level()) })
+    and (every seen in later.set_aside { not usual.allows(seen.level()) })
     and every bill in @bills {
-      if @is_after_work(bill) { includes(observations, bill) }
+      if @is_after_work(bill) {
+        includes(later.kept, bill) != includes(later.set_aside, bill)
+      }
     }
 }
 
@@ -133,6 +151,10 @@ spec fn Site.has_fault(self, reason: Rejection) -> Bool {
   }
 }
 
+spec fn billed_days(observations: [Observation]) -> Int {
+  observations.sum(seen => seen.bill.period.days())
+}
+
 spec fn was_learned(learned: Baseline) -> Bool {
   any baseline.learn(_, _) returned made { identical(made, learned) }
 }
@@ -140,7 +162,7 @@ spec fn was_learned(learned: Baseline) -> Bool {
 spec fn was_estimated(found: Comparison, confidence: Confidence) -> Bool {
   any savings.estimate(learned, later, level) returned made {
     identical(learned, found.baseline)
-      and identical(later, found.after)
+      and identical(later, found.after.kept)
       and level == confidence
       and identical(made, found.estimate)
   }
@@ -153,18 +175,24 @@ pub fn assess(site: Site, scale: Scale, confidence: Confidence) -> Assessment {
     site.is_all_before(learned_from) and in_scale == scale
   }
 
-  // It's compared with the bills that began after all of the work ended.
-  claim before savings.estimate(_, compared, _) { site.is_all_after(compared) }
+  // It's compared with the bills that began after all of the work ended, and never with one whose
+  // activity was unusual.
+  claim before savings.estimate(learned, compared, _) {
+    site.is_some_after(compared)
+      and every seen in compared { activity.spread(learned.bills).allows(seen.level()) }
+  }
 
-  // The finding holds those same bills, and the counts leave no bill out.
+  // The finding holds all of the bills from before and after, and the counts leave no bill out.
   claim if succeeds {
     match result.finding {
       :unfittable(_) => true
       :no_bills_after(learned) => site.is_all_before(learned.bills) and site.is_all_after([])
-      :failed_checks(learned, later) | :too_few_days_after(learned, later) =>
-        site.is_all_before(learned.bills) and site.is_all_after(later)
+      :failed_checks(learned, later)
+        | :too_few_days_after(learned, later)
+        | :unusual_activity(learned, later) =>
+          site.is_all_before(learned.bills) and site.is_split(learned, later)
       :compared(found) =>
-        site.is_all_before(found.baseline.bills) and site.is_all_after(found.after)
+        site.is_all_before(found.baseline.bills) and site.is_split(found.baseline, found.after)
     }
   }
 
@@ -179,8 +207,10 @@ pub fn assess(site: Site, scale: Scale, confidence: Confidence) -> Assessment {
   claim if succeeds {
     match result.finding {
       :unfittable(reason) => baseline.learn failed reason
-      :no_bills_after(learned) | :failed_checks(learned, _) | :too_few_days_after(learned, _) =>
-        was_learned(learned)
+      :no_bills_after(learned)
+        | :failed_checks(learned, _)
+        | :too_few_days_after(learned, _)
+        | :unusual_activity(learned, _) => was_learned(learned)
       :compared(found) => was_learned(found.baseline) and was_estimated(found, confidence)
     }
   }
@@ -193,23 +223,25 @@ pub fn assess(site: Site, scale: Scale, confidence: Confidence) -> Assessment {
 
   claim if succeeds {
     match result.finding {
-      :unfittable(:too_few_bills) => result.bills_before < 9
+      :unfittable(:too_few_bills) => result.bills_before
+        < if site.activity.is_empty() { 9 } else { 10 }
       :unfittable(:no_usage) => every bill in site.bills {
         if site.is_before_work(bill) { bill.usage == 0.0 }
       }
       :failed_checks(learned, _) => not learned.quality.is_sound()
       :no_bills_after(learned) => learned.quality.is_sound()
       :too_few_days_after(learned, later) => learned.quality.is_sound()
-        and later.size > 0
-        and later.sum(seen => seen.bill.period.days()) < 84
-      :compared(found) => found.after.size > 0
+        and later.kept.size + later.set_aside.size > 0
+        and billed_days(later.kept) + billed_days(later.set_aside) < 84
+      :unusual_activity(learned, later) => learned.quality.is_sound()
+        and billed_days(later.kept) < 84
+        and billed_days(later.kept) + billed_days(later.set_aside) >= 84
+      :compared(found) => found.after.kept.size > 0
     }
   }
 
   // There's no verdict, and no figure for savings, on fewer than 84 billed days after the work.
-  claim if succeeds and result.finding is :compared(found) {
-    found.after.sum(seen => seen.bill.period.days()) >= 84
-  }
+  claim if succeeds and result.finding is :compared(found) { billed_days(found.after.kept) >= 84 }
 
   // No day is billed twice.
   claim if succeeds {
@@ -268,12 +300,24 @@ fn find(
   confidence: Confidence,
 ) -> Finding {
   learned = baseline.learn(before, scale) catch reason { return :unfittable(reason) }
-  if not learned.quality.failed_checks().is_empty() { return :failed_checks(learned, after) }
+  later = split(before, after)
+  if not learned.quality.failed_checks().is_empty() { return :failed_checks(learned, later) }
   if after.is_empty() { return :no_bills_after(learned) }
-  if after.sum(seen => seen.bill.period.days()) < min_days_after {
-    return :too_few_days_after(learned, after)
-  }
+  if not has_enough_days(after) { return :too_few_days_after(learned, later) }
+  if not has_enough_days(later.kept) { return :unusual_activity(learned, later) }
 
-  estimate = savings.estimate(learned, after, confidence)
-  :compared(Comparison { baseline: learned, after, estimate, verdict: estimate.verdict() })
+  estimate = savings.estimate(learned, later.kept, confidence)
+  :compared(Comparison { baseline: learned, after: later, estimate, verdict: estimate.verdict() })
+}
+
+fn split(before: [Observation], after: [Observation]) -> Later {
+  usual = activity.spread(before)
+  Later {
+    kept: after.filter(seen => usual.allows(seen.level())),
+    set_aside: after.filter(seen => not usual.allows(seen.level())),
+  }
+}
+
+fn has_enough_days(after: [Observation]) -> Bool {
+  after.sum(seen => seen.bill.period.days()) >= min_days_after
 }

@@ -24,7 +24,7 @@ fn comparison(site: Site) -> Comparison {
 test "bills are split around the work, in whatever order they come" {
   found = assess(office(), :celsius, 95)
   expect found.bills_before == 12 and found.bills_during == 2
-  expect comparison(office()).after.size == 12 and comparison(office()).verdict == :established
+  expect comparison(office()).after.kept.size == 12 and comparison(office()).verdict == :established
   expect assess(Site { ..office(), bills: office().bills.reversed() }, :celsius, 95) == found
 }
 
@@ -138,9 +138,15 @@ fn compare_with_plain(building: Building, place: Place, seed: u64) {
   noise = if building.growth < 0.0 { 0.01 } else { 0.1 }
   (site, before, after) = irregular_site(Building { ..building, noise }, place, seed)
   confidence: Confidence = if seed % 2 == 0 { 95 } else { 80 }
-  :compared(found) = assess(site, :celsius, confidence).finding else panic("the site is sound")
+  finding = assess(site, :celsius, confidence).finding
   wanted = plain.search(plain.rows(before, site.weather, site.activity))
+  later = wanted.kept(plain.rows(after, site.weather, site.activity))
+  if later.size < after.size and later.sum(row => row.outdoors.size) < 84 {
+    expect finding is :unusual_activity(_, _)
+    return
+  }
 
+  :compared(found) = finding else panic("the site is sound")
   model = found.baseline.fit.model
   expect model.terms.map(term => (term.balance.load, F64(term.balance.temperature) / 100.0))
     == wanted.knees.map(knee => (knee.load, knee.degrees))
@@ -157,9 +163,8 @@ fn compare_with_plain(building: Building, place: Place, seed: u64) {
     and agrees(drift.margin, margin)
     and agrees(drift.margin_at_90, wanted.drift(90).1)
 
-  later = plain.rows(after, site.weather, site.activity)
   expect agrees(found.estimate.expected, wanted.expected(later))
-  expect agrees(found.estimate.actual, after.sum(bill => bill.usage))
+  expect agrees(found.estimate.actual, later.sum(row => row.usage))
   expect agrees(found.estimate.margin, wanted.margin(later, confidence))
   match wanted.decline(later) {
     some(fall) => expect found.estimate.decline is some(decline) and agrees(decline, fall)
