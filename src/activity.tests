@@ -28,6 +28,25 @@ test "the earliest overlap is named, even if its levels agree" {
   }
 }
 
+// This has the rounding errors of a month's mean.
+fn mean_of(level: Level) -> F64 { observed([spell(0, 30, level)], 0, 30).level() }
+
+test "a level exactly at a limit is within it, in any unit" (digits: u16) {
+  unit = (F64(digits) + 1.0) * each(1e-7, 0.1, 1e6)
+  expect Spread { lowest: mean_of(999.0 * unit), highest: mean_of(1000.0 * unit) }.is_steady()
+  expect not Spread { lowest: 998.999 * unit, highest: 1000.0 * unit }.is_steady()
+
+  (lowest, least, most) = each((999.0, 998.0, 1001.0), (700.0, 600.0, 1100.0))
+  usual = Spread { lowest: mean_of(lowest * unit), highest: mean_of(1000.0 * unit) }
+  expect usual.allows(mean_of(least * unit)) and not usual.allows((least - 0.001) * unit)
+  expect usual.allows(mean_of(most * unit)) and not usual.allows((most + 0.001) * unit)
+}
+
+test "a baseline that was always closed allows no activity at all" {
+  closed = spread([observed([spell(0, 30, 0.0)], 0, 30)])
+  expect closed.is_steady() and closed.allows(0.0) and not closed.allows(1e-9 / 31.0)
+}
+
 type Small = Int where 0 <= it <= 20
 
 test "a day gets the level of the one row that covers it" (rows: List<(Small, Small)>, day: Small) {

@@ -1,5 +1,5 @@
 import ./bills { Bill, Period }
-import ./buildings { Building, climate, is_near }
+import ./buildings { Building, climate, is_near, orders }
 
 fn failures(bills: [Observation]) -> List<Check> { learn(bills, :celsius).quality.failed_checks() }
 
@@ -106,6 +106,20 @@ test "a decline counts at its measured rate past 90%, and at its steepest past 9
 test "nine bills are enough for a model with both loads" {
   found = learn(Building { heating: 12.0, cooling: 7.0 }.observed(9), :celsius)
   expect found.fit.model.terms.size == 2 and found.quality.drift is not none
+}
+
+test "an activity load takes a tenth bill, and steady activity doesn't" {
+  building = Building { heating: 12.0, cooling: 7.0, per_level: 3.0, activity: orders(1) }
+  expect learn(building.observed(9), :celsius) fails :too_few_bills
+  found = learn(building.observed(10), :celsius)
+  expect found.fit.model.parameters() == 6 and found.quality.drift is not none
+
+  steady = Building {
+    ..building,
+    activity: orders(1).map(spell => activity.Spell { ..spell, level: 5.0 }),
+  }
+
+  expect learn(steady.observed(9), :celsius).fit.model.per_level is none
 }
 
 test "each limit is exact, and a NaN fails" {

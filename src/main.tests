@@ -558,3 +558,72 @@ test "a bill exactly at the limit is kept, and an activity load needs ten bills"
 
     """
 }
+
+test "neither the activity load nor the base load is negative" {
+  use_sites(["Hall", "Press"])
+  expect report_with_activity("hall_and_press.csv") == """
+    Hall: savings established
+      Work              2025-07-17 to 2025-08-15, 1 bill left out
+      Baseline          2024-07-18 to 2025-07-16, 12 bills, 364 days
+      Model             base load with heating and activity
+        base load       445 a day
+        heating         26.4 per degree-day below 17 °C
+        activity        0 a day per unit of level
+      Fit               scatter 4.9%, drift 0.0% a year
+      Set aside         2025-10-16 to 2026-04-17, 3 bills, 92 days, for unusual activity
+      After the work    2025-08-16 to 2026-08-13, 9 bills, 271 days
+      Without the work  159,831 ± 9,934 at 95% confidence
+      Actual use        138,590
+      Reduction         21,241 (13.3%) ± 9,934 at 95% confidence
+
+    Press: savings established
+      Work              2025-07-17 to 2025-08-15, 1 bill left out
+      Baseline          2024-07-18 to 2025-07-16, 12 bills, 364 days
+      Model             base load with activity
+        base load       0 a day
+        activity        29.0 a day per unit of level
+      Fit               scatter 2.1%, drift 1.2% a year
+      Set aside         2025-10-16 to 2026-04-17, 3 bills, 92 days, for unusual activity
+      After the work    2025-08-16 to 2026-08-13, 9 bills, 271 days
+      Without the work  357,355 ± 8,384 at 95% confidence
+      Actual use        310,659
+      Reduction         46,696 (13.1%) ± 8,384 at 95% confidence
+
+    """
+}
+
+test "a site with faults in its activity is rejected for the earliest" {
+  clear_sites()
+  for name in ["Overlap", "Gap", "Both", "Kiln"] { add_site(name, "kiln.txt") }
+  days = Fs.files.get("days") else panic("there are temperatures")
+  Fs.files["days"] = days.replace("Both,2024-09-01", "Nowhere,2024-09-01")
+  add_row("levels", case_file("faults.csv"))
+  expect run_with("bills days work --activity levels") == 1
+  expect printed() == """
+    Overlap: rejected
+      Reason            the activity rows on lines 4 (2024-03-01 to 2024-03-31) and 5 (2024-03-31 to 2024-04-30) overlap
+
+    Gap: rejected
+      Reason            2024-06-29 has no activity level, and the bill on line 26 covers it
+
+    Both: rejected
+      Reason            2024-09-01 has no temperature, and the bill on line 48 covers it
+
+    Kiln: savings established
+      Work              2025-01-01 to 2025-01-31, 1 bill left out
+      Baseline          2024-01-01 to 2024-12-31, 12 bills, 366 days
+      Model             base load with activity
+        base load       100 a day
+        activity        5.00 a day per unit of level
+      Fit               scatter 0.1%, drift 0.0% a year
+      Set aside         2025-04-01 to 2025-05-31, 2 bills, 61 days, for unusual activity
+      After the work    2025-02-01 to 2025-07-31, 4 bills, 120 days
+      Without the work  57,520 ± 90 at 95% confidence
+      Actual use        51,768
+      Reduction         5,752 (10.0%) ± 90 at 95% confidence
+
+    Klin: rejected
+      Reason            it has activity levels, but no bills
+
+    """
+}

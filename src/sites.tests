@@ -215,3 +215,77 @@ test "the meter's unit changes no check and no verdict" {
   expect agrees(found.estimate.margin / unit, usual.estimate.margin)
   expect found.verdict == usual.verdict
 }
+
+fn factory(activity: [Spell], share: F64, noise: F64) -> Site {
+  Site { ..site_of(Building { heating: 12.0, per_level: 3.0, activity, noise }, share), activity }
+}
+
+type Percent = Int where 0 <= it <= 150
+
+// The levels are `percent` of the usual ones once the baseline's last spell is over.
+fn changed_orders(seed: u64, percent: Percent) -> List<Spell> {
+  var spells = orders(seed)
+  for edit one in spells {
+    if one.period.first >= work.first { one.level *= F64(percent) / 100.0 }
+  }
+
+  spells
+}
+
+test "a fall in use that activity explains is never a saving" (
+  percent: Percent,
+  was_steady: Bool,
+  seed: u64,
+) {
+  steady: List<Spell> = [
+    spell(0, 499, 100.0),
+    spell(500, 513, F64(percent)),
+    spell(514, 999, 100.0),
+  ]
+  site = factory(if was_steady { steady } else { changed_orders(seed, percent) }, 1.0, 0.0)
+  match assess(site, :celsius, 95).finding {
+    :compared(found) => expect found.verdict == :within_uncertainty
+    :unusual_activity(_, _) => expect not was_steady
+    else => panic("the site is sound, and has a year of later bills")
+  }
+}
+
+test "no level from during or after the work changes the baseline" (percent: Percent) {
+  site = factory(orders(1), 0.8, 0.05)
+  changed = Site { ..site, activity: changed_orders(1, percent) }
+  learned = match assess(changed, :celsius, 95).finding {
+    :compared(found) => found.baseline
+    :unusual_activity(before, _) => before
+    else => panic("the site is sound, and has a year of later bills")
+  }
+
+  expect learned == comparison(site).baseline
+}
+
+test "the use on a bill that's set aside changes no figure" {
+  // The factory is closed from day 500 to day 574.
+  var spells = orders(1)
+  for at in 20..23 { spells[at].level = 0.0 }
+  var site = factory(spells, 0.9, 0.05)
+  usual = comparison(site)
+  expect not usual.after.set_aside.is_empty() and assess(site, :celsius, 95).bills_during == 2
+
+  usage = each(0.0, 1e15)
+  for edit bill in site.bills {
+    if usual.after.set_aside.any(seen => seen.bill.period == bill.period) { bill.usage = usage }
+  }
+
+  expect comparison(site).estimate == usual.estimate
+}
+
+test "the levels' unit changes no figure of the comparison, and no verdict" {
+  seed = u64(each(1..4))
+  site = factory(orders(seed), 0.98, each(0.0, 0.05))
+  usual = comparison(site)
+  for unit in [1e-10, 0.3, 1e13] {
+    found = comparison(Site { ..site, activity: orders(seed, unit) })
+    expect found.verdict == usual.verdict and found.estimate.actual == usual.estimate.actual
+    expect agrees(found.estimate.expected, usual.estimate.expected)
+    expect agrees(found.estimate.margin, usual.estimate.margin)
+  }
+}
