@@ -8,6 +8,8 @@ import ./savings { Estimate, Verdict }
 import ./sites { Assessment, Finding, Later, Rejection }
 import ./weather { Observation, Scale }
 
+const least_figure = 1e-13  // round_to allows no more than 15 places.
+
 // A label and its value.
 type Row = List<Text>
 
@@ -93,9 +95,7 @@ fn baseline_rows(before: Baseline, scale: Scale) -> List<Row> {
     rows.push(["  {term.balance.load.name}", slope(term, scale)])
   }
 
-  if fitted.per_level is some(load) {
-    rows.push(["  activity", "{figure(load)} a day per unit of level"])
-  }
+  if fitted.per_level is some(load) { rows.push(["  activity", activity_load(load)]) }
 
   drift = quality.drift.map(found => "{percent(found.per_year)} a year") else "unknown"
   rows.push(["Fit", "scatter {percent(quality.scatter)}, drift {drift}"])
@@ -118,6 +118,17 @@ fn slope(term: Term, scale: Scale) -> Text {
 
   degrees = F64(term.balance.temperature) / 100.0
   "{figure(term.per_degree_day)} per degree-day {side} {degrees} {scale.symbol}"
+}
+
+// The levels have a unit of their own, so a real load can be far smaller than `figure` shows.
+fn activity_load(load: F64) -> Text {
+  amount = if 0.0 < load < least_figure {
+    load.to_fixed(places_to_show(load, digits: 3))
+  } else {
+    figure(load)
+  }
+
+  "{amount} a day per unit of level"
 }
 
 fn complaint(check: Check, quality: Quality) -> Text {
@@ -207,7 +218,11 @@ fn coverage(bills: [Observation]) -> Text {
 
 // The decimal places that show this many significant digits, since a meter's unit may be any size.
 fn places_for(amount: F64, digits: Int) -> Int {
-  if amount.abs() < 1e-13 { return 0 }  // round_to allows no more than 15 places.
+  if amount.abs() < least_figure { 0 } else { places_to_show(amount, digits) }
+}
+
+fn places_to_show(amount: F64, digits: Int) -> Int {
+  require amount != 0.0
 
   var places = 0
   while (amount.abs() * 10.0.powi(places)).round() < 10.0.powi(digits - 1) { places += 1 }

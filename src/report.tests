@@ -1,3 +1,4 @@
+import ./activity { Spell }
 import ./bills { Bill, Overlap, Period }
 import ./buildings { Building, climate }
 import ./sites { Site }
@@ -177,10 +178,22 @@ test figure {
   -1e-15    => "0"
 }
 
-type Amount = nothing | least | usual | most
+test activity_load {
+  0.0       => "0 a day per unit of level"
+  1e-13     => "0.000000000000100 a day per unit of level"
+  1.234e-20 => "0.0000000000000000000123 a day per unit of level"
+}
+
+table Amount | value: F64 {
+  nothing    | 0.0
+  least      | 1e-9
+  usual      | 3000.0
+  most       | 1e15
+}
+
 type Climate = seasonal | constant | extreme
 
-test "extreme bills and weather still give finite figures" (amounts: [Amount; 16], kind: Climate) {
+fn expect_finite(amounts: [Amount], kind: Climate, levels: [Amount]) {
   var weather = climate(1)
   for day in 0..1200 {
     match kind {
@@ -191,21 +204,29 @@ test "extreme bills and weather still give finite figures" (amounts: [Amount; 16
   }
 
   var bills = Building {}.bills(weather, 0, 16)
-  for at, amount in amounts {
-    bills[at].usage = match amount {
-      :nothing => 0.0
-      :least => 1e-9
-      :usual => 3000.0
-      :most => 1e15
-    }
-  }
+  for at, amount in amounts { bills[at].usage = amount.value }
 
-  site = Site { bills, weather, renovations: [Period { first: 370, last: 370 }] }
+  var site = Site { bills, weather, renovations: [Period { first: 370, last: 370 }] }
+  for at, level in levels {
+    site.activity.push(Spell { period: site.bills[at].period, level: level.value, line: 0 })
+  }
 
   // Whole degrees make the search of so wide a range four times as quick.
   scale: Scale = if kind is :extreme { :fahrenheit } else { :celsius }
   text = assessed("Hall", sites.assess(site, scale, 95), scale, 95)
   expect not text.contains("NaN") and not text.contains("Infinity")
+}
+
+test "extreme bills and weather still give finite figures" (amounts: [Amount; 16], kind: Climate) {
+  expect_finite(amounts, kind, [])
+}
+
+test "extreme levels still give finite figures" (
+  amounts: [Amount; 16],
+  kind: Climate,
+  levels: [Amount; 16],
+) {
+  expect_finite(amounts, kind, levels)
 }
 
 test "a failed baseline with no later bills shows no later figures" {
