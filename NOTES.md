@@ -1,7 +1,10 @@
 # Notes
 
 ## Open questions about the spec
-None.
+- Should the margin also cover the 0.1% by which steady activity may fall? The ticket keeps such bills,
+  and gives them no activity load, which leaves a sliver of rule 10 uncovered. With a year of noiseless
+  bills on each side, no base load, and a level that goes from 1,000 to 999, a reduction of 0.1% just
+  beats a margin of 0.098%. The program follows the ticket's limits, and adds nothing for it.
 
 ## Rules that must always hold
 1. Bills and activity levels from during or after the work never influence the baseline.

@@ -9,7 +9,7 @@ Building it needs Python 3.11 or later and a C compiler. Ship the whole of out/.
     python3 demo/made_up.py tmp/demo
     out/energy-savings tmp/demo/bills.csv tmp/demo/temperatures.csv tmp/demo/renovations.csv
 
-The report on the first of the demo's three sites is:
+The report on the first of the demo's four sites is:
 
     Library: savings established
       Work              2025-10-01 to 2025-10-31, 1 bill left out
@@ -24,6 +24,28 @@ The report on the first of the demo's three sites is:
       Actual use        149,960
       Reduction         28,278 (15.9%) ± 6,256 at 95% confidence
 
+The last site is a factory that saved nothing, but made a quarter less after the work. That passes for
+a saving of 18%, unless you say how busy it was:
+
+    out/energy-savings tmp/demo/bills.csv tmp/demo/temperatures.csv tmp/demo/renovations.csv \
+      --activity tmp/demo/activity.csv
+
+Its report is then:
+
+    Factory: savings not established, as the change is within the uncertainty
+      Work              2025-10-01 to 2025-10-31, 1 bill left out
+      Baseline          2024-10-01 to 2025-09-30, 12 bills, 365 days
+      Model             base load with heating and activity
+        base load       646 a day
+        heating         28.4 per degree-day below 21.5 °C
+        activity        10.2 a day per unit of level
+      Fit               scatter 2.2%, drift 0.3% a year
+      Set aside         2026-07-02 to 2026-08-01, 1 bill, 31 days, for unusual activity
+      After the work    2025-11-01 to 2026-10-31, 11 bills, 334 days
+      Without the work  461,660 ± 16,998 at 95% confidence
+      Actual use        445,585
+      Reduction         16,075 (3.5%) ± 16,998 at 95% confidence
+
 ## Input
 Each file is CSV with a header. Dates are written as 2025-10-31, and **a period includes both its
 first and its last day.**
@@ -33,6 +55,11 @@ first and its last day.**
 | Bills | `site,first_day,last_day,usage` |
 | Temperatures | `site,date,temperature`, which is the day's outdoor mean |
 | Renovations | `site,first_day,last_day` |
+| Activity, if you pass `--activity FILE` | `site,first_day,last_day,level` |
+
+Every day in an activity row's period has its level, so give tonnes a day, and not the month's total.
+Any unit will do, such as rooms let, or 1 for open and 0 for closed. A site with no rows is judged on the
+weather alone. One with any needs a level for every billed day before and after the work.
 
 A file that's cut off inside its last number can't be told from a whole one, so check that an export
 is complete.
@@ -41,9 +68,9 @@ A site is one meter, in any unit, so give a building's gas and electricity a nam
 are in Celsius unless you pass `--fahrenheit`. `--confidence 90` changes the level from 95%.
 
 The exit code is 0 if every site was assessed, whatever the verdicts. It's 1 if a site was rejected
-for overlapping bills or missing data, and the others are still reported. It's 2 for a bad option, a
-bad row, or a file or output that fails. A site with monthly bills takes 0.1 to 0.4 seconds, and
-one with years of daily bills takes a few.
+for missing data, or for bills or activity rows that overlap, and the others are still reported. It's 2
+for a bad option, a bad row, or a file or output that fails. A site with monthly bills takes 0.1 to 0.4
+seconds, and one with years of daily bills takes a few. An activity load takes about twice as long.
 
 ## Method
 - **The model.** A day's use is a base load, plus heating for each degree below one temperature,
@@ -55,9 +82,17 @@ one with years of daily bills takes a few.
   the first balance point above the warmest day, and the base load is the use at that temperature. The
   same goes for cooling and the coldest day. If fewer than 10 of the baseline's billed days did
   without a load, a note says that its balance point and the base load are uncertain.
-- **The fit checks.** One year is enough for a baseline. It needs at least 9 bills, which cover at
-  least 330 days and part of every calendar month. Its scatter, or CV(RMSE), may be at most 20%. It
-  fails if use was already drifting by over 2% a year, and that drift is significant at 99%.
+- **Activity.** A bill's level is the mean over its days. If the baseline bills' levels all lie within
+  0.1% of the highest, activity is steady, and the model leaves it out. Otherwise every fit also has an
+  activity load, of so much a day for each unit of level. Neither it nor the base load may be negative.
+  Even at 0 it counts as a parameter, and the margin covers its uncertainty.
+- **Unusual activity.** A later bill is set aside if its level is outside the range of the baseline
+  bills' levels by more than 10% of the highest, or 0.1% if activity was steady. It then counts in no
+  figure of the comparison, nor towards the 84 days that a verdict needs.
+- **The fit checks.** One year is enough for a baseline. It needs at least 9 bills, or 10 with an
+  activity load, which cover at least 330 days and part of every calendar month. Its scatter, or
+  CV(RMSE), may be at most 20%. It fails if use was already drifting by over 2% a year, and that drift
+  is significant at 99%.
 - **The verdict.** It needs at least 84 billed days after the work, and gaps between bills don't
   count. Savings are established if the reduction is larger than its margin. The margin allows for
   noise in the later bills, uncertain slopes and balance points, a small number of bills, errors that
@@ -90,6 +125,27 @@ confidence, where 2.5% is intended. With errors that were correlated (0.5), 4 to
 - **Look at the days after the work.** The 84 days only dilute a holiday. With a fortnight's closure
   that cut use by 55%, 53% of sites got a false claim on three later bills, and 18% on twelve. A bill
   that's too low because the meter wasn't read can pass for savings too.
+- **Give the activity.** With it, closures and slow months seldom pass for savings. This many sites got
+  a false claim:
+
+  | After the work | Without `--activity` | With it |
+  |-|-|-|
+  | An office that never closed before does so for a fortnight | 24% | 1% |
+  | The same, on three later bills | 69% | none, as none gets a verdict |
+  | A school has an extra fortnight's holiday | none, as 97% fail the fit checks | 1% |
+  | A factory makes 10% less | 7% | 1% |
+  | It makes 25% less | 36% | 1% |
+  | It makes 50% less | 89% | 1%, and 9% get no verdict |
+
+  The office and the school use 300 a day when open and 50 when closed, and 20 per degree-day. The
+  factory is like the demo's. If it makes 10% more and really saves 10%, that's established at 95% of
+  sites with `--activity`, and at 7% without.
+
+**Heating that's turned down on closed days isn't modelled.** A closed day is taken to save the same
+amount in any weather, so a closure in winter may save more than the model allows for.
+
+**Only one measure of activity is allowed for.** If a hotel lets as many rooms as before but serves
+fewer meals, that can still pass for savings.
 
 **"Use rose" doesn't blame the work.** A rise that was already under way isn't allowed for, and it
 also makes real savings look smaller.

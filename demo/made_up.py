@@ -1,7 +1,8 @@
-"""Makes up weather and bills. Run it with a folder's name to write a small portfolio there."""
+"""Makes up weather, activity and bills. Run it with a folder's name to write a small portfolio there."""
 import math
 import random
 import sys
+from collections.abc import Callable
 from dataclasses import dataclass
 from datetime import date, timedelta
 from pathlib import Path
@@ -21,6 +22,16 @@ class Building:
     bills_before: int = 12
     bills_after: int = 12
     bill_days: float = 365 / 12
+    level: Callable[[date], float] | None = None  # how busy it is on a day
+    per_level: float = 0
+
+
+def orders(seed, later=1):
+    """Returns a factory's level: 40 to 100 tonnes a day by the month, times `later` once the work begins."""
+    def level(day):
+        tonnes = random.Random(f"{seed} {day:%Y-%m}").uniform(40, 100)
+        return round(tonnes * (later if day >= Portfolio.WORK else 1), 1)
+    return level
 
 
 class Portfolio:
@@ -34,6 +45,7 @@ class Portfolio:
         self.bills = ["site,first_day,last_day,usage"]
         self.temperatures = ["site,date,temperature"]
         self.renovations = ["site,first_day,last_day"]
+        self.activity = ["site,first_day,last_day,level"]
 
     def date(self, day):
         return self.WORK + timedelta(day)
@@ -55,7 +67,12 @@ class Portfolio:
                 self.temperatures.append(f"{name},{self.date(day)},{outdoors}")
                 heating = b.heating * max(b.heats_below - outdoors, 0)
                 cooling = b.cooling * max(outdoors - b.cools_above, 0)
-                usage += (b.base + heating + cooling) * (1 + b.growth * day / 365)
+                busy = 0
+                if b.level:
+                    level = b.level(self.date(day))
+                    self.activity.append(f"{name},{self.date(day)},{self.date(day)},{level}")
+                    busy = b.per_level * level
+                usage += (b.base + heating + cooling + busy) * (1 + b.growth * day / 365)
 
             error = b.carry * error + math.sqrt(1 - b.carry**2) * gauss()
             usage *= max(1 + b.noise * error, 0)
@@ -65,12 +82,12 @@ class Portfolio:
         return saved
 
     def write(self, folder):
-        """Returns the three paths, in the order that the command takes them."""
+        """Returns the command's arguments for the four files."""
         Path(folder).mkdir(parents=True, exist_ok=True)
-        paths = [Path(folder, f"{name}.csv") for name in ["bills", "temperatures", "renovations"]]
-        for path, rows in zip(paths, [self.bills, self.temperatures, self.renovations]):
+        paths = [Path(folder, f"{name}.csv") for name in ["bills", "temperatures", "renovations", "activity"]]
+        for path, rows in zip(paths, [self.bills, self.temperatures, self.renovations, self.activity]):
             path.write_text("\n".join(rows) + "\n")
-        return paths
+        return [*paths[:3], "--activity", paths[3]]
 
 
 if __name__ == "__main__":
@@ -78,4 +95,6 @@ if __name__ == "__main__":
     portfolio.add("Library", Building(heating=40, cooling=35, saving=0.15, bills_before=24))
     portfolio.add("School", Building(base=50, heating=90))  # It saves nothing, though its bills fall.
     portfolio.add("Workshop", Building(growth=-0.15, saving=0.1, bills_before=24))
+    # It saves nothing, and makes a quarter less after the work.
+    portfolio.add("Factory", Building(base=600, heating=40, per_level=12, level=orders(1, later=0.75)))
     portfolio.write(sys.argv[1])

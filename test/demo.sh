@@ -9,7 +9,13 @@ diff - headlines <<END
 Library: savings established
 School: savings not established, as the change is within the uncertainty
 Workshop: no savings claimed, as the baseline fails its fit checks
+Factory: savings established
 END
+
+# Only the Factory has levels, and they explain its fall in use.
+"$PROGRAM" bills.csv temperatures.csv renovations.csv --activity activity.csv > adjusted
+grep -qx 'Factory: savings not established, as the change is within the uncertainty' adjusted
+[ "$(sed '/^Factory/,$d' adjusted)" = "$(sed '/^Factory/,$d' report)" ]
 
 expect_exit() {
   expected=$1
