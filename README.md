@@ -152,20 +152,23 @@ also makes real savings look smaller.
 
 ## What's proved
 These hold for any site, once its rows have been read, and whatever the Python answers.
-- A site is assessed only if none of its days is billed twice. It's rejected only for a fault that it
-  really has.
+- A site is assessed only if none of its days is billed twice, or is in two activity rows. It's rejected
+  only for a fault that it really has. That the reason names the earliest one is only tested.
 - The baseline is learned once, from all of the site's bills that ended before any work began, and no
-  others. Savings are estimated from all of its bills that began after all the work ended, and no
-  others. No bill is used twice, and the count of those left out is right.
-- Each of those bills carries the site's temperatures for exactly its own days, and its degree-days
-  are added up from them a day at a time.
+  others. If there's a model, each bill that began after all the work ended is either kept or set aside.
+  Savings are estimated from all of the kept ones, and no others. No bill is used twice, and the count
+  of those left out is right.
+- Whether a bill is kept depends only on its level and the baseline bills' levels. Taking the means and
+  their range, and the limits of 10% and 0.1%, are only tested.
+- Each of those bills carries the site's temperatures and levels for exactly its own days, so no later
+  level reaches the baseline. Its degree-days are added up a day at a time.
 - The baseline's model is the one that the search chose for those earlier bills. Each of its loads
-  grows as the weather gets harsher, and no day is both heated and cooled. That it fits them best is
-  only tested.
-- Savings are estimated exactly when the later bills cover at least 84 days and the baseline passes
+  grows as the weather gets harsher, and no day is both heated and cooled. It has an activity load
+  exactly when activity wasn't found to be steady. That it fits the bills best is only tested.
+- Savings are estimated exactly when the kept bills cover at least 84 days and the baseline passes
   the checks. The baseline's count of days is right, and so is whether it covers every calendar month.
   Measuring its scatter and drift is only tested.
-- The estimate that's passed to the report is the one made from the baseline and later bills that
+- The estimate that's passed to the report is the one made from the baseline and kept bills that
   are passed with it, at the confidence level that was asked for. Its actual use is those bills' total,
   and its use without the work is the total of the model's predictions for them.
 - A site's report begins with its headline, which is "savings established" exactly when such an
@@ -175,10 +178,13 @@ These hold for any site, once its rows have been read, and whatever the Python a
 - **The numerics:** the search, a model's prediction, scatter, drift and the margin. They're compared
   with cases worked out by hand, and with a plain version that does its own fitting
   (src/plain.tests), on irregular bills in three climates. It follows the same method, so it can't
-  show that the method is right. For that, the verdicts are checked on 240 made-up sites whose savings
+  show that the method is right. For that, the verdicts are checked on 320 made-up sites whose savings
   are known.
 - **That the meter's unit changes neither the model nor the verdict,** that neither the weather alone
   nor a decline that's significant at 90% is a saving, and that the base load is never negative.
+- **That a fall which activity explains is no saving** (NOTES.md has one narrow exception), that the
+  levels' unit changes no verdict, that the activity load is never negative, and that `--activity`
+  doesn't change the report on a site with no rows.
 - **Reading the files,** printing each site under its own name, the rows below the headline, which
   include the notes, and the exit codes.
 

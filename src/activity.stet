@@ -27,6 +27,15 @@ pub type Calendar { pub readonly spells: List<Spell> }
 
 // Takes the spells in any order, and fails with the overlap that begins first.
 pub fn Calendar.new(spells: [Spell]) -> Calendar {
+  claim if succeeds { is_permutation(result.spells, spells) }
+  claim if succeeds {
+    every day: Int { spells.count(spell => spell.period.covers(day)) <= 1 }
+  }
+
+  claim if fails Overlap { later, .. } {
+    spells.count(spell => spell.period.covers(later.period.first)) >= 2
+  }
+
   sorted = spells.sorted_by(spell => spell.period.first)
   for at in 1..sorted.size {
     if sorted[at].period.first <= sorted[at - 1].period.last {
@@ -34,31 +43,81 @@ pub fn Calendar.new(spells: [Spell]) -> Calendar {
     }
   }
 
+  prove every j in 0..sorted.size {
+    every i in 0..j { sorted[i].period.last < sorted[j].period.first }
+  }
+
+  prove every day: Int { sorted.count(spell => spell.period.covers(day)) <= 1 }
   Calendar { spells: sorted }
+}
+
+spec fn has_level(spells: [Spell], day: Int, level: Level) -> Bool {
+  any spell in spells { spell.period.covers(day) and identical(spell.level, level) }
+}
+
+// Says that the levels are those of the bill's own days, all of them and no others.
+pub spec fn matches(spells: [Spell], seen: Observation) -> Bool {
+  seen.levels.size == (if spells.is_empty() { 0 } else { seen.bill.period.days() })
+    and every at in 0..seen.levels.size {
+      has_level(spells, seen.bill.period.first + at, seen.levels[at])
+    }
+}
+
+pub spec fn is_gap(spells: [Spell], day: Int) -> Bool {
+  not spells.is_empty() and every spell in spells { not spell.period.covers(day) }
 }
 
 // A spell may run to the year 9999, so it's searched for, and never spread out into its days.
 fn Calendar.level_on(self, day: Int) -> Level? {
+  claim match result {
+    some(level) => has_level(@spells, day, level)
+    none => every one in @spells { not one.period.covers(day) }
+  }
+
   spell = try @spells.get(@spells.partition_point(one => one.period.last < day))
   if spell.period.first <= day { spell.level } else { none }
 }
 
-// A missing day is never skipped or guessed.
-fn Calendar.levels(self, bill: Bill) -> List<Level> {
+// A missing day is never skipped or guessed, unless the site has no levels at all.
+fn Calendar.observe(self, seen: Observation) -> Observation {
+  claim if succeeds {
+    identical(result.bill, seen.bill)
+      and result.temperatures == seen.temperatures
+      and matches(@spells, result)
+  }
+
+  claim if fails MissingDay { bill: named, day } {
+    identical(named, seen.bill) and named.period.covers(day) and is_gap(@spells, day)
+  }
+
+  if @spells.is_empty() { return seen.with_levels([]) }
+
+  bill = seen.bill
   var levels = List<Level>()
   for day in bill.period.first..bill.period.last + 1 {
     levels.push(@level_on(day) else fail MissingDay { bill, day })
   }
 
-  levels
+  seen.with_levels(levels)
 }
 
-// Gives each bill its days' levels, unless the site has none at all.
 pub fn Calendar.observe_all(self, bills: [Observation]) -> List<Observation> {
-  if @spells.is_empty() { return bills }
+  claim if succeeds {
+    result.size == bills.size and every at in 0..bills.size {
+      identical(result[at].bill, bills[at].bill)
+        and result[at].temperatures == bills[at].temperatures
+        and matches(@spells, result[at])
+    }
+  }
+
+  claim if fails MissingDay { bill, day } {
+    (any seen in bills { identical(seen.bill, bill) })
+      and bill.period.covers(day)
+      and is_gap(@spells, day)
+  }
 
   var observations = List<Observation>()
-  for seen in bills { observations.push(seen.with_levels(@levels(seen.bill))) }
+  for seen in bills { observations.push(@observe(seen)) }
   observations
 }
 
@@ -67,6 +126,9 @@ pub data Spread { lowest: F64, highest: F64 }
 
 pub fn spread(bills: [Observation]) -> Spread {
   require not bills.is_empty()
+  claim if every seen in bills { seen.levels.is_empty() } {
+    result.lowest == 0.0 and result.highest == 0.0 and result.is_steady()
+  }
 
   levels = bills.map(seen => seen.level())
   Spread {

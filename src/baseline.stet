@@ -95,6 +95,11 @@ pub fn learn(bills: [Observation], scale: Scale) -> Baseline {
     bills.size < 9 or bills.size < 10 and not activity.spread(bills).is_steady()
   }
 
+  // A site with no levels needs only 9.
+  claim if fails Unfittable.too_few_bills {
+    bills.size < 9 or any seen in bills { not seen.levels.is_empty() }
+  }
+
   claim if fails Unfittable.no_usage {
     every seen in bills { seen.bill.usage == 0.0 }
   }

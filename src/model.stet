@@ -107,11 +107,15 @@ data Search {
   activity: Activity? = none,
 }
 
+spec fn Search.agrees_on_activity(self, fit: Fit) -> Bool {
+  (fit.model.per_level is none) == (@activity is none)
+}
+
 // Returns none unless each load uses more energy as the weather gets harsher.
 fn Search.fit(self, loads: [Candidate]) -> Fit? {
   proved require loads.size <= 1
     or loads.size == 2 and is_heating_then_cooling(loads[0].balance, loads[1].balance)
-  claim if result is some(fit) { fit.model.is_physical() }
+  claim if result is some(fit) { fit.model.is_physical() and @agrees_on_activity(fit) }
 
   best = try (@solve(loads, has_base: true, has_activity: true) else @fit_at_zero(loads))
   if best.model.terms.any(term => term.per_degree_day <= 0.0) { return none }
@@ -201,6 +205,7 @@ fn varied_activity(bills: [Observation]) -> Activity? {
 pub fn best_fit(bills: [Observation], scale: Scale) -> Fit {
   require has_enough_bills(bills)
   claim result.model.is_physical()
+  claim (result.model.per_level is none) == activity.spread(bills).is_steady()
 
   days_per_bill = bills.sum(seen => days(seen)) / F64(bills.size)
   search = Search {
@@ -216,7 +221,7 @@ pub fn best_fit(bills: [Observation], scale: Scale) -> Fit {
   var fits = [search.fit([])] + (heating + cooling).map(load => search.fit([load]))
   for heat in heating {
     invariant every tried in fits {
-      if tried is some(fit) { fit.model.is_physical() }
+      if tried is some(fit) { fit.model.is_physical() and search.agrees_on_activity(fit) }
     }
 
     for cool in cooling {

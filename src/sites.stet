@@ -63,10 +63,13 @@ fn whole_work(renovations: [Period]) -> Period? {
   work
 }
 
-// Says that these are the site's own bills, each with the site's weather for its own days.
+// Says that these are the site's own bills, each with the site's weather and levels for its own
+// days.
 spec fn Site.owns(self, observations: [Observation]) -> Bool {
   every seen in observations {
-    @weather.matches(seen) and any bill in @bills { identical(bill, seen.bill) }
+    @weather.matches(seen)
+      and activity.matches(@activity, seen)
+      and any bill in @bills { identical(bill, seen.bill) }
   }
 }
 
@@ -145,9 +148,7 @@ spec fn Site.has_fault(self, reason: Rejection) -> Bool {
     :only_activity => @bills.is_empty() and @renovations.is_empty()
     :activity_overlap(pair) =>
       @activity.count(spell => spell.period.covers(pair.later.period.first)) >= 2
-    :missing_level(gap) => @is_needed(gap)
-      and not @activity.is_empty()
-      and every spell in @activity { not spell.period.covers(gap.day) }
+    :missing_level(gap) => @is_needed(gap) and activity.is_gap(@activity, gap.day)
   }
 }
 
@@ -248,6 +249,11 @@ pub fn assess(site: Site, scale: Scale, confidence: Confidence) -> Assessment {
     every day: Int { site.bills.count(bill => bill.period.covers(day)) <= 1 }
   }
 
+  // No day has two levels.
+  claim if succeeds {
+    every day: Int { site.activity.count(spell => spell.period.covers(day)) <= 1 }
+  }
+
   // There's no figure for savings without a sound baseline, and none is established within its
   // margin.
   claim if succeeds and result.finding is :compared(found) {
@@ -281,8 +287,24 @@ pub fn assess(site: Site, scale: Scale, confidence: Confidence) -> Assessment {
   }
 }
 
+spec fn Site.has_observed(self, bills: [Bill], observations: [Observation]) -> Bool {
+  observations.size == bills.size and every at in 0..bills.size {
+    identical(observations[at].bill, bills[at])
+      and @weather.matches(observations[at])
+      and activity.matches(@activity, observations[at])
+  }
+}
+
 // Gives these bills their days' temperatures and levels. Any fault in the temperatures comes first.
 fn Site.observe(self, before: [Bill], after: [Bill]) -> (List<Observation>, List<Observation>) {
+  claim if succeeds {
+    @has_observed(before, result.0) and @has_observed(after, result.1)
+  }
+
+  claim if succeeds {
+    every day: Int { @activity.count(spell => spell.period.covers(day)) <= 1 }
+  }
+
   (earlier, later) = (@weather.observe_all(before), @weather.observe_all(after)) catch gap {
     fail Rejection.missing_temperature(gap)
   }
@@ -300,7 +322,7 @@ fn find(
   confidence: Confidence,
 ) -> Finding {
   learned = baseline.learn(before, scale) catch reason { return :unfittable(reason) }
-  later = split(before, after)
+  later = split(learned, after)
   if not learned.quality.failed_checks().is_empty() { return :failed_checks(learned, later) }
   if after.is_empty() { return :no_bills_after(learned) }
   if not has_enough_days(after) { return :too_few_days_after(learned, later) }
@@ -310,12 +332,27 @@ fn find(
   :compared(Comparison { baseline: learned, after: later, estimate, verdict: estimate.verdict() })
 }
 
-fn split(before: [Observation], after: [Observation]) -> Later {
-  usual = activity.spread(before)
-  Later {
-    kept: after.filter(seen => usual.allows(seen.level())),
-    set_aside: after.filter(seen => not usual.allows(seen.level())),
+fn split(learned: Baseline, after: [Observation]) -> Later {
+  claim every site: Site {
+    if site.is_all_after(after) { site.is_split(learned, result) }
   }
+
+  claim billed_days(result.kept) + billed_days(result.set_aside) == billed_days(after)
+  claim result.kept.size + result.set_aside.size == after.size
+
+  usual = activity.spread(learned.bills)
+  kept = after.filter(seen => usual.allows(seen.level()))
+  set_aside = after.filter(seen => not usual.allows(seen.level()))
+  prove if is_in_order(after) { is_in_order(kept) and is_in_order(set_aside) }
+  prove every bill: Bill {
+    if includes(after, bill) { includes(kept, bill) or includes(set_aside, bill) }
+  }
+
+  prove if is_in_order(after) {
+    every bill: Bill { not (includes(kept, bill) and includes(set_aside, bill)) }
+  }
+
+  Later { kept, set_aside }
 }
 
 fn has_enough_days(after: [Observation]) -> Bool {

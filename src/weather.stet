@@ -27,7 +27,11 @@ pub fn Observation.with_levels(self, take levels: List<Level>) -> Observation {
 pub fn Observation.level_days(self) -> F64 { @levels.sum(level => F64(level)) }
 
 // The mean over the bill's days. At a site with no levels it's always 0, so activity is steady.
-pub fn Observation.level(self) -> F64 { @level_days() / F64(@bill.period.days()) }
+pub fn Observation.level(self) -> F64 {
+  claim if @levels.is_empty() { result == 0.0 }
+
+  @level_days() / F64(@bill.period.days())
+}
 
 // Says that the temperatures are those of the bill's own days, all of them and no others.
 pub spec fn Weather.matches(self, seen: Observation) -> Bool {
