@@ -95,8 +95,10 @@ fn candidates(bills: [Observation], load: Load, scale: Scale) -> List<Candidate>
   found
 }
 
-// The bills' weighted level-days, and the least activity load that's more than a rounding error.
-data Activity { column: List<F64>, min_load: F64 }
+// `column` is the bills' weighted level-days. If the levels barely vary, it's so like the base
+// load's that fitting both would magnify rounding errors. So `centered` counts from the mean level
+// instead.
+data Activity { mean: F64, column: List<F64>, centered: List<F64> }
 
 // What all the fits of one search have in common.
 data Search {
@@ -138,21 +140,27 @@ fn Search.fit_at_zero(self, loads: [Candidate]) -> Fit? {
 fn Search.solve(self, loads: [Candidate], has_base: Bool, has_activity: Bool) -> Fit? {
   var columns = loads.map(load => load.column)
   if has_base { columns.insert(0, @days) }
-  if has_activity and @activity is some(levels) { columns.push(levels.column) }
+  if has_activity and @activity is some(levels) {
+    columns.push(if has_base { levels.centered } else { levels.column })
+  }
+
   if columns.is_empty() { return none }
 
   multiples = try Regression.fit(columns, @usage)
-  if has_base and multiples[0] < @min_base { return none }
-
+  var base_per_day = if has_base { F64(multiples[0]) } else { 0.0 }
   var per_level = @activity.map(_ => 0.0)
   if has_activity and @activity is some(levels) {
-    if multiples[columns.size - 1] < levels.min_load { return none }
-    per_level = multiples[columns.size - 1]
+    load = multiples[columns.size - 1]
+    if load * levels.mean < @min_base { return none }
+    if has_base { base_per_day -= load * levels.mean }
+    per_level = load
   }
+
+  if has_base and base_per_day < @min_base { return none }
 
   first_slope = if has_base { 1 } else { 0 }
   model = Model {
-    base_per_day: if has_base { multiples[0] } else { 0.0 },
+    base_per_day,
     terms: List.filled_by(loads.size, at => Term {
       balance: loads[at].balance,
       per_degree_day: multiples[first_slope + at],
@@ -195,9 +203,11 @@ pub fn has_enough_bills(bills: [Observation]) -> Bool {
 fn varied_activity(bills: [Observation]) -> Activity? {
   if activity.spread(bills).is_steady() { return none }
 
+  mean = bills.sum(seen => seen.level_days()) / bills.sum(seen => days(seen))
   Activity {
+    mean,
     column: weighted(bills, seen => seen.level_days()),
-    min_load: negligible * total_usage(bills) / bills.sum(seen => seen.level_days()),
+    centered: weighted(bills, seen => seen.level_days() - mean * days(seen)),
   }
 }
 

@@ -158,3 +158,13 @@ test "exact bills give back the activity load, and one that isn't there is exact
   expect is_near(model.base_per_day, base, 1e-9 * base)
   expect model.per_level is some(load) and is_near(load * unit, per_level, 1e-9 * per_level)
 }
+
+test "levels that barely vary don't turn a rounding error into a load" {
+  unit = each(1.0, 0.1, 3.0, 0.007, 0.37, 11.0, 1e-5, 1e6)
+  var spells = orders(1)
+  for edit spell in spells { spell.level = 1000.0 * unit }
+  spells[0].level = each(998.8, 1001.2) * unit
+
+  expect learned(Building { activity: spells }).per_level == 0.0
+  expect learned(Building { base: 0.0, per_level: 1.0, activity: spells }).base_per_day == 0.0
+}
