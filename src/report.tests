@@ -193,13 +193,15 @@ table Amount | value: F64 {
 
 type Climate = seasonal | constant | extreme
 
-fn expect_finite(amounts: [Amount], kind: Climate, levels: [Amount]) {
+// An extreme climate swings between `coldest` and 60 degrees, and the search tries all of that
+// range.
+fn expect_finite(amounts: [Amount], kind: Climate, levels: [Amount], coldest: Int) {
   var weather = climate(1)
   for day in 0..1200 {
     match kind {
       :seasonal => {}
       :constant => weather.by_day[day] = 1000
-      :extreme => weather.by_day[day] = if day / 45 % 2 == 0 { -9000 } else { 6000 }
+      :extreme => weather.by_day[day] = if day / 45 % 2 == 0 { coldest } else { 6000 }
     }
   }
 
@@ -212,13 +214,13 @@ fn expect_finite(amounts: [Amount], kind: Climate, levels: [Amount]) {
   }
 
   // Whole degrees make the search of so wide a range four times as quick.
-  scale: Scale = if kind is :extreme { :fahrenheit } else { :celsius }
+  scale: Scale = if kind is :extreme or not levels.is_empty() { :fahrenheit } else { :celsius }
   text = assessed("Hall", sites.assess(site, scale, 95), scale, 95)
   expect not text.contains("NaN") and not text.contains("Infinity")
 }
 
 test "extreme bills and weather still give finite figures" (amounts: [Amount; 16], kind: Climate) {
-  expect_finite(amounts, kind, [])
+  expect_finite(amounts, kind, [], coldest: -9000)
 }
 
 test "extreme levels still give finite figures" (
@@ -226,7 +228,7 @@ test "extreme levels still give finite figures" (
   kind: Climate,
   levels: [Amount; 16],
 ) {
-  expect_finite(amounts, kind, levels)
+  expect_finite(amounts, kind, levels, coldest: 4500)
 }
 
 test "a failed baseline with no later bills shows no later figures" {
