@@ -1,15 +1,17 @@
 # Notes
 
 ## Open questions about the spec
-- Should the margin also cover the 0.1% by which steady activity may fall? The ticket keeps such bills,
-  and gives them no activity load, which leaves a sliver of rule 10 uncovered. With a year of noiseless
-  bills on each side, no base load, and a level that goes from 1,000 to 999, a reduction of 0.1% just
-  beats a margin of 0.098%. The program follows the ticket's limits, and adds nothing for it.
+- What should happen if there's a gap between an estimated bill and the next one? The ticket's joined
+  bill runs from the first day to the last, but nothing was billed for the gap, so its days would pass
+  for savings and count towards the 84, against rules 2 and 9. The program joins the bills, and counts
+  only the days that their rows cover. If the gap is a lost bill that put the estimate right, their
+  total is still wrong, and a low estimate can pass for savings. Should such a site be rejected instead?
 
 ## Rules that must always hold
 1. Bills and activity levels from during or after the work never influence the baseline.
 2. Every bill before the work is used once, and every bill after it is either used once or set aside.
-   Each has the weather and the activity of exactly the days that it covers.
+   Each has the weather and the activity of exactly the days that it covers. An estimated bill is used
+   only as part of the bill that it's joined to, and one that's awaiting a reading isn't used.
 3. No day is billed twice: overlapping bills are rejected.
 4. No savings are claimed for a site whose baseline fails the fit checks.
 5. Savings are established only if they're larger than the model's own uncertainty.
@@ -18,7 +20,11 @@
 8. The meter's unit changes neither the chosen model nor the verdict, and nor does the levels' unit.
 9. No savings are claimed on fewer than 84 billed days after the work. Bills set aside don't count.
 10. A fall in use that activity explains is no saving, and no verdict rests on a bill that's set aside.
+    The one exception is that steady activity may fall by 0.1%, which the margin doesn't cover.
 11. A site with no activity rows gets the same report with `--activity` as without it.
+12. How the supplier split the use between joined bills changes no verdict, and nor does the usage on a
+    bill that's awaiting a reading.
+13. A site with no bill marked yes gets the same report with the column `estimated` as without it.
 
 ## Other rules
 - A site whose baseline fails still shows its model and the use without the work, marked unreliable,
@@ -30,6 +36,12 @@
   the reading date on two bills is rejected as overlapping.
 - A site is also rejected if it lacks bills or renovation dates, or if a billed day has no temperature,
   or any day has two different ones. A bill that touches the work needs no temperatures.
+- Overlaps are looked for before bills are joined, so even one that's awaiting a reading rejects its
+  site if it overlaps another. A site with only such bills still needs renovation dates.
+- Bills are joined before they're split around the work. A joined bill that touches the work, or has
+  rows on both sides of it, is left out whole, and counts as one bill left out.
+- A gap inside a joined bill is like any other: its days need no temperatures or levels, and count in
+  no figure or check.
 - Activity rows that overlap reject their site even if they agree, or share no billed day. A bill that
   touches the work needs no levels, and one that's set aside still needs its temperatures.
 - A site that only the activity file names is rejected for having no bills, whatever else is wrong with
@@ -42,8 +54,9 @@
 - Rows and columns may be in any order, column names in any case, and other columns are ignored.
   No two columns may share a name, even ones that are ignored.
 - The temperatures' scale isn't guessed. The wrong one is noticed only if a reading is out of range.
-- Usage is 0, or from 1e-9 to 1e15, so a net export is refused. A temperature is from -90 to 60 °C
-  (-130 to 140 °F), and is rounded to a hundredth of a degree.
+- A row's usage is 0, or from 1e-9 to 1e15, so a net export is refused, and so is a correction below
+  zero. A joined bill's total may be larger.
+- A temperature is from -90 to 60 °C (-130 to 140 °F), and is rounded to a hundredth of a degree.
 - A heating or cooling load needs at least 10 days past its balance point, in at least 3 bills. Its
   slope is positive, the base load isn't negative, and heating's balance point isn't above cooling's.
 - Fits whose scores are within a billionth of each other tie. Of tied balance points, the one nearest
