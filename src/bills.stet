@@ -18,13 +18,33 @@ pub Period is Shown {
 // vanishing.
 pub type Usage = F64 where it == 0.0 or 1e-9 <= it <= 1e15
 
-// `line` is where the bill is in its file, for messages.
-pub data Bill { period: Period, usage: Usage, line: Int }
+// A row of the bills file. `line` is where it is in that file, for messages.
+pub data Bill { period: Period, usage: Usage, line: Int, is_estimated: Bool = false }
+
+// An actual bill, with any estimated ones that it puts right. Only their total can be trusted, so
+// they count as one bill. `span` includes any gaps between them.
+pub type Joined {
+  pub readonly rows: List<Bill>,
+  pub readonly span: Period,
+  pub readonly usage: F64,
+}
+
+pub fn Joined.new(take rows: List<Bill>) -> Joined {
+  require not rows.is_empty()
+
+  span = Period { first: rows[0].period.first, last: rows[rows.size - 1].period.last }
+  usage = rows.sum(row => F64(row.usage))
+  Joined { rows, span, usage }
+}
 
 pub data Overlap { earlier: Bill, later: Bill }
 
-// One site's bills, in order of date.
-pub type Ledger { pub readonly bills: List<Bill> }
+// One site's bills, in order of date. Each is in one of `joined`, unless it's awaiting a reading.
+pub type Ledger {
+  pub readonly bills: List<Bill>,
+  pub readonly joined: List<Joined>,
+  pub readonly awaiting: List<Bill>,
+}
   // No day is billed twice.
   claim every j in 0..@bills.size {
     every i in 0..j { @bills[i].period.last < @bills[j].period.first }
@@ -49,7 +69,21 @@ pub fn Ledger.new(bills: [Bill]) -> Ledger {
     }
   }
 
-  Ledger { bills: sorted }
+  (joined, awaiting) = join(sorted)
+  Ledger { bills: sorted, joined, awaiting }
+}
+
+// Also returns the estimated bills that no actual one follows.
+fn join(bills: [Bill]) -> (List<Joined>, List<Bill>) {
+  var joined = List<Joined>(), start = 0
+  for at, bill in bills {
+    if not bill.is_estimated {
+      joined.push(Joined(copy bills[start..at + 1]))
+      start = at + 1
+    }
+  }
+
+  (joined, copy bills[start..])
 }
 
 // A bill that shares even one day with the work is neither before it nor after it.

@@ -42,3 +42,34 @@ test "a bill that touches the work is neither before nor after it" {
   expect ledger.before(Period { first: 10, last: 29 }) == [bill(0, 9)]
   expect ledger.after(Period { first: 10, last: 29 }) == [bill(30, 39)]
 }
+
+fn estimated(first: DayNumber, last: DayNumber) -> Bill {
+  Bill { ..bill(first, last), is_estimated: true }
+}
+
+test "estimated bills are joined to the next actual one by date" {
+  ledger = Ledger([bill(30, 39), estimated(20, 29), bill(0, 9), bill(40, 49), estimated(10, 19)])
+  expect ledger.joined.map(one => (one.span, one.usage)) == [
+    (Period { first: 0, last: 9 }, 1.0),
+    (Period { first: 10, last: 39 }, 3.0),
+    (Period { first: 40, last: 49 }, 1.0),
+  ]
+  expect ledger.awaiting.is_empty()
+}
+
+test "estimated bills that no actual one follows await a reading" {
+  ledger = Ledger([estimated(20, 29), estimated(10, 19), bill(0, 9)])
+  expect ledger.joined == [Joined([bill(0, 9)])]
+  expect ledger.awaiting == [estimated(10, 19), estimated(20, 29)]
+  expect Ledger([estimated(0, 9)]).joined.is_empty()
+}
+
+test "joining hides no overlap, and nor does awaiting a reading" {
+  expect Ledger([estimated(0, 10), bill(10, 19)]) fails Overlap { .. }
+  expect Ledger([bill(0, 10), estimated(10, 19)]) fails Overlap { .. }
+}
+
+test "a joined bill's total may be over a row's limit" {
+  rows = [estimated(0, 9), bill(10, 19)].map(row => Bill { ..row, usage: 1e15 })
+  expect Ledger(rows).joined[0].usage == 2e15
+}
