@@ -1,5 +1,5 @@
 // How busy a site was on each day, and the pairing of each bill with its own days' levels.
-import ./bills { Bill, Period, Usage }
+import ./bills { Period, Usage, dates }
 import ./model { negligible }
 import ./weather { MissingDay, Observation }
 
@@ -57,10 +57,9 @@ spec fn has_level(spells: [Spell], day: Int, level: Level) -> Bool {
 
 // Says that the levels are those of the bill's own days, all of them and no others.
 pub spec fn matches(spells: [Spell], seen: Observation) -> Bool {
-  seen.levels.size == (if spells.is_empty() { 0 } else { seen.bill.period.days() })
-    and every at in 0..seen.levels.size {
-      has_level(spells, seen.bill.period.first + at, seen.levels[at])
-    }
+  days = dates(seen.bill.rows)
+  seen.levels.size == (if spells.is_empty() { 0 } else { days.size })
+    and every at in 0..seen.levels.size { has_level(spells, days[at], seen.levels[at]) }
 }
 
 pub spec fn is_gap(spells: [Spell], day: Int) -> Bool {
@@ -86,16 +85,17 @@ fn Calendar.observe(self, seen: Observation) -> Observation {
       and matches(@spells, result)
   }
 
-  claim if fails MissingDay { bill: named, day } {
-    identical(named, seen.bill) and named.period.covers(day) and is_gap(@spells, day)
+  claim if fails MissingDay { bill: row, day } {
+    seen.bill.rows.has(row) and row.period.covers(day) and is_gap(@spells, day)
   }
 
   if @spells.is_empty() { return seen.with_levels([]) }
 
-  bill = seen.bill
   var levels = List<Level>()
-  for day in bill.period.first..bill.period.last + 1 {
-    levels.push(@level_on(day) else fail MissingDay { bill, day })
+  for row in seen.bill.rows {
+    for day in row.period.first..row.period.last + 1 {
+      levels.push(@level_on(day) else fail MissingDay { bill: row, day })
+    }
   }
 
   seen.with_levels(levels)
@@ -110,9 +110,9 @@ pub fn Calendar.observe_all(self, bills: [Observation]) -> List<Observation> {
     }
   }
 
-  claim if fails MissingDay { bill, day } {
-    (any seen in bills { identical(seen.bill, bill) })
-      and bill.period.covers(day)
+  claim if fails MissingDay { bill: row, day } {
+    (any seen in bills { seen.bill.rows.has(row) })
+      and row.period.covers(day)
       and is_gap(@spells, day)
   }
 

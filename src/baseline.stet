@@ -1,6 +1,7 @@
 // The model of a site before the work, and the checks that say whether it can be relied on.
 import time { Date, DayNumber }
 import ./activity
+import ./bills { Bill }
 import ./model { Fit, Model, days, sum_of_squares, weighted }
 import ./regression { Regression }
 import ./weather { Balance, Observation, Scale }
@@ -87,7 +88,7 @@ pub fn learn(bills: [Observation], scale: Scale) -> Baseline {
   }
 
   claim if succeeds {
-    result.quality.days == bills.sum(seen => seen.bill.period.days())
+    result.quality.days == bills.sum(seen => seen.bill.days())
       and (result.quality.months == 12) == every month in 1..=12 { has_month(bills, month) }
   }
 
@@ -126,11 +127,13 @@ spec fn touches(first: DayNumber, end: Int, month: Int) -> Bool {
   }
 }
 
+spec fn rows_have_month(rows: [Bill], month: Int) -> Bool {
+  any row in rows { touches(row.period.first, row.period.last + 1, month) }
+}
+
 // Says that some billed day is in this calendar month.
 spec fn has_month(bills: [Observation], month: Int) -> Bool {
-  any seen in bills {
-    touches(seen.bill.period.first, seen.bill.period.last + 1, month)
-  }
+  any seen in bills { rows_have_month(seen.bill.rows, month) }
 }
 
 fn months_covered(bills: [Observation]) -> Int {
@@ -140,13 +143,22 @@ fn months_covered(bills: [Observation]) -> Int {
   for at, seen in bills {
     invariant every month: Int { months.has(month) == has_month(bills[..at], month) }
 
-    for day in seen.bill.period.first..seen.bill.period.last + 1 {
+    for done, row in seen.bill.rows {
       invariant every month: Int {
         months.has(month)
-          == (has_month(bills[..at], month) or touches(seen.bill.period.first, day, month))
+          == (has_month(bills[..at], month) or rows_have_month(seen.bill.rows[..done], month))
       }
 
-      months.add(Date.from_day_number(day).month)
+      for day in row.period.first..row.period.last + 1 {
+        invariant every month: Int {
+          months.has(month)
+            == (has_month(bills[..at], month)
+              or rows_have_month(seen.bill.rows[..done], month)
+              or touches(row.period.first, day, month))
+        }
+
+        months.add(Date.from_day_number(day).month)
+      }
     }
   }
 
@@ -192,6 +204,8 @@ fn noise_along(column: [F64], errors: [F64]) -> F64 {
   max(sum_of_squares(errors), F64(errors.size) * sum_of_squares(products) / sum_of_squares(column))
 }
 
+// The mean of the bill's days, in years.
 pub fn middle_year(seen: Observation) -> F64 {
-  F64(seen.bill.period.first + seen.bill.period.last) / 2.0 / 365.25
+  doubled = seen.bill.rows.sum(row => (row.period.first + row.period.last) * row.period.days())
+  F64(doubled) / days(seen) / 2.0 / 365.25
 }

@@ -1,5 +1,5 @@
 import ./bills { Bill, Period }
-import ./buildings { Building, climate, is_near, orders }
+import ./buildings { Building, climate, is_near, observe_each, orders }
 
 fn failures(bills: [Observation]) -> List<Check> { learn(bills, :celsius).quality.failed_checks() }
 
@@ -22,12 +22,14 @@ test "two winters don't stand in for a summer" {
   weather = climate(1)
   building = Building { heating: 12.0 }
   bills = building.bills(weather, 270, 7) + building.bills(weather, 635, 7)
-  expect failures(weather.observe_all(bills)) == [:months]
+  expect failures(observe_each(weather, bills)) == [:months]
 }
 
 // Day 30 is January 31, and day 334 is December 1.
 fn months_of(first: DayNumber, last: DayNumber) -> Int {
-  months_covered([climate(1).observe(Bill { period: Period { first, last }, usage: 1.0, line: 0 })])
+  months_covered(observe_each(climate(1), [
+    Bill { period: Period { first, last }, usage: 1.0, line: 0 },
+  ]))
 }
 
 test months_of {
@@ -49,7 +51,7 @@ test "scatter is the CV(RMSE) of the bills" {
   })
 
   expect is_near(
-    learn(weather.observe_all(bills), :celsius).quality.scatter,
+    learn(observe_each(weather, bills), :celsius).quality.scatter,
     0.1 * (12.0 / 11.0).sqrt(),
   )
 }
@@ -76,7 +78,7 @@ fn rising(step: F64) -> Quality {
     line: 0,
   })
 
-  learn(weather.observe_all(bills), :celsius).quality
+  learn(observe_each(weather, bills), :celsius).quality
 }
 
 test "drift is the textbook's slope, and it's judged at 99%" {

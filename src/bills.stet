@@ -37,6 +37,15 @@ pub fn Joined.new(take rows: List<Bill>) -> Joined {
   Joined { rows, span, usage }
 }
 
+// Nothing was billed for a gap between the rows, so its days would pass for savings if they
+// counted.
+pub fn Joined.days(self) -> Int { @rows.sum(row => row.period.days()) }
+
+// Each day that these rows cover.
+pub spec fn dates(rows: [Bill]) -> [Int] {
+  rows.flat_map(row => range_list(row.period.first, row.period.last + 1))
+}
+
 pub data Overlap { earlier: Bill, later: Bill }
 
 // One site's bills, in order of date. Each is in one of `joined`, unless it's awaiting a reading.
@@ -87,10 +96,10 @@ fn join(bills: [Bill]) -> (List<Joined>, List<Bill>) {
 }
 
 // A bill that shares even one day with the work is neither before it nor after it.
-pub fn Ledger.before(self, work: Period) -> List<Bill> {
-  @bills.filter(bill => bill.period.last < work.first)
+pub fn Ledger.before(self, work: Period) -> List<Joined> {
+  @joined.filter(bill => bill.span.last < work.first)
 }
 
-pub fn Ledger.after(self, work: Period) -> List<Bill> {
-  @bills.filter(bill => bill.period.first > work.last)
+pub fn Ledger.after(self, work: Period) -> List<Joined> {
+  @joined.filter(bill => bill.span.first > work.last)
 }

@@ -37,10 +37,10 @@ test "bills are rejected exactly when some day is billed twice" (spans: List<(Sm
 
 test "a bill that touches the work is neither before nor after it" {
   ledger = Ledger([bill(0, 9), bill(10, 19), bill(20, 29), bill(30, 39)])
-  expect ledger.before(Period { first: 19, last: 20 }) == [bill(0, 9)]
-  expect ledger.after(Period { first: 19, last: 20 }) == [bill(30, 39)]
-  expect ledger.before(Period { first: 10, last: 29 }) == [bill(0, 9)]
-  expect ledger.after(Period { first: 10, last: 29 }) == [bill(30, 39)]
+  expect ledger.before(Period { first: 19, last: 20 }) == [Joined([bill(0, 9)])]
+  expect ledger.after(Period { first: 19, last: 20 }) == [Joined([bill(30, 39)])]
+  expect ledger.before(Period { first: 10, last: 29 }) == [Joined([bill(0, 9)])]
+  expect ledger.after(Period { first: 10, last: 29 }) == [Joined([bill(30, 39)])]
 }
 
 fn estimated(first: DayNumber, last: DayNumber) -> Bill {

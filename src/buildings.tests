@@ -3,7 +3,7 @@
 import math { tau }
 import random
 import ./activity { Calendar, Spell }
-import ./bills { Bill, Period }
+import ./bills { Bill, Joined, Period }
 import ./weather { Observation, Weather }
 
 // The year's mean temperature, and how far the seasons take it each way.
@@ -84,6 +84,11 @@ pub fn Building.bills(
   bills
 }
 
+// None of these bills is joined to another.
+pub fn observe_each(weather: Weather, bills: [Bill]) -> List<Observation> {
+  weather.observe_all(bills.map(bill => Joined([bill])))
+}
+
 // Twelve bills cover days 0 to 365.
 pub fn Building.observed(
   self,
@@ -93,7 +98,7 @@ pub fn Building.observed(
   unit: F64 = 1.0,
 ) -> List<Observation> {
   weather = climate(seed, place: place)
-  Calendar(@activity).observe_all(weather.observe_all(@bills(weather, 0, count, unit, seed)))
+  Calendar(@activity).observe_all(observe_each(weather, @bills(weather, 0, count, unit, seed)))
 }
 
 pub fn is_near(a: F64, b: F64, tolerance: F64 = 1e-6) -> Bool { (a - b).abs() <= tolerance }

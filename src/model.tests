@@ -1,4 +1,4 @@
-import ./buildings { Building, Place, climate, is_near, orders }
+import ./buildings { Building, Place, climate, is_near, observe_each, orders }
 
 fn learned(building: Building, seed: u64 = 1) -> Model {
   best_fit(building.observed(seed: seed), :celsius).model
@@ -95,7 +95,7 @@ test "every half degree that the weather spans is tried, or every degree in Fahr
   }
 
   // Heating needs some days below it, and cooling some above.
-  bills = weather.observe_all(Building {}.bills(weather, 0, 12))
+  bills = observe_each(weather, Building {}.bills(weather, 0, 12))
   (scale, load, expected) = each(
     (Scale.celsius, Load.heating, List.filled_by(102, at => -1000 + 50 * at)),
     (Scale.celsius, Load.cooling, List.filled_by(102, at => -1050 + 50 * at)),
@@ -129,7 +129,7 @@ fn is_cooling_tried(hot_days: [Int]) -> Bool {
     for day in 0..count { weather.by_day[bills[at].period.first + day] = 3000 }
   }
 
-  not candidates(weather.observe_all(bills), :cooling, :celsius).is_empty()
+  not candidates(observe_each(weather, bills), :cooling, :celsius).is_empty()
 }
 
 test "a load needs exactly 10 days, in 3 bills" {

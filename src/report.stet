@@ -210,8 +210,8 @@ fn decline_notes(estimate: Estimate) -> List<Text> {
 fn coverage(bills: [Observation]) -> Text {
   require not bills.is_empty()
 
-  first = Date.from_day_number(bills[0].bill.period.first)
-  last = Date.from_day_number(bills[bills.size - 1].bill.period.last)
+  first = Date.from_day_number(bills[0].bill.span.first)
+  last = Date.from_day_number(bills[bills.size - 1].bill.span.last)
   days = bills.sum(seen => seen.temperatures.size)
   "{first} to {last}, {bills.size.with_noun("bill", "bills")}, {days.with_noun("day", "days")}"
 }

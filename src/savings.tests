@@ -1,5 +1,5 @@
 import ./bills { Bill, Period }
-import ./buildings { Building, Place, climate, is_near }
+import ./buildings { Building, Place, climate, is_near, observe_each }
 import ./weather { Temperature, Weather }
 
 // A year's baseline, and then `count` bills from the next November on, in a mild winter.
@@ -10,10 +10,10 @@ fn after_work(
   confidence: Confidence = 95,
 ) -> Estimate {
   weather = climate(1, mild_from: 600)
-  before = baseline.learn(weather.observe_all(building.bills(weather, 0, 12)), :celsius)
+  before = baseline.learn(observe_each(weather, building.bills(weather, 0, 12)), :celsius)
   estimate(
     before,
-    weather.observe_all(building.bills(weather, 670, count, share, seed: 2)),
+    observe_each(weather, building.bills(weather, 670, count, share, seed: 2)),
     confidence,
   )
 }
@@ -38,7 +38,7 @@ test "a mild winter lowers the bills, and saves nothing" {
 fn after_warming(building: Building, place: Place, warming: Int, seed: u64) -> Estimate {
   var weather = climate(seed, place: place)
   for day in 400..1200 { weather.by_day.get_or_insert(day, 0) += warming }
-  bills = weather.observe_all(building.bills(weather, 0, 26, seed: seed))
+  bills = observe_each(weather, building.bills(weather, 0, 26, seed: seed))
   estimate(baseline.learn(bills[..12], :celsius), bills[14..], 95)
 }
 
@@ -55,8 +55,8 @@ test "a cold winter saves nothing at a cold store, which cools all year" {
   var weather = climate(u64(each(1..5)))
   for day in 740..1200 { weather.by_day.get_or_insert(day, 0) -= 400 }
   store = Building { base: 300.0, cooling: 20.0, cools_above: -20.0, noise: 0.01 }
-  before = baseline.learn(weather.observe_all(store.bills(weather, 0, 24)), :celsius)
-  winter = weather.observe_all(store.bills(weather, 1065, 3, seed: 2))
+  before = baseline.learn(observe_each(weather, store.bills(weather, 0, 24)), :celsius)
+  winter = observe_each(weather, store.bills(weather, 1065, 3, seed: 2))
   expect estimate(before, winter, 95).verdict() == :within_uncertainty
 }
 
@@ -90,7 +90,8 @@ test "a change in the weather alone has no effect, wherever a load begins" (
 
 test "milder days widen the margin only if the load may go on falling" {
   weather = Weather { by_day: Map.of_pairs([(0, 1000), (1, 3500), (2, 3600)]) }
-  later = [weather.observe(Bill { period: Period { first: 0, last: 2 }, usage: 1.0, line: 0 })]
+  later =
+    observe_each(weather, [Bill { period: Period { first: 0, last: 2 }, usage: 1.0, line: 0 }])
 
   bills = Building { heating: 12.0, heats_below: 22.0 }.observed(place: :subarctic)
   warmest = F64(bills.flat_map(seen => copy seen.temperatures).max() else panic("no days")) / 100.0
@@ -106,9 +107,10 @@ test "milder days widen the margin only if the load may go on falling" {
 // Two years' baseline, and then `count` bills from day `from` on, with `share` of the usual use.
 fn after_two_years(building: Building, from: Int, count: Int, share: F64, seed: u64) -> Estimate? {
   weather = climate(seed)
-  before = baseline.learn(weather.observe_all(building.bills(weather, 0, 24, seed: seed)), :celsius)
+  before =
+    baseline.learn(observe_each(weather, building.bills(weather, 0, 24, seed: seed)), :celsius)
   if not before.quality.failed_checks().is_empty() { return none }
-  estimate(before, weather.observe_all(building.bills(weather, from, count, share, seed)), 95)
+  estimate(before, observe_each(weather, building.bills(weather, from, count, share, seed)), 95)
 }
 
 test "a slow decline that began before the work isn't its saving" {
@@ -163,11 +165,14 @@ test "more confidence, or fewer bills, means a wider interval" {
 
 // Bills of 30 days from day `from` on.
 fn flat_bills(from: Int, usages: [F64]) -> List<Observation> {
-  climate(1).observe_all(List.filled_by(usages.size, at => Bill {
-    period: Period { first: from + 30 * at, last: from + 30 * at + 29 },
-    usage: usages[at],
-    line: 0,
-  }))
+  observe_each(
+    climate(1),
+    List.filled_by(usages.size, at => Bill {
+      period: Period { first: from + 30 * at, last: from + 30 * at + 29 },
+      usage: usages[at],
+      line: 0,
+    }),
+  )
 }
 
 test "a flat building gets the textbook's prediction interval" {
@@ -222,7 +227,7 @@ fn steady_bills(from: Int, months: [(Temperature, F64)]) -> List<Observation> {
     bills.push(Bill { period, usage, line: 0 })
   }
 
-  weather.observe_all(bills)
+  observe_each(weather, bills)
 }
 
 // Twelve such bills, with a run for each season. They're 30 over and under by turns.

@@ -2,7 +2,7 @@
 import time { DayNumber }
 import ./activity { Calendar, Spell }
 import ./baseline { Baseline, Unfittable }
-import ./bills { Bill, Ledger, Overlap, Period }
+import ./bills { Bill, Joined, Ledger, Overlap, Period }
 import ./regression { Confidence }
 import ./savings { Estimate, Verdict }
 import ./weather { MissingDay, Observation, Scale, Weather }
@@ -44,7 +44,13 @@ pub type Finding =
   | unusual_activity(Baseline, Later)
   | compared(Comparison)
 
-pub data Assessment { work: Period, bills_before: Int, bills_during: Int, finding: Finding }
+pub data Assessment {
+  work: Period,
+  ledger: Ledger,
+  bills_before: Int,
+  bills_during: Int,
+  finding: Finding,
+}
 
 // Several renovations count as one piece of work, so that none of them is part of the baseline.
 fn whole_work(renovations: [Period]) -> Period? {
@@ -63,68 +69,71 @@ fn whole_work(renovations: [Period]) -> Period? {
   work
 }
 
-// Says that these are the site's own bills, each with the site's weather and levels for its own
+// A ledger's own claims say how its rows are joined.
+spec fn Site.has_ledger(self, ledger: Ledger) -> Bool { is_permutation(ledger.bills, @bills) }
+
+// Says that these are the ledger's own bills, each with the site's weather and levels for its own
 // days.
-spec fn Site.owns(self, observations: [Observation]) -> Bool {
+spec fn Site.owns(self, ledger: Ledger, observations: [Observation]) -> Bool {
   every seen in observations {
     @weather.matches(seen)
       and activity.matches(@activity, seen)
-      and any bill in @bills { identical(bill, seen.bill) }
+      and any bill in ledger.joined { identical(bill, seen.bill) }
   }
 }
 
-spec fn Site.is_before_work(self, bill: Bill) -> Bool {
-  every work in @renovations { bill.period.last < work.first }
+spec fn Site.is_before_work(self, bill: Joined) -> Bool {
+  every work in @renovations { bill.span.last < work.first }
 }
 
-spec fn Site.is_after_work(self, bill: Bill) -> Bool {
-  every work in @renovations { bill.period.first > work.last }
+spec fn Site.is_after_work(self, bill: Joined) -> Bool {
+  every work in @renovations { bill.span.first > work.last }
 }
 
 // The bills are in order of date, so none of them is there twice.
 spec fn is_in_order(observations: [Observation]) -> Bool {
   every j in 0..observations.size {
     every i in 0..j {
-      observations[i].bill.period.last < observations[j].bill.period.first
+      observations[i].bill.span.last < observations[j].bill.span.first
     }
   }
 }
 
-spec fn includes(observations: [Observation], bill: Bill) -> Bool {
+spec fn includes(observations: [Observation], bill: Joined) -> Bool {
   any seen in observations { identical(seen.bill, bill) }
 }
 
-// Says that these are all of the site's bills from before the work, once each, and no others.
-spec fn Site.is_all_before(self, observations: [Observation]) -> Bool {
-  @owns(observations)
+// Says that these are all of the ledger's bills from before the work, once each, and no others.
+spec fn Site.is_all_before(self, ledger: Ledger, observations: [Observation]) -> Bool {
+  @owns(ledger, observations)
     and is_in_order(observations)
     and (every seen in observations { @is_before_work(seen.bill) })
-    and every bill in @bills {
+    and every bill in ledger.joined {
       if @is_before_work(bill) { includes(observations, bill) }
     }
 }
 
-spec fn Site.is_some_after(self, observations: [Observation]) -> Bool {
-  @owns(observations)
+spec fn Site.is_some_after(self, ledger: Ledger, observations: [Observation]) -> Bool {
+  @owns(ledger, observations)
     and is_in_order(observations)
     and every seen in observations { @is_after_work(seen.bill) }
 }
 
-spec fn Site.is_all_after(self, observations: [Observation]) -> Bool {
-  @is_some_after(observations) and every bill in @bills {
+spec fn Site.is_all_after(self, ledger: Ledger, observations: [Observation]) -> Bool {
+  @is_some_after(ledger, observations) and every bill in ledger.joined {
     if @is_after_work(bill) { includes(observations, bill) }
   }
 }
 
-// Says that each of the site's bills from after the work is either kept or set aside, once, and
+// Says that each of the ledger's bills from after the work is either kept or set aside, once, and
 // that it's kept exactly if the baseline's levels allow its own.
-spec fn Site.is_split(self, learned: Baseline, later: Later) -> Bool {
+spec fn Site.is_split(self, ledger: Ledger, learned: Baseline, later: Later) -> Bool {
   usual = activity.spread(learned.bills)
-  @is_some_after(later.kept)
-    and @is_some_after(later.set_aside)
+  @is_some_after(ledger, later.kept)
+    and @is_some_after(ledger, later.set_aside)
     and (every seen in later.kept { usual.allows(seen.level()) })
     and (every seen in later.set_aside { not usual.allows(seen.level()) })
-    and every bill in @bills {
+    and every bill in ledger.joined {
       if @is_after_work(bill) {
         includes(later.kept, bill) != includes(later.set_aside, bill)
       }
@@ -133,9 +142,12 @@ spec fn Site.is_split(self, learned: Baseline, later: Later) -> Bool {
 
 // Says that the day is billed before or after the work.
 spec fn Site.is_needed(self, gap: MissingDay) -> Bool {
-  @bills.has(gap.bill)
-    and (@is_before_work(gap.bill) or @is_after_work(gap.bill))
-    and gap.bill.period.covers(gap.day)
+  gap.bill.period.covers(gap.day)
+    and any Ledger.new(_) returned ledger {
+      @has_ledger(ledger) and any bill in ledger.joined {
+        bill.rows.has(gap.bill) and (@is_before_work(bill) or @is_after_work(bill))
+      }
+    }
 }
 
 spec fn Site.has_fault(self, reason: Rejection) -> Bool {
@@ -153,7 +165,7 @@ spec fn Site.has_fault(self, reason: Rejection) -> Bool {
 }
 
 spec fn billed_days(observations: [Observation]) -> Int {
-  observations.sum(seen => seen.bill.period.days())
+  observations.sum(seen => seen.bill.days())
 }
 
 spec fn was_learned(learned: Baseline) -> Bool {
@@ -173,34 +185,42 @@ pub fn assess(site: Site, scale: Scale, confidence: Confidence) -> Assessment {
   // The baseline is learned once, from the bills that ended before any of the work began.
   claim baseline.learn.calls.size <= 1
   claim before baseline.learn(learned_from, in_scale) {
-    site.is_all_before(learned_from) and in_scale == scale
+    in_scale == scale
+      and any Ledger.new(_) returned ledger {
+        site.has_ledger(ledger) and site.is_all_before(ledger, learned_from)
+      }
   }
 
   // It's compared with the bills that began after all of the work ended, and never with one whose
   // activity was unusual.
   claim before savings.estimate(learned, compared, _) {
-    site.is_some_after(compared)
-      and every seen in compared { activity.spread(learned.bills).allows(seen.level()) }
+    (every seen in compared { activity.spread(learned.bills).allows(seen.level()) })
+      and any Ledger.new(_) returned ledger {
+        site.has_ledger(ledger) and site.is_some_after(ledger, compared)
+      }
   }
 
   // The finding holds all of the bills from before and after, and the counts leave no bill out.
+  claim if succeeds { site.has_ledger(result.ledger) }
   claim if succeeds {
     match result.finding {
       :unfittable(_) => true
-      :no_bills_after(learned) => site.is_all_before(learned.bills) and site.is_all_after([])
+      :no_bills_after(learned) =>
+        site.is_all_before(result.ledger, learned.bills) and site.is_all_after(result.ledger, [])
       :failed_checks(learned, later)
         | :too_few_days_after(learned, later)
-        | :unusual_activity(learned, later) =>
-          site.is_all_before(learned.bills) and site.is_split(learned, later)
-      :compared(found) =>
-        site.is_all_before(found.baseline.bills) and site.is_split(found.baseline, found.after)
+        | :unusual_activity(learned, later) => site.is_all_before(result.ledger, learned.bills)
+          and site.is_split(result.ledger, learned, later)
+      :compared(found) => site.is_all_before(result.ledger, found.baseline.bills)
+        and site.is_split(result.ledger, found.baseline, found.after)
     }
   }
 
   claim if succeeds {
-    result.bills_before == site.bills.count(bill => site.is_before_work(bill))
-      and result.bills_during
-        == site.bills.count(bill => not site.is_before_work(bill) and not site.is_after_work(bill))
+    result.bills_before == result.ledger.joined.count(bill => site.is_before_work(bill))
+      and result.bills_during == result.ledger.joined.count(
+        bill => not site.is_before_work(bill) and not site.is_after_work(bill)
+      )
   }
 
   // The finding's baseline is the one that was learned, and its estimate is the one that was made
@@ -226,7 +246,7 @@ pub fn assess(site: Site, scale: Scale, confidence: Confidence) -> Assessment {
     match result.finding {
       :unfittable(:too_few_bills) => result.bills_before
         < if site.activity.is_empty() { 9 } else { 10 }
-      :unfittable(:no_usage) => every bill in site.bills {
+      :unfittable(:no_usage) => every bill in result.ledger.joined {
         if site.is_before_work(bill) { bill.usage == 0.0 }
       }
       :failed_checks(learned, _) => not learned.quality.is_sound()
@@ -276,18 +296,19 @@ pub fn assess(site: Site, scale: Scale, confidence: Confidence) -> Assessment {
   (before, after) = site.observe(ledger.before(work), ledger.after(work))
 
   // Several claims rest on these, and stating them once keeps their proofs quick.
-  prove site.is_all_before(before)
-  prove site.is_all_after(after)
+  prove site.is_all_before(ledger, before)
+  prove site.is_all_after(ledger, after)
 
   Assessment {
     work,
+    ledger,
     bills_before: before.size,
-    bills_during: ledger.bills.size - before.size - after.size,
+    bills_during: ledger.joined.size - before.size - after.size,
     finding: find(before, after, scale, confidence),
   }
 }
 
-spec fn Site.has_observed(self, bills: [Bill], observations: [Observation]) -> Bool {
+spec fn Site.has_observed(self, bills: [Joined], observations: [Observation]) -> Bool {
   observations.size == bills.size and every at in 0..bills.size {
     identical(observations[at].bill, bills[at])
       and @weather.matches(observations[at])
@@ -296,7 +317,7 @@ spec fn Site.has_observed(self, bills: [Bill], observations: [Observation]) -> B
 }
 
 // Gives these bills their days' temperatures and levels. Any fault in the temperatures comes first.
-fn Site.observe(self, before: [Bill], after: [Bill]) -> (List<Observation>, List<Observation>) {
+fn Site.observe(self, before: [Joined], after: [Joined]) -> (List<Observation>, List<Observation>) {
   claim if succeeds {
     @has_observed(before, result.0) and @has_observed(after, result.1)
   }
@@ -334,7 +355,9 @@ fn find(
 
 fn split(learned: Baseline, after: [Observation]) -> Later {
   claim every site: Site {
-    if site.is_all_after(after) { site.is_split(learned, result) }
+    every ledger: Ledger {
+      if site.is_all_after(ledger, after) { site.is_split(ledger, learned, result) }
+    }
   }
 
   claim billed_days(result.kept) + billed_days(result.set_aside) == billed_days(after)
@@ -344,17 +367,17 @@ fn split(learned: Baseline, after: [Observation]) -> Later {
   kept = after.filter(seen => usual.allows(seen.level()))
   set_aside = after.filter(seen => not usual.allows(seen.level()))
   prove if is_in_order(after) { is_in_order(kept) and is_in_order(set_aside) }
-  prove every bill: Bill {
+  prove every bill: Joined {
     if includes(after, bill) { includes(kept, bill) or includes(set_aside, bill) }
   }
 
   prove if is_in_order(after) {
-    every bill: Bill { not (includes(kept, bill) and includes(set_aside, bill)) }
+    every bill: Joined { not (includes(kept, bill) and includes(set_aside, bill)) }
   }
 
   Later { kept, set_aside }
 }
 
 fn has_enough_days(after: [Observation]) -> Bool {
-  after.sum(seen => seen.bill.period.days()) >= min_days_after
+  after.sum(seen => seen.bill.days()) >= min_days_after
 }

@@ -272,7 +272,7 @@ test "the use on a bill that's set aside changes no figure" {
 
   usage = each(0.0, 1e15)
   for edit bill in site.bills {
-    if usual.after.set_aside.any(seen => seen.bill.period == bill.period) { bill.usage = usage }
+    if usual.after.set_aside.any(seen => seen.bill.span == bill.period) { bill.usage = usage }
   }
 
   expect comparison(site).estimate == usual.estimate
@@ -288,4 +288,51 @@ test "the levels' unit changes no figure of the comparison, and no verdict" {
     expect agrees(found.estimate.expected, usual.estimate.expected)
     expect agrees(found.estimate.margin, usual.estimate.margin)
   }
+}
+
+fn with_estimates(take site: Site, positions: [Int]) -> Site {
+  for at in positions { site.bills[at].is_estimated = true }
+  site
+}
+
+test "a joined bill that touches the work is left out whole" {
+  // The office's bills at 12 and 13 touch the work.
+  found = assess(with_estimates(office(), [11, 13]), :celsius, 95)
+  expect found.bills_before == 11 and found.bills_during == 2
+  expect found.finding is :compared(made) and made.after.kept.size == 11
+}
+
+test "a bill from after the work doesn't reach the baseline by being joined across it" {
+  var site = with_estimates(office(), [11])
+  site.bills.remove_range(12, 14)
+  found = assess(site, :celsius, 95)
+  expect found.bills_before == 11 and found.bills_during == 1
+  expect found.finding is :compared(made) and made.after.kept.size == 11
+}
+
+test "a gap inside a joined bill is no saving, and needs no temperatures or levels" {
+  var site = with_estimates(factory([spell(0, 999)], 1.0, 0.0), [2, 15])
+  (later, earlier) = (site.bills.remove(16).period, site.bills.remove(3).period)
+  site.activity = site.bills.map(bill => spell(bill.period.first, bill.period.last))
+  site.weather.by_day.retain(
+    (day, _) => site.activity.any(one => one.period.first <= day <= one.period.last)
+  )
+
+  found = comparison(site)
+  expect found.verdict == :within_uncertainty
+    and agrees(found.estimate.expected, found.estimate.actual)
+  expect found.baseline.quality.days == 366 - earlier.days()
+  expect found.after.kept.sum(seen => seen.temperatures.size) == 366 - later.days()
+}
+
+test "a gap inside a joined bill counts towards neither the 84 days nor the calendar months" {
+  var short = with_estimates(office(), [14])
+  short.bills = short.bills[..15] + [short.bills[25]]
+  expect assess(short, :celsius, 95).finding is :too_few_days_after(_, _)
+
+  // The bills at 1 and 2 cover all of February and March.
+  var holed = with_estimates(office(), [0])
+  holed.bills.remove_range(1, 3)
+  expect assess(holed, :celsius, 95).finding is :failed_checks(learned, _)
+    and learned.quality.months == 10
 }

@@ -1,7 +1,7 @@
 // A site's daily temperatures, and the pairing of each bill with its own days.
 import time { DayNumber }
 import ./activity { Level }
-import ./bills { Bill }
+import ./bills { Bill, Joined, dates }
 
 // Hundredths of a degree, so that sums of degree-days are exact. The range covers both scales.
 pub type Temperature = Int where -13_000 <= it <= 14_000
@@ -9,15 +9,16 @@ pub type Temperature = Int where -13_000 <= it <= 14_000
 // Each day's mean outdoor temperature.
 pub data Weather { by_day: Map<Int, Temperature> = Map() }
 
+// `bill` is the row that covers the day.
 pub data MissingDay { bill: Bill, day: DayNumber }
 
 // A bill, with a temperature for each of its days, and a level for each if its site has any.
 pub type Observation {
-  pub readonly bill: Bill,
+  pub readonly bill: Joined,
   pub readonly temperatures: List<Temperature>,
   pub readonly levels: List<Level> = [],
 }
-  claim @temperatures.size == @bill.period.days()
+  claim @temperatures.size == @bill.days()
 
 pub fn Observation.with_levels(self, take levels: List<Level>) -> Observation {
   Observation { ..self, levels }
@@ -30,41 +31,42 @@ pub fn Observation.level_days(self) -> F64 { @levels.sum(level => F64(level)) }
 pub fn Observation.level(self) -> F64 {
   claim if @levels.is_empty() { result == 0.0 }
 
-  @level_days() / F64(@bill.period.days())
+  @level_days() / F64(@bill.days())
 }
 
 // Says that the temperatures are those of the bill's own days, all of them and no others.
 pub spec fn Weather.matches(self, seen: Observation) -> Bool {
-  seen.temperatures.size == seen.bill.period.last - seen.bill.period.first + 1
-    and every at in 0..seen.temperatures.size {
-      @by_day.get(seen.bill.period.first + at) == seen.temperatures[at]
-    }
+  days = dates(seen.bill.rows)
+  seen.temperatures.size == days.size
+    and every at in 0..days.size { @by_day.get(days[at]) == seen.temperatures[at] }
 }
 
 // A missing day is never skipped or guessed.
-pub fn Weather.observe(self, bill: Bill) -> Observation {
+pub fn Weather.observe(self, bill: Joined) -> Observation {
   claim if succeeds { identical(result.bill, bill) and @matches(result) }
-  claim if fails MissingDay { bill: named, day } {
-    identical(named, bill) and bill.period.covers(day) and not @by_day.has(day)
+  claim if fails MissingDay { bill: row, day } {
+    bill.rows.has(row) and row.period.covers(day) and not @by_day.has(day)
   }
 
   var temperatures = List<Temperature>()
-  for day in bill.period.first..bill.period.last + 1 {
-    temperatures.push(@by_day.get(day) else fail MissingDay { bill, day })
+  for row in bill.rows {
+    for day in row.period.first..row.period.last + 1 {
+      temperatures.push(@by_day.get(day) else fail MissingDay { bill: row, day })
+    }
   }
 
   Observation { bill, temperatures }
 }
 
-pub fn Weather.observe_all(self, bills: [Bill]) -> List<Observation> {
+pub fn Weather.observe_all(self, bills: [Joined]) -> List<Observation> {
   claim if succeeds {
     result.size == bills.size and every at in 0..bills.size {
       identical(result[at].bill, bills[at]) and @matches(result[at])
     }
   }
 
-  claim if fails MissingDay { bill, day } {
-    bills.has(bill) and bill.period.covers(day) and not @by_day.has(day)
+  claim if fails MissingDay { bill: row, day } {
+    (any bill in bills { bill.rows.has(row) }) and row.period.covers(day) and not @by_day.has(day)
   }
 
   var observations = List<Observation>()

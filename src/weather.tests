@@ -1,8 +1,10 @@
 import ./bills { Period }
 
-fn bill(first: DayNumber, last: DayNumber) -> Bill {
+fn row(first: DayNumber, last: DayNumber) -> Bill {
   Bill { period: Period { first, last }, usage: 1.0, line: 0 }
 }
+
+fn bill(first: DayNumber, last: DayNumber) -> Joined { Joined([row(first, last)]) }
 
 fn five_days() -> Weather {
   Weather { by_day: Map.of_pairs([(4, 2500), (0, -500), (1, 1000), (2, 1550), (3, 2000)]) }
@@ -16,6 +18,15 @@ test "a bill gets its first day, its last day and those between" {
 test "a day with no temperature is named" {
   expect five_days().observe(bill(3, 6)) fails MissingDay { day: 5, .. }
   expect five_days().observe_all([bill(0, 1), bill(-1, -1)]) fails MissingDay { day: -1, .. }
+}
+
+test "a joined bill gets its rows' days, and a missing one is named with its own row" {
+  guess = Bill { ..row(0, 1), is_estimated: true }
+  expect five_days().observe(Joined([guess, row(3, 4)])).temperatures == [-500, 1000, 2000, 2500]
+  expect five_days().observe(Joined([guess, row(2, 5)])) fails MissingDay {
+    bill: row(2, 5),
+    day: 5,
+  }
 }
 
 test "degree-days are counted day by day, and not from the bill's mean" {
