@@ -95,6 +95,9 @@ fn join(bills: [Bill]) -> (List<Joined>, List<Bill>) {
   (joined, copy bills[start..])
 }
 
+// How many estimated bills are joined to the next.
+pub fn Ledger.joins(self) -> Int { @joined.sum(bill => bill.rows.size - 1) }
+
 // A bill that shares even one day with the work is neither before it nor after it.
 pub fn Ledger.before(self, work: Period) -> List<Joined> {
   @joined.filter(bill => bill.span.last < work.first)

@@ -14,7 +14,7 @@ pub data BadFile { message: Text }
 
 type SiteName = Text where not unicode.trim(it).is_empty(), "can't be blank"
 
-data BillRow { site: SiteName, first_day: Date, last_day: Date, usage: F64 }
+data BillRow { site: SiteName, first_day: Date, last_day: Date, usage: F64, estimated: Text? }
 data RenovationRow { site: SiteName, first_day: Date, last_day: Date }
 data TemperatureRow { site: SiteName, date: Date, temperature: F64 }
 data ActivityRow { site: SiteName, first_day: Date, last_day: Date, level: F64 }
@@ -24,18 +24,21 @@ RenovationRow is csv.Csv
 TemperatureRow is csv.Csv
 ActivityRow is csv.Csv
 
+const optional_columns: [Str] = ["estimated"]
+
 // Calls `add` with each row and its line number.
 fn each_row<Row: csv.Csv + Owned>(text: Str, add: fn(Row, Int) fails BadFile) {
   {
     var reader = csv.named_reader(text, ',')
     reader.rename_columns(name => unicode.trim(name).lower_ascii())
     for name in csv.column_names<Row>() {
-      if not reader.names.has(name) { fail BadFile { message: "there's no column named {name}" } }
+      if not reader.names.has(name) and not optional_columns.has(name) {
+        fail BadFile { message: "there's no column named {name}" }
+      }
     }
 
-    while reader.next() {
-      add(reader.decode<Row>(csv.RecordOptions { trim_cells: true }), reader.line)
-    }
+    options = csv.RecordOptions { allow_missing: optional_columns, trim_cells: true }
+    while reader.next() { add(reader.decode<Row>(options), reader.line) }
   } catch e {
     fail match e {
       BadFile(bad) => bad
@@ -54,11 +57,20 @@ fn period_of(first_day: Date, last_day: Date, line: Int) -> Period {
   Period { first, last }
 }
 
+fn is_estimated(cell: Str, line: Int) -> Bool {
+  match unicode.trim(cell).lower_ascii() {
+    "yes" => true
+    "no" | "" => false
+    else => fail bad_line(line, "estimated: must be yes, no or blank")
+  }
+}
+
 pub fn Portfolio.add_bills(edit self, text: Str) {
   each_row<BillRow>(text, (row, line) => {
     period = period_of(row.first_day, row.last_day, line)
     usage = Usage.of(row.usage) else fail bad_line(line, "usage: must be 0, or from 1e-9 to 1e15")
-    @sites.get_or_insert(unicode.trim(row.site), Site {}).bills.push(Bill { period, usage, line })
+    bill = Bill { period, usage, line, is_estimated: is_estimated(row.estimated else "", line) }
+    @sites.get_or_insert(unicode.trim(row.site), Site {}).bills.push(bill)
   })
 }
 

@@ -151,6 +151,29 @@ test "every row reaches its own site, even one that repeats another" (
   }
 }
 
+fn marked(cell: Str) -> Text {
+  var portfolio = Portfolio {}
+  portfolio.add_bills(
+    "site, Estimated ,first_day,last_day,usage\nA,{cell},1970-01-01,1970-01-02,5\n"
+  ) catch e {
+    return e.message
+  }
+
+  site = portfolio.sites.get("A") else panic("A has a bill")
+  if site.bills[0].is_estimated { "estimated" } else { "actual" }
+}
+
+test marked {
+  "yes"        => "estimated"
+  " YeS\u{a0}" => "estimated"
+  "No"         => "actual"
+  ""           => "actual"
+  " "          => "actual"
+  "y"          => "estimated: must be yes, no or blank, on line 2"
+  "true"       => "estimated: must be yes, no or blank, on line 2"
+  "0"          => "estimated: must be yes, no or blank, on line 2"
+}
+
 fn activity_problem(rows: Str) -> Text {
   var portfolio = Portfolio {}
   portfolio.add_activity("site,first_day,last_day,level\n{rows}") catch e { return e.message }

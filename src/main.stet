@@ -14,7 +14,7 @@ import ./weather { Scale }
 
 // Says whether each site's renovation saved energy, once the weather is allowed for.
 data Options {
-  bills: cli.File,              // CSV with site, first_day, last_day and usage
+  bills: cli.File,              // CSV with site, first_day, last_day, usage and maybe estimated
   temperatures: cli.File,       // CSV with site, date and temperature, which is the day's mean
   renovations: cli.File,        // CSV with site, first_day and last_day
   activity: cli.File?,          // CSV with site, first_day, last_day and level: how busy it was

@@ -627,3 +627,99 @@ test "a site with faults in its activity is rejected for the earliest" {
 
     """
 }
+
+// Adds the column `estimated`, with `mark` on these lines of the bills file and no on the others.
+fn mark_lines(marked: [Int], mark: Str = "yes") {
+  bills = (Fs.files.get("bills") else panic("there are bills")).utf8_lossy()
+  Fs.files["bills"] = []
+  for at, line in bills.lines() {
+    cell: Str = if at == 0 { "estimated" } else if marked.has(at + 1) { mark } else { "no" }
+    add_row("bills", "{line},{cell}\n")
+  }
+}
+
+fn report_on_files() -> Text {
+  expect run_with("bills days work") == 0 and Log.lines.is_empty()
+  printed()
+}
+
+test "estimates spoil a sound baseline only if they aren't marked" {
+  use_sites(["Flats"])
+  add_site("Flats unmarked", "flats.txt")
+  mark_lines([4, 7, 17])
+  expect report_on_files() == """
+    Flats: savings established
+      Work              2025-10-01 to 2025-10-30, 1 bill left out
+      Estimated         3 bills joined to the next, 0 awaiting a reading
+      Baseline          2024-10-02 to 2025-09-30, 10 bills, 364 days
+      Model             base load with heating
+        base load       42.1 a day
+        heating         78.8 per degree-day below 17 °C
+      Fit               scatter 7.2%, drift 22.7% a year
+      After the work    2025-10-31 to 2026-10-28, 11 bills, 363 days
+      Without the work  191,958 ± 18,071 at 95% confidence
+      Actual use        163,357
+      Reduction         28,601 (14.9%) ± 18,071 at 95% confidence
+
+    Flats unmarked: no savings claimed, as the baseline fails its fit checks
+      Work              2025-10-01 to 2025-10-30, 1 bill left out
+      Baseline          2024-10-02 to 2025-09-30, 12 bills, 364 days
+      Model             base load with heating
+        base load       71.7 a day
+        heating         104 per degree-day below 14 °C
+      Fit               scatter 46.3%, drift 126.2% a year
+      Failed check      the scatter is over 20.0%
+      After the work    2025-10-31 to 2026-10-28, 12 bills, 363 days
+      Without the work  184,772 (unreliable)
+      Actual use        163,357
+
+    """
+}
+
+test "a low estimate that's awaiting a reading is no saving, and doesn't count towards the 84 days" {
+  use_sites(["Surgery"])
+
+  // This site's last two bills have no temperatures.
+  add_site("Surgery with two unread", "surgery.txt", skip_last: 2)
+  add_row("bills", "Surgery with two unread,2025-12-30,2026-01-29,26434\n")
+  add_row("bills", "Surgery with two unread,2026-01-30,2026-02-28,15690\n")
+
+  add_site("Surgery with four unread", "surgery.txt")
+  mark_lines([18, 34, 35, 49, 50, 51, 52])
+  expect report_on_files() == """
+    Surgery: savings not established, as the change is within the uncertainty
+      Work              2025-10-01 to 2025-10-30, 1 bill left out
+      Estimated         0 bills joined to the next, 1 awaiting a reading
+      Baseline          2024-10-02 to 2025-09-30, 12 bills, 364 days
+      Model             base load with heating
+        base load       64.4 a day
+        heating         96.2 per degree-day below 15 °C
+      Fit               scatter 7.4%, drift -17.2% a year
+      After the work    2025-10-31 to 2026-01-29, 3 bills, 91 days
+      Without the work  89,336 ± 8,726 at 95% confidence
+      Actual use        89,388
+      Reduction         -52 (-0.1%) ± 8,726 at 95% confidence
+
+    Surgery with two unread: no savings claimed, as the bills after the work cover under 84 days
+      Work              2025-10-01 to 2025-10-30, 1 bill left out
+      Estimated         0 bills joined to the next, 2 awaiting a reading
+      Baseline          2024-10-02 to 2025-09-30, 12 bills, 364 days
+      Model             base load with heating
+        base load       64.4 a day
+        heating         96.2 per degree-day below 15 °C
+      Fit               scatter 7.4%, drift -17.2% a year
+      After the work    2025-10-31 to 2025-12-29, 2 bills, 60 days
+      Without the work  62,009 (unreliable)
+      Actual use        62,954
+
+    Surgery with four unread: no savings claimed, as there are no bills after the work
+      Work              2025-10-01 to 2025-10-30, 1 bill left out
+      Estimated         0 bills joined to the next, 4 awaiting a reading
+      Baseline          2024-10-02 to 2025-09-30, 12 bills, 364 days
+      Model             base load with heating
+        base load       64.4 a day
+        heating         96.2 per degree-day below 15 °C
+      Fit               scatter 7.4%, drift -17.2% a year
+
+    """
+}

@@ -2,6 +2,7 @@
 import printf
 import time { Date }
 import ./baseline { Baseline, Check, Quality }
+import ./bills { Ledger }
 import ./model { Model, Term }
 import ./regression { Confidence }
 import ./savings { Estimate, Verdict }
@@ -19,6 +20,7 @@ pub fn assessed(name: Str, assessment: Assessment, scale: Scale, confidence: Con
 
   left_out = assessment.bills_during.with_noun("bill", "bills")
   var rows: List<Row> = [["Work", "{assessment.work}, {left_out} left out"]]
+  rows += estimated_rows(assessment.ledger)
   match assessment.finding {
     :unfittable(_) => rows.push(["Baseline", assessment.bills_before.with_noun("bill", "bills")])
     :no_bills_after(before) => rows += baseline_rows(before, scale)
@@ -81,6 +83,14 @@ fn reason(rejection: Rejection) -> Text {
     :activity_overlap(pair) => "the activity rows on lines {pair.earlier.line} ({pair.earlier.period}) and {pair.later.line} ({pair.later.period}) overlap"
     :missing_level(gap) => "{Date.from_day_number(gap.day)} has no activity level, and the bill on line {gap.bill.line} covers it"
   }
+}
+
+fn estimated_rows(ledger: Ledger) -> List<Row> {
+  if not ledger.bills.any(bill => bill.is_estimated) { return [] }
+
+  joined = ledger.joins().with_noun("bill", "bills")
+  awaiting = ledger.awaiting.size.with_commas()
+  [["Estimated", "{joined} joined to the next, {awaiting} awaiting a reading"]]
 }
 
 fn baseline_rows(before: Baseline, scale: Scale) -> List<Row> {

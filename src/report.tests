@@ -147,6 +147,27 @@ test "the printed figures add up" {
 const january = Bill { period: Period { first: 0, last: 31 }, usage: 1.0, line: 2 }
 const february = Bill { period: Period { first: 31, last: 58 }, usage: 1.0, line: 7 }
 
+test "a site whose only bills await a reading has too few, and needs no temperatures" {
+  site = Site {
+    bills: [Bill { ..february, is_estimated: true }],
+    renovations: [Period { first: 40, last: 45 }],
+  }
+
+  expect assessed("Hall", sites.assess(site, :celsius, 95), :celsius, 95) == """
+    Hall: no savings claimed, as there are too few bills before the work
+      Work              1970-02-10 to 1970-02-15, 0 bills left out
+      Estimated         0 bills joined to the next, 1 awaiting a reading
+      Baseline          0 bills
+
+    """
+}
+
+test "one joined bill is singular" {
+  guess = Bill { ..january, period: Period { first: 0, last: 30 }, is_estimated: true }
+  expect estimated_rows(Ledger([guess, february]))
+    == [["Estimated", "1 bill joined to the next, 0 awaiting a reading"]]
+}
+
 test reason {
   :overlap(Overlap { earlier: january, later: february })      => "the bills on lines 2 (1970-01-01 to 1970-02-01) and 7 (1970-02-01 to 1970-02-28) overlap"
   :missing_temperature(MissingDay { bill: february, day: 32 }) => "1970-02-02 has no temperature, and the bill on line 7 covers it"
