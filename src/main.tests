@@ -723,3 +723,99 @@ test "a low estimate that's awaiting a reading is no saving, and doesn't count t
 
     """
 }
+
+test "runs of estimates are joined by date, however the file orders and spells them" {
+  clear_sites()
+  add_site("Depot", "unread_depot.txt")
+  Fs.files["bills"] = case_file("unread_depot_bills.csv").into_bytes()
+  expect report_on_files() == """
+    Depot: savings established
+      Work              2025-10-01 to 2025-10-30, 1 bill left out
+      Estimated         7 bills joined to the next, 1 awaiting a reading
+      Baseline          2023-10-03 to 2025-09-30, 19 bills, 729 days
+      Model             base load with heating
+        base load       55.1 a day
+        heating         92.7 per degree-day below 15.5 °C
+      Fit               scatter 2.8%, drift 0.6% a year
+      After the work    2025-10-31 to 2026-10-01, 9 bills, 336 days
+      Without the work  180,464 ± 8,184 at 95% confidence
+      Actual use        158,972
+      Reduction         21,492 (11.9%) ± 8,184 at 95% confidence
+
+    """
+}
+
+test "joining can leave a year with too few bills" {
+  use_sites(["Chapel"])
+  add_site("Chapel with a fourth estimate", "chapel.txt")
+  mark_lines([3, 6, 10, 28, 31, 33, 35])
+  expect report_on_files() == """
+    Chapel: savings established
+      Work              2025-10-01 to 2025-10-30, 1 bill left out
+      Estimated         3 bills joined to the next, 0 awaiting a reading
+      Baseline          2024-10-02 to 2025-09-30, 9 bills, 364 days
+      Model             base load with heating
+        base load       54.9 a day
+        heating         85.3 per degree-day below 16 °C
+      Fit               scatter 8.2%, drift 19.8% a year
+      After the work    2025-10-31 to 2026-10-28, 12 bills, 363 days
+      Without the work  189,970 ± 21,683 at 95% confidence
+      Actual use        163,357
+      Reduction         26,613 (14.0%) ± 21,683 at 95% confidence
+
+    Chapel with a fourth estimate: no savings claimed, as there are too few bills before the work
+      Work              2025-10-01 to 2025-10-30, 1 bill left out
+      Estimated         4 bills joined to the next, 0 awaiting a reading
+      Baseline          8 bills
+
+    """
+}
+
+test "a joined bill is kept or set aside whole, by the mean level of all its days" {
+  clear_sites()
+  add_site("Kiln", "unread_kiln.txt")
+  mark_lines([7, 16, 18])
+  expect report_with_activity("unread_kiln.csv") == """
+    Kiln: savings established
+      Work              2025-01-01 to 2025-01-31, 1 bill left out
+      Estimated         3 bills joined to the next, 0 awaiting a reading
+      Baseline          2024-01-01 to 2024-12-31, 11 bills, 366 days
+      Model             base load with activity
+        base load       100 a day
+        activity        5.00 a day per unit of level
+      Fit               scatter 0.1%, drift 0.0% a year
+      Set aside         2025-05-01 to 2025-06-30, 1 bill, 61 days, for unusual activity
+      After the work    2025-02-01 to 2025-07-31, 3 bills, 120 days
+      Without the work  51,370 ± 96 at 95% confidence
+      Actual use        46,233
+      Reduction         5,137 (10.0%) ± 96 at 95% confidence
+
+    """
+}
+
+test "a missing temperature or level names the row that covers its day" {
+  clear_sites()
+  for name in ["No temperature", "No level"] { add_site(name, "unread_kiln.txt") }
+  mark_lines([7, 16, 18, 26, 35, 37])
+  days = Fs.files.get("days") else panic("there are temperatures")
+  Fs.files["days"] = days.replace("No temperature,2024-07-04", "Nowhere,2024-07-04")
+  add_row("levels", case_file("unread_faults.csv"))
+  expect run_with("bills days work --activity levels") == 1
+  expect printed() == """
+    No temperature: rejected
+      Reason            2024-07-04 has no temperature, and the bill on line 8 covers it
+
+    No level: rejected
+      Reason            2025-03-01 has no activity level, and the bill on line 35 covers it
+
+    """
+}
+
+test "a mark that's neither yes nor no stops the run before anything is reported" {
+  clear_sites()
+  add_site("Kiln", "unread_kiln.txt")
+  mark_lines([7], "maybe")
+  add_row("levels", case_file("unread_kiln.csv"))
+  expect run_with("bills days work --activity levels") == 2 and printed() == ""
+  expect Log.lines == ["bills: estimated: must be yes, no or blank, on line 7"]
+}
