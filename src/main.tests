@@ -819,3 +819,12 @@ test "a mark that's neither yes nor no stops the run before anything is reported
   expect run_with("bills days work --activity levels") == 2 and printed() == ""
   expect Log.lines == ["bills: estimated: must be yes, no or blank, on line 7"]
 }
+
+test "a column with no bill marked yes changes no report" {
+  expect run_with("bills days work") == 0
+  usual = printed()
+
+  Stdout.out.clear()
+  mark_lines([2, 25, 49], "")
+  expect report_on_files() == usual
+}

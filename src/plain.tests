@@ -9,21 +9,29 @@ import ./weather { Load, Weather }
 // A bill, with its days' temperatures in degrees, and their mean level.
 pub data Row { usage: F64, middle: F64, outdoors: List<F64>, level: F64 }
 
+// Each actual bill takes in the estimated ones that it's the first to follow.
 pub fn rows(bills: [Bill], weather: Weather, activity: [Spell]) -> List<Row> {
-  bills.map(bill => Row {
-    usage: bill.usage,
-    middle: F64(bill.period.first + bill.period.last) / 2.0,
-    outdoors: List.filled_by(
-      bill.period.last - bill.period.first + 1,
-      at => F64(weather.by_day.get(bill.period.first + at) else panic("no temperature")) / 100.0,
-    ),
-    level: activity.sum(spell => spell.level * share_in(bill, spell)),
+  actual = bills.filter(bill => not bill.is_estimated)
+  actual.map(reading => {
+    own = bills.filter(bill => {
+      following = actual.filter(other => other.period.first >= bill.period.first)
+      following.map(other => other.period.first).min() == reading.period.first
+    })
+
+    days = own.flat_map(
+      bill => List.filled_by(bill.period.last - bill.period.first + 1, at => bill.period.first + at)
+    )
+    Row {
+      usage: own.sum(bill => F64(bill.usage)),
+      middle: F64(days.sum()) / F64(days.size),
+      outdoors: days.map(day => F64(weather.by_day.get(day) else panic("no temperature")) / 100.0),
+      level: activity.sum(spell => spell.level * share_in(days, spell)),
+    }
   })
 }
 
-fn share_in(bill: Bill, spell: Spell) -> F64 {
-  shared = min(bill.period.last, spell.period.last) - max(bill.period.first, spell.period.first) + 1
-  F64(max(shared, 0)) / F64(bill.period.last - bill.period.first + 1)
+fn share_in(days: [Int], spell: Spell) -> F64 {
+  F64(days.count(day => spell.period.first <= day <= spell.period.last)) / F64(days.size)
 }
 
 fn has_varied(rows: [Row]) -> Bool { rows.any(a => rows.any(b => a.level < 0.999 * b.level)) }

@@ -1,6 +1,7 @@
 import random
 import ./buildings { Building, Place, climate, is_near, orders }
 import ./plain
+import ./model
 
 const work = Period { first: 370, last: 400 }
 
@@ -137,6 +138,10 @@ fn compare_with_plain(building: Building, place: Place, seed: u64) {
   // A slow decline needs quiet bills to show.
   noise = if building.growth < 0.0 { 0.01 } else { 0.1 }
   (site, before, after) = irregular_site(Building { ..building, noise }, place, seed)
+  expect_agreement(site, before, after, seed)
+}
+
+fn expect_agreement(site: Site, before: [Bill], after: [Bill], seed: u64) {
   confidence: Confidence = if seed % 2 == 0 { 95 } else { 80 }
   finding = assess(site, :celsius, confidence).finding
   wanted = plain.search(plain.rows(before, site.weather, site.activity))
@@ -335,4 +340,78 @@ test "a gap inside a joined bill counts towards neither the 84 days nor the cale
   holed.bills.remove_range(1, 3)
   expect assess(holed, :celsius, 95).finding is :failed_checks(learned, _)
     and learned.quality.months == 10
+}
+
+test "every figure agrees with the plain version's where bills are estimated" {
+  seed = u64(each(1..5))
+  building = each(
+    Building { heating: 12.0, noise: 0.1 },
+    Building { heating: 12.0, growth: -0.015, noise: 0.01 },
+    Building { heating: 12.0, per_level: 3.0, activity: orders(seed), noise: 0.1 },
+  )
+  (site, earlier, _) = irregular_site(building, :temperate, seed)
+  var before = copy earlier, after = building.bills(site.weather, 700, 12, 0.9, seed + 1)
+
+  // On each side, the first estimate is followed by a gap. The last two await a reading.
+  _ = after.remove(1)
+  for at in [0, 4] { before[at].is_estimated = true }
+  for at in [0, 3, 4, 9, 10] { after[at].is_estimated = true }
+  expect_agreement(Site { ..site, bills: after + before }, before, after, seed)
+}
+
+// All that the report says about the use. The rows' own usage isn't in it.
+fn figures(site: Site) -> (model.Fit, baseline.Quality, Estimate, Verdict) {
+  found = comparison(site)
+  (found.baseline.fit, found.baseline.quality, found.estimate, found.verdict)
+}
+
+type Position = Int where 0 <= it <= 24
+
+test "neither the split between joined bills nor the use awaiting a reading changes any figure" (
+  moves: [(Position, u8); 3],
+  unread: u32,
+) {
+  // With whole numbers, the totals have no rounding errors.
+  var site = with_estimates(office(), [25])
+  for edit bill in site.bills { bill.usage = bill.usage.round() }
+  for (at, _) in moves { site.bills[at].is_estimated = true }
+  usual = figures(site)
+
+  for (at, share) in moves {
+    total = site.bills[at].usage + site.bills[at + 1].usage
+    guess = (total * F64(share) / 255.0).round()
+    site.bills[at].usage = guess
+    site.bills[at + 1].usage = total - guess
+  }
+
+  site.bills[25].usage = F64(unread)
+  expect figures(site) == usual
+}
+
+test "the rounding of a joined bill's total changes neither the model nor the verdict" (share: u8) {
+  var site = with_estimates(site_of(Building { heating: 12.0 }, 1.0), [1, 15])
+  usual = comparison(site)
+  for at in [1, 15] {
+    moved = site.bills[at].usage * F64(share) / 256.0
+    site.bills[at].usage -= moved
+    site.bills[at + 1].usage += moved
+  }
+
+  found = comparison(site)
+  expect found.verdict == usual.verdict and agrees(found.estimate.margin, usual.estimate.margin)
+  expect found.baseline.fit.model.terms.map(term => term.balance)
+    == usual.baseline.fit.model.terms.map(term => term.balance)
+}
+
+test "the finding is as if the bills that await a reading weren't there" {
+  // The last actual bill is before, during or after the work.
+  actual = each(1, 10, 12, 13, 14, 16, 25)
+  var site = office()
+  for edit bill in site.bills[actual..] { bill.is_estimated = true }
+  site.weather.by_day.retain((day, _) => day < site.bills[actual].period.first)
+  site.activity = [spell(0, site.bills[actual - 1].period.last)]
+
+  found = assess(site, :celsius, 95)
+  without = assess(Site { ..site, bills: copy site.bills[..actual] }, :celsius, 95)
+  expect found == Assessment { ..without, ledger: found.ledger }
 }
