@@ -88,7 +88,7 @@ pub fn learn(bills: [Observation], scale: Scale) -> Baseline {
   }
 
   claim if succeeds {
-    result.quality.days == bills.sum(seen => seen.bill.days())
+    result.quality.days == bills.sum(seen => seen.bill.days)
       and (result.quality.months == 12) == every month in 1..=12 { has_month(bills, month) }
   }
 

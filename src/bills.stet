@@ -22,24 +22,44 @@ pub type Usage = F64 where it == 0.0 or 1e-9 <= it <= 1e15
 pub data Bill { period: Period, usage: Usage, line: Int, is_estimated: Bool = false }
 
 // An actual bill, with any estimated ones that it puts right. Only their total can be trusted, so
-// they count as one bill. `span` includes any gaps between them.
+// they count as one bill. `span` includes any gaps between them, but `days` doesn't. Nothing was
+// billed for a gap, so its days would pass for savings if they counted.
 pub type Joined {
   pub readonly rows: List<Bill>,
   pub readonly span: Period,
+  pub readonly days: Int,
   pub readonly usage: F64,
+}
+  claim is_run(@rows)
+  claim @span.first == @rows[0].period.first and @span.last == @rows[@rows.size - 1].period.last
+  claim every row in @rows {
+    @span.first <= row.period.first and row.period.last <= @span.last
+  }
+  claim @days == dates(@rows).size
+  claim identical(@usage, @rows.sum(row => F64(row.usage)))
+
+// No day is billed twice.
+spec fn is_in_order(bills: [Bill]) -> Bool {
+  every j in 0..bills.size {
+    every i in 0..j { bills[i].period.last < bills[j].period.first }
+  }
+}
+
+// Says that the last of these rows is an actual bill, and that all the others are estimated.
+spec fn is_run(rows: [Bill]) -> Bool {
+  rows.size > 0
+    and is_in_order(rows)
+    and every at in 0..rows.size { rows[at].is_estimated == (at < rows.size - 1) }
 }
 
 pub fn Joined.new(take rows: List<Bill>) -> Joined {
-  require not rows.is_empty()
+  proved require is_run(rows)
 
   span = Period { first: rows[0].period.first, last: rows[rows.size - 1].period.last }
+  days = rows.sum(row => row.period.days())
   usage = rows.sum(row => F64(row.usage))
-  Joined { rows, span, usage }
+  Joined { rows, span, days, usage }
 }
-
-// Nothing was billed for a gap between the rows, so its days would pass for savings if they
-// counted.
-pub fn Joined.days(self) -> Int { @rows.sum(row => row.period.days()) }
 
 // Each day that these rows cover.
 pub spec fn dates(rows: [Bill]) -> [Int] {
@@ -54,10 +74,17 @@ pub type Ledger {
   pub readonly joined: List<Joined>,
   pub readonly awaiting: List<Bill>,
 }
-  // No day is billed twice.
-  claim every j in 0..@bills.size {
-    every i in 0..j { @bills[i].period.last < @bills[j].period.first }
-  }
+  claim is_in_order(@bills)
+  claim is_joining(@bills, @joined, @awaiting)
+
+// Says that the bills are cut after each actual one, with none lost, repeated or moved.
+spec fn is_joining(bills: [Bill], joined: [Joined], awaiting: [Bill]) -> Bool {
+  identical(joined.flat_map(bill => bill.rows) + awaiting, bills)
+    and (every row in awaiting { row.is_estimated })
+    and every j in 0..joined.size {
+      every i in 0..j { joined[i].span.last < joined[j].span.first }
+    }
+}
 
 // Takes the bills in any order. There may be gaps between them.
 pub fn Ledger.new(bills: [Bill]) -> Ledger {
@@ -84,8 +111,18 @@ pub fn Ledger.new(bills: [Bill]) -> Ledger {
 
 // Also returns the estimated bills that no actual one follows.
 fn join(bills: [Bill]) -> (List<Joined>, List<Bill>) {
+  proved require is_in_order(bills)
+  claim is_joining(bills, result.0, result.1)
+
   var joined = List<Joined>(), start = 0
   for at, bill in bills {
+    invariant 0 <= start <= at and identical(joined.flat_map(one => one.rows), bills[..start])
+    invariant every i in start..at { bills[i].is_estimated }
+    invariant every one in joined { start > 0 and one.span.last <= bills[start - 1].period.last }
+    invariant every j in 0..joined.size {
+      every i in 0..j { joined[i].span.last < joined[j].span.first }
+    }
+
     if not bill.is_estimated {
       joined.push(Joined(copy bills[start..at + 1]))
       start = at + 1
@@ -96,7 +133,23 @@ fn join(bills: [Bill]) -> (List<Joined>, List<Bill>) {
 }
 
 // How many estimated bills are joined to the next.
-pub fn Ledger.joins(self) -> Int { @joined.sum(bill => bill.rows.size - 1) }
+pub fn Ledger.joins(self) -> Int {
+  claim result + @awaiting.size == @bills.count(bill => bill.is_estimated)
+
+  proof all_but_one_row_each_is_estimated(@joined)
+  @joined.sum(bill => bill.rows.size - 1)
+}
+
+proof fn all_but_one_row_each_is_estimated(joined: [Joined]) {
+  claim joined.flat_map(bill => bill.rows).count(row => row.is_estimated)
+    == joined.sum(bill => bill.rows.size - 1)
+
+  if joined.last() is some(last) {
+    all_but_one_row_each_is_estimated(joined[..joined.size - 1])
+    prove last.rows[..last.rows.size - 1].count(row => row.is_estimated) == last.rows.size - 1
+    prove last.rows.count(row => row.is_estimated) == last.rows.size - 1
+  }
+}
 
 // A bill that shares even one day with the work is neither before it nor after it.
 pub fn Ledger.before(self, work: Period) -> List<Joined> {

@@ -46,6 +46,8 @@ pub fn rejected(name: Str, rejection: Rejection) -> Text {
 }
 
 fn section(name: Str, title: Str, rows: [Row]) -> Text {
+  claim result.starts_with("{printf.replace_control_chars(name)}: {title}\n")
+
   var text = "{printf.replace_control_chars(name)}: {title}\n"
   for row in rows { text.add("  {row[0].pad_end(18)}{row[1]}\n") }
   text

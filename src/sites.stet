@@ -140,6 +140,13 @@ spec fn Site.is_split(self, ledger: Ledger, learned: Baseline, later: Later) -> 
     }
 }
 
+// Says that the meter was read at the end of this row, or later.
+spec fn Site.is_settled(self, row: Bill) -> Bool {
+  any actual in @bills {
+    not actual.is_estimated and row.period.last <= actual.period.last
+  }
+}
+
 // Says that the day is billed before or after the work.
 spec fn Site.is_needed(self, gap: MissingDay) -> Bool {
   gap.bill.period.covers(gap.day)
@@ -164,9 +171,7 @@ spec fn Site.has_fault(self, reason: Rejection) -> Bool {
   }
 }
 
-spec fn billed_days(observations: [Observation]) -> Int {
-  observations.sum(seen => seen.bill.days())
-}
+spec fn billed_days(observations: [Observation]) -> Int { observations.sum(seen => seen.bill.days) }
 
 spec fn was_learned(learned: Baseline) -> Bool {
   any baseline.learn(_, _) returned made { identical(made, learned) }
@@ -221,6 +226,24 @@ pub fn assess(site: Site, scale: Scale, confidence: Confidence) -> Assessment {
       and result.bills_during == result.ledger.joined.count(
         bill => not site.is_before_work(bill) and not site.is_after_work(bill)
       )
+  }
+
+  // However the bills were joined, no row that the baseline learns from reaches into the work, and
+  // nor does one that savings are estimated from. None of them is awaiting a reading.
+  claim before baseline.learn(learned_from, _) {
+    every seen in learned_from {
+      every row in seen.bill.rows {
+        site.is_settled(row) and every work in site.renovations { row.period.last < work.first }
+      }
+    }
+  }
+
+  claim before savings.estimate(_, compared, _) {
+    every seen in compared {
+      every row in seen.bill.rows {
+        site.is_settled(row) and every work in site.renovations { row.period.first > work.last }
+      }
+    }
   }
 
   // The finding's baseline is the one that was learned, and its estimate is the one that was made
@@ -289,6 +312,10 @@ pub fn assess(site: Site, scale: Scale, confidence: Confidence) -> Assessment {
 
   // This is quicker to prove once here than for each finding.
   prove every day: Int { site.bills.count(bill => bill.period.covers(day)) <= 1 }
+  prove every bill in ledger.joined { site.bills.has(bill.rows[bill.rows.size - 1]) }
+  prove every bill in ledger.joined {
+    every row in bill.rows { site.is_settled(row) }
+  }
 
   work = whole_work(site.renovations) else fail Rejection.no_renovation
   if site.disputed_day is some(day) { fail Rejection.disputed_temperature(day) }
@@ -379,5 +406,5 @@ fn split(learned: Baseline, after: [Observation]) -> Later {
 }
 
 fn has_enough_days(after: [Observation]) -> Bool {
-  after.sum(seen => seen.bill.days()) >= min_days_after
+  after.sum(seen => seen.bill.days) >= min_days_after
 }

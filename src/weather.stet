@@ -18,7 +18,7 @@ pub type Observation {
   pub readonly temperatures: List<Temperature>,
   pub readonly levels: List<Level> = [],
 }
-  claim @temperatures.size == @bill.days()
+  claim @temperatures.size == @bill.days
 
 pub fn Observation.with_levels(self, take levels: List<Level>) -> Observation {
   Observation { ..self, levels }
@@ -31,7 +31,7 @@ pub fn Observation.level_days(self) -> F64 { @levels.sum(level => F64(level)) }
 pub fn Observation.level(self) -> F64 {
   claim if @levels.is_empty() { result == 0.0 }
 
-  @level_days() / F64(@bill.days())
+  @level_days() / F64(@bill.days)
 }
 
 // Says that the temperatures are those of the bill's own days, all of them and no others.
