@@ -144,11 +144,7 @@ proof fn all_but_one_row_each_is_estimated(joined: [Joined]) {
   claim joined.flat_map(bill => bill.rows).count(row => row.is_estimated)
     == joined.sum(bill => bill.rows.size - 1)
 
-  if joined.last() is some(last) {
-    all_but_one_row_each_is_estimated(joined[..joined.size - 1])
-    prove last.rows[..last.rows.size - 1].count(row => row.is_estimated) == last.rows.size - 1
-    prove last.rows.count(row => row.is_estimated) == last.rows.size - 1
-  }
+  if joined.size > 0 { all_but_one_row_each_is_estimated(joined[..joined.size - 1]) }
 }
 
 // A bill that shares even one day with the work is neither before it nor after it.

@@ -320,6 +320,15 @@ pub fn assess(site: Site, scale: Scale, confidence: Confidence) -> Assessment {
   work = whole_work(site.renovations) else fail Rejection.no_renovation
   if site.disputed_day is some(day) { fail Rejection.disputed_temperature(day) }
 
+  // These keep the proof quick that a missing day is one that's needed.
+  prove every bill in ledger.before(work) {
+    site.is_before_work(bill) and any own in ledger.joined { identical(own, bill) }
+  }
+
+  prove every bill in ledger.after(work) {
+    site.is_after_work(bill) and any own in ledger.joined { identical(own, bill) }
+  }
+
   (before, after) = site.observe(ledger.before(work), ledger.after(work))
 
   // Several claims rest on these, and stating them once keeps their proofs quick.
@@ -351,6 +360,11 @@ fn Site.observe(self, before: [Joined], after: [Joined]) -> (List<Observation>, 
 
   claim if succeeds {
     every day: Int { @activity.count(spell => spell.period.covers(day)) <= 1 }
+  }
+
+  claim if fails Rejection(:missing_temperature(gap) | :missing_level(gap)) {
+    (any bill in before { bill.rows.has(gap.bill) })
+      or any bill in after { bill.rows.has(gap.bill) }
   }
 
   (earlier, later) = (@weather.observe_all(before), @weather.observe_all(after)) catch gap {
