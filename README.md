@@ -52,10 +52,26 @@ first and its last day.**
 
 | File | Columns |
 |-|-|
-| Bills | `site,first_day,last_day,usage` |
+| Bills | `site,first_day,last_day,usage`, and optionally `estimated` |
 | Temperatures | `site,date,temperature`, which is the day's outdoor mean |
 | Renovations | `site,first_day,last_day` |
 | Activity, if you pass `--activity FILE` | `site,first_day,last_day,level` |
+
+Mark a bill as `estimated` if the meter wasn't read at its end. The column holds `yes` or `no`, in any
+case. Blank means no, and anything else is a bad row.
+
+    site,first_day,last_day,usage,estimated
+    Flats,2024-11-02,2024-11-28,25448,no
+    Flats,2024-11-29,2024-12-30,28084,yes
+    Flats,2024-12-31,2025-02-01,54454,
+    Flats,2025-02-02,2025-03-02,34119,yes
+
+Here the second and third bills count as one, of 82,538, and the fourth isn't used yet. The report says:
+
+      Estimated         1 bill joined to the next, 1 awaiting a reading
+
+**Joining can leave one year with too few bills.** If four of twelve monthly bills are estimated, 8 are
+left, and a baseline needs 9, or 10 with an activity load. Give earlier bills too.
 
 Every day in an activity row's period has its level, so give tonnes a day, and not the month's total.
 Any unit will do, such as rooms let, or 1 for open and 0 for closed. A site with no rows is judged on the
@@ -73,6 +89,10 @@ for a bad option, a bad row, or a file or output that fails. A site with monthly
 seconds, and one with years of daily bills takes a few. An activity load takes about twice as long.
 
 ## Method
+- **Estimated bills.** The supplier puts an estimate right on the next bill, so only their total can be
+  trusted. Each is joined to the site's next bill by date, until one isn't estimated. The result is one
+  bill in all that follows, though the days of any gap inside it don't count. An estimated bill that no
+  actual one follows is awaiting a reading. It needs no temperatures or levels, and changes no figure.
 - **The model.** A day's use is a base load, plus heating for each degree below one temperature,
   plus cooling for each degree above another. It's fitted to the bills before the work, with and
   without each load, at every half degree (or every degree in Fahrenheit) that their weather spans.
@@ -124,7 +144,8 @@ confidence, where 2.5% is intended. With errors that were correlated (0.5), 4 to
   established at 95% of sites, and it would then be at 78%.
 - **Look at the days after the work.** The 84 days only dilute a holiday. With a fortnight's closure
   that cut use by 55%, 53% of sites got a false claim on three later bills, and 18% on twelve. A bill
-  that's too low because the meter wasn't read can pass for savings too.
+  that's too low because the meter wasn't read can pass for savings too, if it isn't marked as estimated,
+  or if the bill that put it right is missing from between two others.
 - **Give the activity.** With it, closures and slow months seldom pass for savings. This many sites got
   a false claim:
 
@@ -152,6 +173,10 @@ also makes real savings look smaller.
 
 ## What's proved
 These hold for any site, once its rows have been read, and whatever the Python answers.
+- Each estimated bill is joined to the first actual one after it, and it awaits a reading exactly if
+  there's none. No row is lost or repeated. A joined bill has its rows' days and their total usage, and
+  it's one bill in the rest of this list. One that awaits a reading is left out of the baseline, the
+  savings and their counts of bills and days. The counts of those joined and awaiting are right.
 - A site is assessed only if none of its days is billed twice, or is in two activity rows. It's rejected
   only for a fault that it really has. That the reason names the earliest one is only tested.
 - The baseline is learned once, from all of the site's bills that ended before any work began, and no
@@ -182,9 +207,11 @@ These hold for any site, once its rows have been read, and whatever the Python a
   are known.
 - **That the meter's unit changes neither the model nor the verdict,** that neither the weather alone
   nor a decline that's significant at 90% is a saving, and that the base load is never negative.
-- **That a fall which activity explains is no saving** (NOTES.md has one narrow exception), that the
-  levels' unit changes no verdict, that the activity load is never negative, and that `--activity`
-  doesn't change the report on a site with no rows.
+- **That a fall which activity explains is no saving** (except that steady activity may fall by 0.1%),
+  that the levels' unit changes no verdict, that the activity load is never negative, and that
+  `--activity` doesn't change the report on a site with no rows.
+- **That neither the split between joined bills nor the usage awaiting a reading changes a verdict,**
+  and that the column `estimated` doesn't change the report on a site with no bill marked yes.
 - **Reading the files,** printing each site under its own name, the rows below the headline, which
   include the notes, and the exit codes.
 
