@@ -1,7 +1,8 @@
 import random
 import ./buildings { Building, Place, climate, is_near, orders }
-import ./plain
 import ./model
+import ./plain
+import ./report
 
 const work = Period { first: 370, last: 400 }
 
@@ -307,6 +308,13 @@ test "a joined bill that touches the work is left out whole" {
   expect found.finding is :compared(made) and made.after.kept.size == 11
 }
 
+test "estimates that run into the work can leave the baseline too short" {
+  finding = assess(with_estimates(office(), [0, 10, 11]), :celsius, 95).finding
+  expect finding is :failed_checks(learned, _)
+    and learned.bills.size == 9
+    and learned.quality.failed_checks() == [:days, :months]
+}
+
 test "a bill from after the work doesn't reach the baseline by being joined across it" {
   var site = with_estimates(office(), [11])
   site.bills.remove_range(12, 14)
@@ -359,10 +367,16 @@ test "every figure agrees with the plain version's where bills are estimated" {
   expect_agreement(Site { ..site, bills: after + before }, before, after, seed)
 }
 
-// All that the report says about the use. The rows' own usage isn't in it.
-fn figures(site: Site) -> (model.Fit, baseline.Quality, Estimate, Verdict) {
-  found = comparison(site)
-  (found.baseline.fit, found.baseline.quality, found.estimate, found.verdict)
+// The report, and the figures behind it before they're rounded. Joining can leave a baseline that
+// fails its checks, and then there's no estimate.
+fn figures(site: Site) -> (Text, model.Fit, baseline.Quality, Estimate?) {
+  found = assess(site, :celsius, 95)
+  text = report.assessed("Office", found, :celsius, 95)
+  match found.finding {
+    :compared(made) => (text, made.baseline.fit, made.baseline.quality, made.estimate)
+    :failed_checks(learned, _) => (text, learned.fit, learned.quality, none)
+    else => panic("the site has enough bills on each side of the work")
+  }
 }
 
 type Position = Int where 0 <= it <= 24
