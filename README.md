@@ -172,34 +172,39 @@ fewer meals, that can still pass for savings.
 also makes real savings look smaller.
 
 ## What's proved
-These hold for any site, once its rows have been read, and whatever the Python answers.
-- Each estimated bill is joined to the first actual one after it, and it awaits a reading exactly if
-  there's none. No row is lost or repeated. A joined bill has its rows' days and their total usage, and
-  it's one bill in the rest of this list. One that awaits a reading is left out of the baseline, the
-  savings and their counts of bills and days. The counts of those joined and awaiting are right.
-- A site is assessed only if none of its days is billed twice, or is in two activity rows. It's rejected
-  only for a fault that it really has. That the reason names the earliest one is only tested.
-- The baseline is learned once, from all of the site's bills that ended before any work began, and no
-  others. If there's a model, each bill that began after all the work ended is either kept or set aside.
-  Savings are estimated from all of the kept ones, and no others. No bill is used twice, and the count
-  of those left out is right.
-- Whether a bill is kept depends only on its level and the baseline bills' levels. Taking the means and
-  their range, and the limits of 10% and 0.1%, are only tested.
-- Each of those bills carries the site's temperatures and levels for exactly its own days, so no later
-  level reaches the baseline. Its degree-days are added up a day at a time.
-- The baseline's model is the one that the search chose for those earlier bills. Each of its loads
-  grows as the weather gets harsher, and no day is both heated and cooled. It has an activity load
-  exactly when activity wasn't found to be steady. That it fits the bills best is only tested.
-- Savings are estimated exactly when the kept bills cover at least 84 days and the baseline passes
-  the checks. The baseline's count of days is right, and so is whether it covers every calendar month.
-  Measuring its scatter and drift is only tested.
-- The estimate that's passed to the report is the one made from the baseline and kept bills that
-  are passed with it, at the confidence level that was asked for. Its actual use is those bills' total,
-  and its use without the work is the total of the model's predictions for them.
-- A site's report begins with its headline, which is "savings established" exactly when such an
-  estimate shows a reduction that's larger than its margin. The margin's size is only tested.
+These hold for any site, once its rows have been read, and whatever the Python answers. They say which
+bills a verdict rests on, and not that a saving is real: the model's fit, its scatter and drift, and the
+margin's size are only tested.
+- **Estimated bills.** Each is joined to the first actual one after it, or awaits a reading if there's
+  none. No row is lost or repeated, and both kinds are counted correctly. A joined bill has its rows'
+  days and their total usage, and it's one bill in the rest of this list. One that awaits a reading
+  counts in neither the baseline nor the savings.
+- **Rejections.** A site is assessed only if none of its days is billed twice, or is in two activity
+  rows. It's rejected only for a fault that it really has. Spotting a day with two different
+  temperatures is only tested, and so is naming the earliest fault.
+- **Before the work.** The baseline is learned from all of the site's bills that ended before any work
+  began, once each, and from no others.
+- **After the work.** If there's a model, each bill that began after all the work ended is either kept or
+  set aside, by comparing its level with the baseline bills' levels. Savings are estimated from all of
+  the kept ones, once each, and no others. The count of bills left out for touching the work is right.
+  Working out the bills' levels and their range, and the limits of 10% and 0.1%, are only tested.
+- **A bill's days.** Each bill that's used has the site's temperatures and levels for exactly its own
+  days, so no later level reaches the baseline. Its degree-days are added up a day at a time.
+- **The model** is the one that the search chose for the baseline's bills. Heating grows as it gets
+  colder, cooling grows as it gets hotter, and no day has both. There's an activity load exactly when
+  activity was found to vary.
+- **The fit checks.** Savings are estimated exactly when the baseline passes the checks and the kept
+  bills cover at least 84 days. A baseline that passes really has at least 9 bills, 330 days and part of
+  every calendar month. That it needs 10 bills with an activity load is only tested.
+- **The figures.** The actual use is the kept bills' total, and the use without the work is the total of
+  the model's predictions for them.
+- **The headline.** An assessed site's report begins with its headline. That is "savings established"
+  exactly when savings were estimated, and the reduction is larger than its margin. That the margin
+  matches the confidence level is only tested.
 
 ## What's only tested
+The tests miss some cases. REVIEWS.md has a mild winter and a decline that's significant at 90% which
+do pass for savings, and a rejection that doesn't name the earliest fault.
 - **The numerics:** the search, a model's prediction, scatter, drift and the margin. They're compared
   with cases worked out by hand, and with a plain version that does its own fitting
   (src/plain.tests), on irregular bills in three climates. It follows the same method, so it can't
