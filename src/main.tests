@@ -828,3 +828,21 @@ test "a column with no bill marked yes changes no report" {
   mark_lines([2, 25, 49], "")
   expect report_on_files() == usual
 }
+
+test "a decline that's steeper than the baseline measured isn't a saving" {
+  expect report_on(["Shop"]) == """
+    Shop: savings not established, as the change is within the uncertainty
+      Work              2025-10-01 to 2025-10-30, 1 bill left out
+      Baseline          2024-10-02 to 2025-09-30, 12 bills, 364 days
+      Model             base load with cooling
+        base load       320 a day
+        cooling         40.9 per degree-day above 20 °C
+      Fit               scatter 1.6%, drift -4.3% a year
+      After the work    2025-10-31 to 2026-10-28, 12 bills, 363 days
+      Without the work  128,218 ± 17,586 at 95% confidence
+      Actual use        115,731
+      Reduction         12,487 (9.7%) ± 17,586 at 95% confidence
+      Note              the margin includes 15,122 for a decline that began before the work
+
+    """
+}
