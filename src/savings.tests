@@ -278,11 +278,13 @@ type Months = Int where 3 <= it <= 12
 
 // In hundredths. With one to three years of bills, these are all significant at 90% and not at 99%.
 type StudentT = Int where 182 <= it <= 272
+type Percent = Int where 0 <= it <= 100
 
-test "a decline that noisy bills show at 90% is never a saving" (
+test "a decline shown at 90% is never a saving, at any rate that its 99% interval allows" (
   years: Years,
   wobble: Wobble,
   t: StudentT,
+  steeper_by: Percent,
   pause: Pause,
   months: Months,
   confidence: Confidence,
@@ -293,9 +295,15 @@ test "a decline that noisy bills show at 90% is never a saving" (
   n = F64(count)
   error = F64(wobble) * (n / (n - 2.0) / (n * (n * n - 1.0) / 12.0)).sqrt()
   line = List.filled_by(count + pause + months, at => 3000.0 - F64(t) / 100.0 * error * F64(at))
+
+  // The real decline is steeper than that line, by up to the whole of its margin at 99%.
+  unseen = F64(steeper_by) / 100.0 * [3.169, 2.819, 2.728][years - 1] * error
   bills = steady_bills(0, List.filled_by(line.size, at => {
-    noise = if at < count { wobble * [1, -1, -1, 1][at % 4] } else { 0 }
-    (1000, line[at] + F64(noise))
+    if at < count {
+      return (1000, line[at] + F64(wobble * [1, -1, -1, 1][at % 4]))
+    }
+
+    (1000, line[at] - unseen * (F64(at) - (n - 1.0) / 2.0))
   }))
 
   before = baseline.learn(bills[..count], :celsius)
