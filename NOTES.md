@@ -16,7 +16,8 @@
 4. No savings are claimed for a site whose baseline fails the fit checks.
 5. Savings are established only if they're larger than the model's own uncertainty.
 6. A mild winter is no saving: bills are judged against the weather that they really had.
-7. A decline that the baseline shows to be significant at 90% is no saving, however slow it is.
+7. A decline that the baseline shows to be significant at 90%, however slow it is, either fails the
+   checks or is covered at the steep end of its 99% interval.
 8. The meter's unit changes neither the chosen model nor the verdict, and nor does the levels' unit.
 9. No savings are claimed on fewer than 84 billed days after the work. Bills set aside don't count.
 10. A fall in use that activity explains is no saving, and no verdict rests on a bill that's set aside.
@@ -68,10 +69,9 @@
   rounding decides neither whether activity is steady nor whether a bill is kept.
 - If every baseline level is 0, activity is steady, and a later bill with any activity is set aside.
 - The scatter is taken to be at least 0.1%, so even exact bills have a margin.
-- A decline that's significant at 99% widens the margin at the steep end of that interval, and one
-  that's significant only at 90% at its measured rate, before rounding. Both tests are two-sided, and
-  `--confidence` changes neither. The fall is counted from the middle of the baseline's days. A weaker
-  decline or a rise doesn't widen the margin, and no drift changes the use without the work.
+- A drift's intervals at 90% and 99% are two-sided, and `--confidence` changes neither. A decline is
+  counted from the middle of the baseline's days, before rounding. One that isn't significant at 90%
+  doesn't widen the margin, and nor does a rise. No drift changes the use without the work.
 - The note on an uncertain balance point comes with any headline that has a model, after every row but
   the note on a decline, and changes no figure or verdict. A day right at the balance point is one
   without the load.

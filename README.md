@@ -119,7 +119,8 @@ seconds, and one with years of daily bills takes a few. An activity load takes a
   run on from bill to bill, and the larger errors of larger bills. If the baseline doesn't show heating
   or cooling ever stop, the margin also covers what that load would have lost on later days that are
   milder than any of the baseline's. And if the baseline passes the checks but shows a decline that's
-  significant at 90%, the margin covers its going on, and a note says how much that adds.
+  significant at 90%, the margin covers its going on at the steep end of its 99% interval, and a note
+  says how much that adds.
 
 ## Limits
 Each figure below is from 300 sites made by demo/made_up.py, with a mild winter after the work. Unless

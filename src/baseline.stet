@@ -17,14 +17,12 @@ const min_idle_days = 10
 pub data Drift { per_year: F64, margin: F64, margin_at_90: F64 }
 
 // The yearly share by which use is taken to go on falling, or none if no decline is significant at
-// 90%. One that's significant at 99% is taken at the steep end of that interval.
+// 90%. The bills may show only part of a decline, so this is the steep end of its 99% interval.
 pub fn Drift.decline(self) -> F64? {
   // With exact bills the margins are rounding errors too, so even one of those can be significant.
   if @per_year > -model.negligible { return none }
 
-  if @per_year < -@margin { return @margin - @per_year }
-  if @per_year < -@margin_at_90 { return -@per_year }
-  none
+  if @per_year < -@margin_at_90 { @margin - @per_year } else { none }
 }
 
 pub data Quality {

@@ -99,9 +99,9 @@ fn decline_at(per_year: F64) -> F64? {
   Drift { per_year, margin: 0.5, margin_at_90: 0.25 }.decline()
 }
 
-test "a decline counts at its measured rate past 90%, and at its steepest past 99%" {
+test "a decline past 90% counts at the steep end of its 99% interval" {
   expect decline_at(-0.25) is none and decline_at(0.75) is none
-  expect decline_at(-0.375) == 0.375 and decline_at(-0.5) == 0.5
+  expect decline_at(-0.375) == 0.875 and decline_at(-0.5) == 1.0
   expect decline_at(-0.75) == 1.25
 }
 

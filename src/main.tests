@@ -260,10 +260,10 @@ test "a decline that merely goes on isn't a saving" {
         heating         20.6 per degree-day below 15 °C
       Fit               scatter 2.1%, drift -1.8% a year
       After the work    2025-07-01 to 2026-07-01, 12 bills, 366 days
-      Without the work  153,274 ± 7,118 at 95% confidence
+      Without the work  153,274 ± 12,305 at 95% confidence
       Actual use        149,209
-      Reduction         4,065 (2.7%) ± 7,118 at 95% confidence
-      Note              the margin includes 4,505 for a decline that began before the work
+      Reduction         4,065 (2.7%) ± 12,305 at 95% confidence
+      Note              the margin includes 9,691 for a decline that began before the work
 
     """
 }
@@ -282,7 +282,7 @@ test "a decline is judged at 90%, whatever the confidence level" {
       Actual use        116,958
       Reduction         38,564 (24.8%) ± 2,434 at 80% confidence
 
-    Falling: savings established
+    Falling: savings not established, as the change is within the uncertainty
       Work              2025-06-01 to 2025-06-30, 1 bill left out
       Baseline          2024-06-01 to 2025-05-31, 12 bills, 365 days
       Model             base load with heating
@@ -290,10 +290,10 @@ test "a decline is judged at 90%, whatever the confidence level" {
         heating         18.2 per degree-day below 16 °C
       Fit               scatter 2.8%, drift -6.7% a year
       After the work    2025-07-01 to 2026-06-29, 12 bills, 364 days
-      Without the work  150,308 ± 14,628 at 80% confidence
+      Without the work  150,308 ± 33,175 at 80% confidence
       Actual use        118,261
-      Reduction         32,047 (21.3%) ± 14,628 at 80% confidence
-      Note              the margin includes 10,953 for a decline that began before the work
+      Reduction         32,047 (21.3%) ± 33,175 at 80% confidence
+      Note              the margin includes 29,500 for a decline that began before the work
 
     """
 }
@@ -330,7 +330,7 @@ test "a decline that's significant at 99% is noted too, and a rise isn't allowed
 
 test "a balance point is noted as uncertain if under 10 days show its load stop" {
   expect report_on(["Nine", "Ten"]) == """
-    Nine: savings established
+    Nine: savings not established, as the change is within the uncertainty
       Work              2025-06-01 to 2025-06-30, 1 bill left out
       Baseline          2024-06-02 to 2025-05-31, 12 bills, 364 days
       Model             base load with heating
@@ -338,11 +338,11 @@ test "a balance point is noted as uncertain if under 10 days show its load stop"
         heating         41.4 per degree-day below 11 °C
       Fit               scatter 3.5%, drift -9.5% a year
       After the work    2025-07-01 to 2025-12-27, 6 bills, 180 days
-      Without the work  126,295 ± 20,854 at 95% confidence
+      Without the work  126,295 ± 35,802 at 95% confidence
       Actual use        102,635
-      Reduction         23,660 (18.7%) ± 20,854 at 95% confidence
+      Reduction         23,660 (18.7%) ± 35,802 at 95% confidence
       Note              the bills hardly show heating stop, so its balance point and the base load are uncertain
-      Note              the margin includes 10,378 for a decline that began before the work
+      Note              the margin includes 25,325 for a decline that began before the work
 
     Ten: savings established
       Work              2025-06-01 to 2025-06-30, 1 bill left out
@@ -442,10 +442,10 @@ test "the refits for a decline, and for heating that may not stop, allow for act
         activity        13.2 a day per unit of level
       Fit               scatter 1.4%, drift -1.1% a year
       After the work    2025-04-25 to 2026-04-22, 12 bills, 363 days
-      Without the work  628,588 ± 16,498 at 90% confidence
+      Without the work  628,588 ± 30,552 at 90% confidence
       Actual use        544,426
-      Reduction         84,162 (13.4%) ± 16,498 at 90% confidence
-      Note              the margin includes 10,653 for a decline that began before the work
+      Reduction         84,162 (13.4%) ± 30,552 at 90% confidence
+      Note              the margin includes 24,708 for a decline that began before the work
 
     Lodge: savings established
       Work              2025-06-15 to 2025-07-14, 1 bill left out

@@ -229,7 +229,7 @@ pub fn Plain.decline(self, later: [Row]) -> F64? {
   (per_year, at_90) = @drift(90)
   (_, at_99) = @drift(99)
   if per_year + at_90 >= 0.0 { return none }
-  slope = if per_year + at_99 < 0.0 { per_year - at_99 } else { per_year }
+  slope = per_year - at_99
   center =
     dot(@rows.map(row => row.days()), @rows.map(row => row.middle)) / @rows.sum(row => row.days())
   later.sum(row => row.days() * @daily(row) * slope * (center - row.middle) / 365.25)

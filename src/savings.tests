@@ -198,7 +198,7 @@ test "the margin covers a significant decline, from the middle of the baseline" 
   // The step is uncertain by 0.58 at 99%, and by 0.332 at 90%. The later bills are 14.5 and 15.5
   // steps from the middle.
   uncertainty = 3.169 * (12.0 * 4.0 / 10.0 / 143.0).sqrt()
-  covered = if step == -3.0 { 3.0 + uncertainty } else { -step }
+  covered = uncertainty - step
   found = decline_under_way(before, flat_bills(600, [1.0, 1.0]))
   if step < -0.332 {
     expect found is some(fall) and is_near(fall, covered * (14.5 + 15.5), 0.01)
