@@ -846,3 +846,35 @@ test "a decline that's steeper than the baseline measured isn't a saving" {
 
     """
 }
+
+test "a growing staff doesn't hide a decline" {
+  clear_sites()
+  for name in ["Office", "Office without levels"] { add_site(name, "hiring_office.txt") }
+  expect report_with_activity("hiring_office.csv") == """
+    Office: no savings claimed, as the baseline fails its fit checks
+      Work              2025-10-01 to 2025-10-30, 1 bill left out
+      Baseline          2023-10-01 to 2025-09-30, 24 bills, 731 days
+      Model             base load with heating and activity
+        base load       419 a day
+        heating         45.5 per degree-day below 16 °C
+        activity        0 a day per unit of level
+      Fit               scatter 6.2%, drift -6.6% a year
+      Failed check      use was already changing by over 2.0% a year
+      After the work    2025-10-31 to 2026-11-01, 12 bills, 367 days
+      Without the work  244,210 (unreliable)
+      Actual use        211,030
+
+    Office without levels: no savings claimed, as the baseline fails its fit checks
+      Work              2025-10-01 to 2025-10-30, 1 bill left out
+      Baseline          2023-10-01 to 2025-09-30, 24 bills, 731 days
+      Model             base load with heating
+        base load       419 a day
+        heating         45.5 per degree-day below 16 °C
+      Fit               scatter 6.0%, drift -6.6% a year
+      Failed check      use was already changing by over 2.0% a year
+      After the work    2025-10-31 to 2026-11-01, 12 bills, 367 days
+      Without the work  244,210 (unreliable)
+      Actual use        211,030
+
+    """
+}
