@@ -1,5 +1,5 @@
 import ./bills { Bill, Period }
-import ./buildings { Building, climate, is_near, observe_each, orders }
+import ./buildings { Building, climate, is_near, observe_each, orders, staff }
 
 fn failures(bills: [Observation]) -> List<Check> { learn(bills, :celsius).quality.failed_checks() }
 
@@ -154,4 +154,39 @@ test "noise counts for more where the drift is measured, and never for less" {
   expect noise_along([1.0, 1.0], [3.0, 1.0]) == 10.0
   expect noise_along([1.0, 0.0], [3.0, 1.0]) == 18.0
   expect noise_along([0.0, 1.0], [3.0, 1.0]) == 10.0
+}
+
+type Percent = Int where 0 <= it <= 15
+type Hires = Int where -4 <= it <= 10
+type SpellDays = Int where 30 <= it <= 300
+type BillCount = Int where 12 <= it <= 36
+
+test "an activity load of 0 never hides a decline that shows without levels" (
+  fall: Percent,
+  noise: Percent,
+  heats: Bool,
+  hires: Hires,
+  spell_days: SpellDays,
+  count: BillCount,
+  seed: u64,
+) {
+  set_time_limit(120s)
+  building = Building {
+    heating: if heats { 12.0 } else { 0.0 },
+    growth: -F64(fall) / 100.0,
+    noise: F64(noise) / 100.0,
+  }
+
+  without = learn(building.observed(count, seed), :celsius)
+  shown = without.quality.drift else panic("the drift is known")
+  if shown.decline() is none { return }
+
+  staffed = Building { ..building, activity: staff(hires, spell_days) }
+  found = learn(staffed.observed(count, seed), :celsius)
+  if found.fit.model != Model { ..without.fit.model, per_level: 0.0 } { return }
+
+  // An unknown drift fails the checks.
+  drift = found.quality.drift else return
+  expect drift.decline() is not none
+  if shown.per_year < -shown.margin { expect drift.per_year < -drift.margin }
 }

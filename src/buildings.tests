@@ -38,6 +38,15 @@ pub fn orders(seed: u64, unit: F64 = 1.0) -> List<Spell> {
   spells
 }
 
+// A level of 200, which changes by `step` once in so many days.
+pub fn staff(step: Int, days: Int) -> List<Spell> {
+  List.filled_by(1200.ceil_div(days), at => Spell {
+    period: Period { first: at * days, last: at * days + days - 1 },
+    level: F64(200 + step * at),
+    line: 0,
+  })
+}
+
 // `noise` is the largest share by which a bill may be off, and `growth` is a share per year.
 pub data Building {
   base: F64 = 100.0,
