@@ -17,7 +17,7 @@
 5. Savings are established only if they're larger than the model's own uncertainty.
 6. A mild winter is no saving: bills are judged against the weather that they really had.
 7. A decline that the baseline shows to be significant at 90%, however slow it is, either fails the
-   checks or is covered at the steep end of its 99% interval.
+   checks or is covered at the steep end of its 99% interval. An activity load of 0 can't hide it.
 8. The meter's unit changes neither the chosen model nor the verdict, and nor does the levels' unit.
 9. No savings are claimed on fewer than 84 billed days after the work. Bills set aside don't count.
 10. A fall in use that activity explains is no saving, and no verdict rests on a bill that's set aside.
@@ -77,5 +77,6 @@
   without the load.
 - The note on a decline is the site's last row, and its amount has the margin's decimal places. It's
   there even if that amount is 0, as for a meter that only heats and is judged on a summer.
-- A baseline also fails if its drift can't be told apart from the weather.
+- A baseline also fails if its drift can't be told apart from the weather and the levels, even if the
+  activity load is 0.
 - Intervals are two-sided, and the verdict is reached before the figures are rounded for printing.

@@ -113,6 +113,10 @@ seconds, and one with years of daily bills takes a few. An activity load takes a
   activity load, which cover at least 330 days and part of every calendar month. Its scatter, or
   CV(RMSE), may be at most 20%. It fails if use was already drifting by over 2% a year, and that drift
   is significant at 99%.
+- **The drift** is measured by fitting the model's loads again, beside a term that grows with time. If
+  the activity load is 0, it's also measured as if the site had no levels. That drift is used in the
+  report, the checks and the margin if it's a decline that's significant at 90%, and lies more of its own
+  99% margins below zero than the first does.
 - **The verdict.** It needs at least 84 billed days after the work, and gaps between bills don't
   count. Savings are established if the reduction is larger than its margin. The margin allows for
   noise in the later bills, uncertain slopes and balance points, a small number of bills, errors that

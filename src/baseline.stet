@@ -25,6 +25,12 @@ pub fn Drift.decline(self) -> F64? {
   if @per_year < -@margin_at_90 { @margin - @per_year } else { none }
 }
 
+// Of two declines, the clearer lies more of its own margins below zero.
+fn Drift.shows_clearer_decline(self, other: Drift) -> Bool {
+  @decline() is not none
+    and (other.decline() is none or @per_year / @margin < other.per_year / other.margin)
+}
+
 pub data Quality {
   days: Int,
   months: Int,    // how many of the twelve calendar months have a billed day
@@ -113,7 +119,7 @@ pub fn learn(bills: [Observation], scale: Scale) -> Baseline {
     days: total_days,
     months: months_covered(bills),
     scatter: (fit.variance / days_per_bill).sqrt() / model.mean_per_day(bills),
-    drift: measure_drift(bills, fit.model),
+    drift: choose_drift(bills, fit.model),
   }
 
   Baseline { bills, fit, quality }
@@ -166,6 +172,16 @@ fn months_covered(bills: [Observation]) -> Int {
   }
 
   months.size
+}
+
+// Levels that change with time can hide a decline, even if they explain none of the use. So with an
+// activity load of 0, the drift is also measured without them.
+fn choose_drift(bills: [Observation], fitted: Model) -> Drift? {
+  drift = try measure_drift(bills, fitted)
+  if fitted.per_level != 0.0 { return drift }
+
+  without_levels = try measure_drift(bills, Model { ..fitted, per_level: none })
+  if without_levels.shows_clearer_decline(drift) { without_levels } else { drift }
 }
 
 // If use was already falling before the work, the rest of that fall would pass for savings. This

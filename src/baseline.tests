@@ -1,3 +1,4 @@
+import ./activity { Calendar, Spell }
 import ./bills { Bill, Period }
 import ./buildings { Building, climate, is_near, observe_each, orders, staff }
 
@@ -116,10 +117,7 @@ test "an activity load takes a tenth bill, and steady activity doesn't" {
   found = learn(building.observed(10), :celsius)
   expect found.fit.model.parameters() == 6 and found.quality.drift is not none
 
-  steady = Building {
-    ..building,
-    activity: orders(1).map(spell => activity.Spell { ..spell, level: 5.0 }),
-  }
+  steady = Building { ..building, activity: orders(1).map(spell => Spell { ..spell, level: 5.0 }) }
 
   expect learn(steady.observed(9), :celsius).fit.model.per_level is none
 }
@@ -170,23 +168,42 @@ test "an activity load of 0 never hides a decline that shows without levels" (
   count: BillCount,
   seed: u64,
 ) {
-  set_time_limit(120s)
   building = Building {
     heating: if heats { 12.0 } else { 0.0 },
     growth: -F64(fall) / 100.0,
     noise: F64(noise) / 100.0,
   }
 
-  without = learn(building.observed(count, seed), :celsius)
+  // Whole degrees make the search four times as quick.
+  without = learn(building.observed(count, seed), :fahrenheit)
   shown = without.quality.drift else panic("the drift is known")
   if shown.decline() is none { return }
 
   staffed = Building { ..building, activity: staff(hires, spell_days) }
-  found = learn(staffed.observed(count, seed), :celsius)
+  found = learn(staffed.observed(count, seed), :fahrenheit)
   if found.fit.model != Model { ..without.fit.model, per_level: 0.0 } { return }
 
   // An unknown drift fails the checks.
   drift = found.quality.drift else return
   expect drift.decline() is not none
   if shown.per_year < -shown.margin { expect drift.per_year < -drift.margin }
+}
+
+test "a drift that can't be told from the levels is unknown, even with an activity load of 0" {
+  var weather = climate(1)
+  for day in 0..360 { weather.by_day[day] = 1000 }
+  bills = List.filled_by(12, at => Bill {
+    period: Period { first: 30 * at, last: 30 * at + 29 },
+    usage: 3000.0 - F64(at),
+    line: 0,
+  })
+
+  found = learn(Calendar(staff(1, 30)).observe_all(observe_each(weather, bills)), :celsius)
+  expect found.fit.model.per_level == 0.0 and found.quality.drift is none
+  expect found.quality.failed_checks() == [:drift]
+}
+
+test "a drift that's only a rounding error never outweighs a decline" {
+  rounding = Drift { per_year: -1e-16, margin: 1e-18, margin_at_90: 5e-19 }
+  expect Drift { per_year: -0.03, margin: 0.04, margin_at_90: 0.02 }.shows_clearer_decline(rounding)
 }

@@ -878,3 +878,36 @@ test "a growing staff doesn't hide a decline" {
 
     """
 }
+
+test "the drift without levels is used only if it shows a decline more clearly" {
+  use_sites(["Studio", "Clinic"])
+  expect report_with_activity("studio_and_clinic.csv") == """
+    Studio: savings not established, as the change is within the uncertainty
+      Work              2025-10-01 to 2025-10-30, 1 bill left out
+      Baseline          2023-10-01 to 2025-09-30, 24 bills, 731 days
+      Model             base load with heating and activity
+        base load       419 a day
+        heating         43.2 per degree-day below 16 °C
+        activity        0 a day per unit of level
+      Fit               scatter 3.8%, drift -2.9% a year
+      After the work    2025-10-31 to 2026-10-31, 12 bills, 366 days
+      Without the work  245,268 ± 37,398 at 95% confidence
+      Actual use        222,388
+      Reduction         22,880 (9.3%) ± 37,398 at 95% confidence
+      Note              the margin includes 25,913 for a decline that began before the work
+
+    Clinic: savings established
+      Work              2025-10-01 to 2025-10-30, 1 bill left out
+      Baseline          2023-10-01 to 2025-09-30, 24 bills, 731 days
+      Model             base load with heating and activity
+        base load       412 a day
+        heating         43.1 per degree-day below 14.5 °C
+        activity        0 a day per unit of level
+      Fit               scatter 4.7%, drift -4.7% a year
+      After the work    2025-10-31 to 2026-10-29, 12 bills, 364 days
+      Without the work  221,624 ± 13,229 at 95% confidence
+      Actual use        190,299
+      Reduction         31,325 (14.1%) ± 13,229 at 95% confidence
+
+    """
+}

@@ -167,9 +167,21 @@ pub fn Plain.scatter(self) -> F64 {
 
 // Returns the drift per year, and its margin at this level.
 pub fn Plain.drift(self, level: regression.Confidence) -> (F64, F64) {
+  var uses_levels = @has_activity()
+  if uses_levels and @multiples.last() == 0.0 {
+    (usual, usual_at_99) = @trend(99, true)
+    (bare, bare_at_99) = @trend(99, false)
+    is_decline = bare + @trend(90, false).1 < 0.0
+    if is_decline and -bare * usual_at_99 > -usual * bare_at_99 { uses_levels = false }
+  }
+
+  @trend(level, uses_levels)
+}
+
+fn Plain.trend(self, level: regression.Confidence, uses_levels: Bool) -> (F64, F64) {
   center = @rows.sum(row => row.middle) / F64(@rows.size)
   trend = @rows.map(row => @daily(row) * (row.middle - center) / 365.25)
-  columns = [copy trend] + design(@rows, @knees, @has_activity())
+  columns = [copy trend] + design(@rows, @knees, uses_levels)
   line = regress(@rows, columns)
 
   // The squared errors' mean is taken both plainly and by each bill's pull on the trend.
@@ -177,7 +189,7 @@ pub fn Plain.drift(self, level: regression.Confidence) -> (F64, F64) {
   squares = line.errors.map(error => error * error)
   noise = max(squares.sum(), F64(@rows.size) * dot(pulls, squares) / pulls.sum())
   spread = solve(@rows, columns, [1.0] + List.filled(columns.size - 1, 0.0))[0]
-  freedom = @freedom() - 1
+  freedom = @rows.size - columns.size - @knees.size
   error = (noise / F64(freedom) * spread).sqrt()
   (line.multiples[0], regression.critical_value(level, freedom) * error)
 }

@@ -1,5 +1,5 @@
 import random
-import ./buildings { Building, Place, climate, is_near, orders }
+import ./buildings { Building, Place, climate, is_near, orders, staff }
 import ./model
 import ./plain
 import ./report
@@ -206,6 +206,11 @@ test "every figure agrees with the plain version's where activity varies" {
   )
   seed = u64(each(1..5))
   compare_with_plain(Building { ..building, activity: orders(seed) }, place, seed)
+}
+
+test "every figure agrees with the plain version's where the staff grows as use falls" {
+  building = Building { growth: -0.008, per_level: each(0.0, -0.02), activity: staff(2, 150) }
+  compare_with_plain(building, :temperate, u64(each(1..7)))
 }
 
 test "the meter's unit changes no check and no verdict" {
