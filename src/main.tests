@@ -911,3 +911,24 @@ test "the drift without levels is used only if it shows a decline more clearly" 
 
     """
 }
+
+test "a low estimate whose correction is lost is no saving" {
+  clear_sites()
+  add_site("Flats", "flats_with_gap.txt")
+  mark_lines([17])
+  expect report_on_files() == """
+    Flats: savings not established, as the change is within the uncertainty
+      Work              2025-10-01 to 2025-10-30, 1 bill left out
+      Estimated         1 bill joined to the next, 0 awaiting a reading, 1 joined bill left out for a gap
+      Baseline          2024-09-29 to 2025-09-30, 12 bills, 367 days
+      Model             base load with heating
+        base load       103 a day
+        heating         96.5 per degree-day below 15 °C
+      Fit               scatter 6.4%, drift 13.2% a year
+      After the work    2025-10-31 to 2026-10-30, 9 bills, 275 days
+      Without the work  109,199 ± 11,470 at 95% confidence
+      Actual use        107,992
+      Reduction         1,207 (1.1%) ± 11,470 at 95% confidence
+
+    """
+}
