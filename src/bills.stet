@@ -61,6 +61,15 @@ pub fn Joined.new(take rows: List<Bill>) -> Joined {
   Joined { rows, span, days, usage }
 }
 
+// Says that each day of the span is billed.
+pub spec fn Joined.is_whole(self) -> Bool {
+  every day: Int {
+    if @span.covers(day) {
+      any row in @rows { row.period.covers(day) }
+    }
+  }
+}
+
 // Each day that these rows cover.
 pub spec fn dates(rows: [Bill]) -> [Int] {
   rows.flat_map(row => range_list(row.period.first, row.period.last + 1))

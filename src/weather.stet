@@ -19,6 +19,8 @@ pub type Observation {
   pub readonly levels: List<Level> = [],
 }
   claim @temperatures.size == @bill.days
+  // Every figure is worked out from observations, so none can rest on a bill that has a gap.
+  claim @bill.is_whole()
 
 pub fn Observation.with_levels(self, take levels: List<Level>) -> Observation {
   Observation { ..self, levels }
