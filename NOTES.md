@@ -1,17 +1,14 @@
 # Notes
 
 ## Open questions about the spec
-- What should happen if there's a gap between an estimated bill and the next one? The ticket's joined
-  bill runs from the first day to the last, but nothing was billed for the gap, so its days would pass
-  for savings and count towards the 84, against rules 2 and 9. The program joins the bills, and counts
-  only the days that their rows cover. If the gap is a lost bill that put the estimate right, their
-  total is still wrong, and a low estimate can pass for savings. Should such a site be rejected instead?
+None.
 
 ## Rules that must always hold
 1. Bills and activity levels from during or after the work never influence the baseline.
 2. Every bill before the work is used once, and every bill after it is either used once or set aside.
    Each has the weather and the activity of exactly the days that it covers. An estimated bill is used
-   only as part of the bill that it's joined to, and one that's awaiting a reading isn't used.
+   only as part of the bill that it's joined to, and one that's awaiting a reading isn't used. Nor is a
+   joined bill that has a gap: no figure or verdict rests on one.
 3. No day is billed twice: overlapping bills are rejected.
 4. No savings are claimed for a site whose baseline fails the fit checks.
 5. Savings are established only if they're larger than the model's own uncertainty.
@@ -41,14 +38,14 @@
   site if it overlaps another. A site with only such bills still needs renovation dates.
 - Bills are joined before they're split around the work. A joined bill that touches the work, or has
   rows on both sides of it, is left out whole, and counts as one bill left out.
-- A gap inside a joined bill is like any other: its days need no temperatures or levels, and count in
-  no figure or check.
+- A joined bill that's left out for a gap is counted in the "Estimated" row, unless it's already left
+  out for the work. Its estimates still count as joined to the next, and its rows still can't overlap.
 - Activity rows that overlap reject their site even if they agree, or share no billed day. A bill that
   touches the work needs no levels, and one that's set aside still needs its temperatures.
 - A site that only the activity file names is rejected for having no bills, whatever else is wrong with
   its rows. Such sites come last, in that file's order.
 - Several renovations count as one piece of work, from the earliest first day to the latest last day.
-- Gaps between bills are allowed, and their days count on neither side. Savings are for the billed
+- Gaps after actual bills are allowed, and their days count on neither side. Savings are for the billed
   days, and aren't scaled to a year.
 - Sites are reported in the order that the bills first name them. Names must match exactly, apart
   from spaces around them. Temperatures for unknown sites are ignored, though their rows must be valid.

@@ -70,6 +70,9 @@ Here the second and third bills count as one, of 82,538, and the fourth isn't us
 
       Estimated         1 bill joined to the next, 1 awaiting a reading
 
+If the third bill began even a day later, it and the second would be left out, and that row would end
+", 1 joined bill left out for a gap".
+
 **Joining can leave one year with too few bills.** If four of twelve monthly bills are estimated, 8 are
 left, and a baseline needs 9, or 10 with an activity load. Give earlier bills too.
 
@@ -91,8 +94,9 @@ seconds, and one with years of daily bills takes a few. An activity load takes a
 ## Method
 - **Estimated bills.** The supplier puts an estimate right on the next bill, so only their total can be
   trusted. Each is joined to the site's next bill by date, until one isn't estimated. The result is one
-  bill in all that follows, though the days of any gap inside it don't count. An estimated bill that no
-  actual one follows is awaiting a reading. It needs no temperatures or levels, and changes no figure.
+  bill in all that follows. If there's any gap inside it, the correction may have been lost, so it's left
+  out whole, with its actual row. An estimated bill that no actual one follows is awaiting a reading.
+  Neither of those needs temperatures or levels, or changes any figure.
 - **The model.** A day's use is a base load, plus heating for each degree below one temperature,
   plus cooling for each degree above another. It's fitted to the bills before the work, with and
   without each load, at every half degree (or every degree in Fahrenheit) that their weather spans.

@@ -22,8 +22,7 @@ pub type Usage = F64 where it == 0.0 or 1e-9 <= it <= 1e15
 pub data Bill { period: Period, usage: Usage, line: Int, is_estimated: Bool = false }
 
 // An actual bill, with any estimated ones that it puts right. Only their total can be trusted, so
-// they count as one bill. `span` includes any gaps between them, but `days` doesn't. Nothing was
-// billed for a gap, so its days would pass for savings if they counted.
+// they count as one bill. `span` includes any gaps between them, but `days` doesn't.
 pub type Joined {
   pub readonly rows: List<Bill>,
   pub readonly span: Period,
@@ -68,6 +67,27 @@ pub spec fn Joined.is_whole(self) -> Bool {
       any row in @rows { row.period.covers(day) }
     }
   }
+}
+
+// A gap may be the lost bill that put an estimate right, so not even the total can be trusted.
+pub fn Joined.has_gap(self) -> Bool {
+  claim result == not @is_whole()
+
+  for at in 1..@rows.size {
+    invariant every day: Int {
+      if @span.first <= day <= @rows[at - 1].period.last {
+        any row in @rows { row.period.covers(day) }
+      }
+    }
+
+    next = @rows[at - 1].period.last + 1
+    if @rows[at].period.first > next {
+      prove @span.covers(next) and every row in @rows { not row.period.covers(next) }
+      return true
+    }
+  }
+
+  false
 }
 
 // Each day that these rows cover.
@@ -157,10 +177,14 @@ proof fn all_but_one_row_each_is_estimated(joined: [Joined]) {
 }
 
 // A bill that shares even one day with the work is neither before it nor after it.
+pub fn Joined.touches(self, work: Period) -> Bool {
+  work.first <= @span.last and @span.first <= work.last
+}
+
 pub fn Ledger.before(self, work: Period) -> List<Joined> {
-  @joined.filter(bill => bill.span.last < work.first)
+  @joined.filter(bill => bill.span.last < work.first and not bill.has_gap())
 }
 
 pub fn Ledger.after(self, work: Period) -> List<Joined> {
-  @joined.filter(bill => bill.span.first > work.last)
+  @joined.filter(bill => bill.span.first > work.last and not bill.has_gap())
 }

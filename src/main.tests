@@ -932,3 +932,37 @@ test "a low estimate whose correction is lost is no saving" {
 
     """
 }
+
+test "a gap of even a day leaves a joined bill out, and one across the work counts only there" {
+  clear_sites()
+  add_site("Depot", "depot_with_gaps.txt")
+  add_site("Surgery", "surgery_with_gap.txt")
+  mark_lines([5, 6, 24, 30, 50])
+  expect report_on_files() == """
+    Depot: savings established
+      Work              2025-10-01 to 2025-10-30, 1 bill left out
+      Estimated         4 bills joined to the next, 0 awaiting a reading, 2 joined bills left out for a gap
+      Baseline          2023-10-03 to 2025-08-29, 19 bills, 576 days
+      Model             base load with heating
+        base load       96.7 a day
+        heating         93.4 per degree-day below 15.5 °C
+      Fit               scatter 4.7%, drift -2.1% a year
+      After the work    2025-11-28 to 2026-10-31, 8 bills, 245 days
+      Without the work  165,068 ± 7,076 at 95% confidence
+      Actual use        132,303
+      Reduction         32,765 (19.8%) ± 7,076 at 95% confidence
+
+    Surgery: no savings claimed, as the bills after the work cover under 84 days
+      Work              2025-10-01 to 2025-10-30, 1 bill left out
+      Estimated         1 bill joined to the next, 0 awaiting a reading, 1 joined bill left out for a gap
+      Baseline          2024-10-02 to 2025-09-30, 12 bills, 364 days
+      Model             base load with heating
+        base load       104 a day
+        heating         96.3 per degree-day below 15 °C
+      Fit               scatter 7.2%, drift -16.2% a year
+      After the work    2025-10-31 to 2026-02-28, 2 bills, 62 days
+      Without the work  62,769 (unreliable)
+      Actual use        51,283
+
+    """
+}

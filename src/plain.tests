@@ -9,10 +9,11 @@ import ./weather { Load, Weather }
 // A bill, with its days' temperatures in degrees, and their mean level.
 pub data Row { usage: F64, middle: F64, outdoors: List<F64>, level: F64 }
 
-// Each actual bill takes in the estimated ones that it's the first to follow.
+// Each actual bill takes in the estimated ones that it's the first to follow. It's left out if
+// they miss a day.
 pub fn rows(bills: [Bill], weather: Weather, activity: [Spell]) -> List<Row> {
   actual = bills.filter(bill => not bill.is_estimated)
-  actual.map(reading => {
+  actual.filter_map(reading => {
     own = bills.filter(bill => {
       following = actual.filter(other => other.period.first >= bill.period.first)
       following.map(other => other.period.first).min() == reading.period.first
@@ -21,6 +22,8 @@ pub fn rows(bills: [Bill], weather: Weather, activity: [Spell]) -> List<Row> {
     days = own.flat_map(
       bill => List.filled_by(bill.period.last - bill.period.first + 1, at => bill.period.first + at)
     )
+    if days.any(day => day < reading.period.last and not days.has(day + 1)) { return none }
+
     Row {
       usage: own.sum(bill => F64(bill.usage)),
       middle: F64(days.sum()) / F64(days.size),

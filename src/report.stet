@@ -20,7 +20,7 @@ pub fn assessed(name: Str, assessment: Assessment, scale: Scale, confidence: Con
 
   left_out = assessment.bills_during.with_noun("bill", "bills")
   var rows: List<Row> = [["Work", "{assessment.work}, {left_out} left out"]]
-  rows += estimated_rows(assessment.ledger)
+  rows += estimated_rows(assessment.ledger, assessment.bills_with_gap)
   match assessment.finding {
     :unfittable(_) => rows.push(["Baseline", assessment.bills_before.with_noun("bill", "bills")])
     :no_bills_after(before) => rows += baseline_rows(before, scale)
@@ -87,12 +87,17 @@ fn reason(rejection: Rejection) -> Text {
   }
 }
 
-fn estimated_rows(ledger: Ledger) -> List<Row> {
+fn estimated_rows(ledger: Ledger, with_gap: Int) -> List<Row> {
   if not ledger.bills.any(bill => bill.is_estimated) { return [] }
 
   joined = ledger.joins().with_noun("bill", "bills")
   awaiting = ledger.awaiting.size.with_commas()
-  [["Estimated", "{joined} joined to the next, {awaiting} awaiting a reading"]]
+  var counts = "{joined} joined to the next, {awaiting} awaiting a reading"
+  if with_gap > 0 {
+    counts.add(", {with_gap.with_noun("joined bill", "joined bills")} left out for a gap")
+  }
+
+  [["Estimated", counts]]
 }
 
 fn baseline_rows(before: Baseline, scale: Scale) -> List<Row> {

@@ -164,7 +164,7 @@ test "a site whose only bills await a reading has too few, and needs no temperat
 
 test "one joined bill is singular" {
   guess = Bill { ..january, period: Period { first: 0, last: 30 }, is_estimated: true }
-  expect estimated_rows(Ledger([guess, february]))
+  expect estimated_rows(Ledger([guess, february]), 0)
     == [["Estimated", "1 bill joined to the next, 0 awaiting a reading"]]
 }
 

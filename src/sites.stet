@@ -49,6 +49,7 @@ pub data Assessment {
   ledger: Ledger,
   bills_before: Int,
   bills_during: Int,
+  bills_with_gap: Int,  // apart from those that are counted as during the work
   finding: Finding,
 }
 
@@ -103,13 +104,14 @@ spec fn includes(observations: [Observation], bill: Joined) -> Bool {
   any seen in observations { identical(seen.bill, bill) }
 }
 
-// Says that these are all of the ledger's bills from before the work, once each, and no others.
+// Says that these are all of the ledger's whole bills from before the work, once each, and no
+// others.
 spec fn Site.is_all_before(self, ledger: Ledger, observations: [Observation]) -> Bool {
   @owns(ledger, observations)
     and is_in_order(observations)
     and (every seen in observations { @is_before_work(seen.bill) })
     and every bill in ledger.joined {
-      if @is_before_work(bill) { includes(observations, bill) }
+      if @is_before_work(bill) and not bill.has_gap() { includes(observations, bill) }
     }
 }
 
@@ -121,12 +123,12 @@ spec fn Site.is_some_after(self, ledger: Ledger, observations: [Observation]) ->
 
 spec fn Site.is_all_after(self, ledger: Ledger, observations: [Observation]) -> Bool {
   @is_some_after(ledger, observations) and every bill in ledger.joined {
-    if @is_after_work(bill) { includes(observations, bill) }
+    if @is_after_work(bill) and not bill.has_gap() { includes(observations, bill) }
   }
 }
 
-// Says that each of the ledger's bills from after the work is either kept or set aside, once, and
-// that it's kept exactly if the baseline's levels allow its own.
+// Says that each of the ledger's whole bills from after the work is either kept or set aside, once,
+// and that it's kept exactly if the baseline's levels allow its own.
 spec fn Site.is_split(self, ledger: Ledger, learned: Baseline, later: Later) -> Bool {
   usual = activity.spread(learned.bills)
   @is_some_after(ledger, later.kept)
@@ -134,7 +136,7 @@ spec fn Site.is_split(self, ledger: Ledger, learned: Baseline, later: Later) -> 
     and (every seen in later.kept { usual.allows(seen.level()) })
     and (every seen in later.set_aside { not usual.allows(seen.level()) })
     and every bill in ledger.joined {
-      if @is_after_work(bill) {
+      if @is_after_work(bill) and not bill.has_gap() {
         includes(later.kept, bill) != includes(later.set_aside, bill)
       }
     }
@@ -147,12 +149,14 @@ spec fn Site.is_settled(self, row: Bill) -> Bool {
   }
 }
 
-// Says that the day is billed before or after the work.
+// Says that the day is in a whole bill from before or after the work.
 spec fn Site.is_needed(self, gap: MissingDay) -> Bool {
   gap.bill.period.covers(gap.day)
     and any Ledger.new(_) returned ledger {
       @has_ledger(ledger) and any bill in ledger.joined {
-        bill.rows.has(gap.bill) and (@is_before_work(bill) or @is_after_work(bill))
+        bill.rows.has(gap.bill)
+          and not bill.has_gap()
+          and (@is_before_work(bill) or @is_after_work(bill))
       }
     }
 }
@@ -205,7 +209,8 @@ pub fn assess(site: Site, scale: Scale, confidence: Confidence) -> Assessment {
       }
   }
 
-  // The finding holds all of the bills from before and after, and the counts leave no bill out.
+  // The finding holds all of the whole bills from before and after, and the counts leave no bill
+  // out.
   claim if succeeds { site.has_ledger(result.ledger) }
   claim if succeeds {
     match result.finding {
@@ -222,9 +227,13 @@ pub fn assess(site: Site, scale: Scale, confidence: Confidence) -> Assessment {
   }
 
   claim if succeeds {
-    result.bills_before == result.ledger.joined.count(bill => site.is_before_work(bill))
+    result.bills_before
+        == result.ledger.joined.count(bill => site.is_before_work(bill) and not bill.has_gap())
       and result.bills_during == result.ledger.joined.count(
         bill => not site.is_before_work(bill) and not site.is_after_work(bill)
+      )
+      and result.bills_with_gap == result.ledger.joined.count(
+        bill => bill.has_gap() and (site.is_before_work(bill) or site.is_after_work(bill))
       )
   }
 
@@ -270,7 +279,7 @@ pub fn assess(site: Site, scale: Scale, confidence: Confidence) -> Assessment {
       :unfittable(:too_few_bills) => result.bills_before
         < if site.activity.is_empty() { 9 } else { 10 }
       :unfittable(:no_usage) => every bill in result.ledger.joined {
-        if site.is_before_work(bill) { bill.usage == 0.0 }
+        if site.is_before_work(bill) and not bill.has_gap() { bill.usage == 0.0 }
       }
       :failed_checks(learned, _) => not learned.quality.is_sound()
       :no_bills_after(learned) => learned.quality.is_sound()
@@ -339,7 +348,8 @@ pub fn assess(site: Site, scale: Scale, confidence: Confidence) -> Assessment {
     work,
     ledger,
     bills_before: before.size,
-    bills_during: ledger.joined.size - before.size - after.size,
+    bills_during: ledger.joined.count(bill => bill.touches(work)),
+    bills_with_gap: ledger.joined.count(bill => bill.has_gap() and not bill.touches(work)),
     finding: find(before, after, scale, confidence),
   }
 }
@@ -354,6 +364,8 @@ spec fn Site.has_observed(self, bills: [Joined], observations: [Observation]) ->
 
 // Gives these bills their days' temperatures and levels. Any fault in the temperatures comes first.
 fn Site.observe(self, before: [Joined], after: [Joined]) -> (List<Observation>, List<Observation>) {
+  proved require every bill in before { not bill.has_gap() }
+  proved require every bill in after { not bill.has_gap() }
   claim if succeeds {
     @has_observed(before, result.0) and @has_observed(after, result.1)
   }

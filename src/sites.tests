@@ -146,14 +146,24 @@ fn expect_agreement(site: Site, before: [Bill], after: [Bill], seed: u64) {
   confidence: Confidence = if seed % 2 == 0 { 95 } else { 80 }
   finding = assess(site, :celsius, confidence).finding
   wanted = plain.search(plain.rows(before, site.weather, site.activity))
+  if wanted.rows.size < 10 and not site.activity.is_empty() {
+    expect finding == :unfittable(:too_few_bills)
+    return
+  }
+
   later = wanted.kept(plain.rows(after, site.weather, site.activity))
   if later.size < after.size and later.sum(row => row.outdoors.size) < 84 {
     expect finding is :unusual_activity(_, _)
     return
   }
 
-  :compared(found) = finding else panic("the site is sound")
-  model = found.baseline.fit.model
+  learned = match finding {
+    :compared(found) => found.baseline
+    :failed_checks(failed, _) => failed
+    else => panic("the site has enough bills on each side of the work")
+  }
+
+  model = learned.fit.model
   expect model.terms.map(term => (term.balance.load, F64(term.balance.temperature) / 100.0))
     == wanted.knees.map(knee => (knee.load, knee.degrees))
   var multiples = [model.base_per_day] + model.terms.map(term => term.per_degree_day)
@@ -161,7 +171,7 @@ fn expect_agreement(site: Site, before: [Bill], after: [Bill], seed: u64) {
   expect multiples.size == wanted.multiples.size
   for at, multiple in multiples { expect agrees(multiple, wanted.multiples[at]) }
 
-  quality = found.baseline.quality
+  quality = learned.quality
   (per_year, margin) = wanted.drift(99)
   expect agrees(quality.scatter, wanted.scatter())
   expect quality.drift is some(drift)
@@ -169,6 +179,12 @@ fn expect_agreement(site: Site, before: [Bill], after: [Bill], seed: u64) {
     and agrees(drift.margin, margin)
     and agrees(drift.margin_at_90, wanted.drift(90).1)
 
+  if per_year.abs() > max(0.02, margin) {
+    expect finding is :failed_checks(_, _) and quality.failed_checks() == [:drift]
+    return
+  }
+
+  :compared(found) = finding else panic("the site is sound")
   expect agrees(found.estimate.expected, wanted.expected(later))
   expect agrees(found.estimate.actual, later.sum(row => row.usage))
   expect agrees(found.estimate.margin, wanted.margin(later, confidence))
@@ -328,10 +344,12 @@ test "a bill from after the work doesn't reach the baseline by being joined acro
   expect found.finding is :compared(made) and made.after.kept.size == 11
 }
 
-test "a gap inside a joined bill is no saving, and needs no temperatures or levels" {
-  var site = with_estimates(factory([spell(0, 999)], 1.0, 0.0), [2, 15])
-  (later, earlier) = (site.bills.remove(16).period, site.bills.remove(3).period)
-  site.activity = site.bills.map(bill => spell(bill.period.first, bill.period.last))
+test "a joined bill with a gap is no saving, and needs no temperatures or levels" {
+  var site = with_estimates(factory([spell(0, 999)], 1.0, 0.0), [15])
+  used = site.bills[..15] + site.bills[18..]
+  left_out = site.bills[15..18].sum(bill => bill.period.days())
+  _ = site.bills.remove(16)
+  site.activity = used.map(bill => spell(bill.period.first, bill.period.last))
   site.weather.by_day.retain(
     (day, _) => site.activity.any(one => one.period.first <= day <= one.period.last)
   )
@@ -339,20 +357,45 @@ test "a gap inside a joined bill is no saving, and needs no temperatures or leve
   found = comparison(site)
   expect found.verdict == :within_uncertainty
     and agrees(found.estimate.expected, found.estimate.actual)
-  expect found.baseline.quality.days == 366 - earlier.days()
-  expect found.after.kept.sum(seen => seen.temperatures.size) == 366 - later.days()
+  expect found.after.kept.sum(seen => seen.temperatures.size) == 366 - left_out
 }
 
-test "a gap inside a joined bill counts towards neither the 84 days nor the calendar months" {
+test "a joined bill with a gap counts towards neither the 84 days nor the fit checks" {
   var short = with_estimates(office(), [14])
-  short.bills = short.bills[..15] + [short.bills[25]]
+  short.bills = short.bills[..15] + short.bills[23..]
   expect assess(short, :celsius, 95).finding is :too_few_days_after(_, _)
 
-  // The bills at 1 and 2 cover all of February and March.
+  // The first three bills cover 93 days, and no other has any of February or March.
   var holed = with_estimates(office(), [0])
-  holed.bills.remove_range(1, 3)
+  _ = holed.bills.remove(1)
   expect assess(holed, :celsius, 95).finding is :failed_checks(learned, _)
+    and learned.quality.days == 366 - 93
     and learned.quality.months == 10
+}
+
+type Start = Int where 0 <= it <= 22
+type Estimates = Int where 1 <= it <= 3
+type GapDays = Int where 1 <= it <= 27
+
+test "the finding is as if a joined bill with a gap weren't there" (
+  start: Start,
+  estimates: Estimates,
+  gap_after: u8,
+  gap: GapDays,
+  usage: u32,
+) {
+  var site = with_estimates(office(), List.filled_by(estimates, at => start + at))
+  edit cut = site.bills[start + Int(gap_after) % estimates]
+  cut.period = Period { first: cut.period.first, last: cut.period.last - gap }
+  cut.usage = F64(usage)
+
+  (first, last) = (site.bills[start].period.first, site.bills[start + estimates].period.last)
+  site.weather.by_day.retain((day, _) => day < first or day > last)
+  found = assess(site, :celsius, 95)
+  expect found.bills_with_gap == if last < work.first or first > work.last { 1 } else { 0 }
+
+  site.bills.remove_range(start, start + estimates + 1)
+  expect found.finding == assess(site, :celsius, 95).finding
 }
 
 test "every figure agrees with the plain version's where bills are estimated" {

@@ -45,6 +45,7 @@ pub spec fn Weather.matches(self, seen: Observation) -> Bool {
 
 // A missing day is never skipped or guessed.
 pub fn Weather.observe(self, bill: Joined) -> Observation {
+  proved require not bill.has_gap()
   claim if succeeds { identical(result.bill, bill) and @matches(result) }
   claim if fails MissingDay { bill: row, day } {
     bill.rows.has(row) and row.period.covers(day) and not @by_day.has(day)
@@ -61,6 +62,7 @@ pub fn Weather.observe(self, bill: Joined) -> Observation {
 }
 
 pub fn Weather.observe_all(self, bills: [Joined]) -> List<Observation> {
+  proved require every bill in bills { not bill.has_gap() }
   claim if succeeds {
     result.size == bills.size and every at in 0..bills.size {
       identical(result[at].bill, bills[at]) and @matches(result[at])
