@@ -966,3 +966,21 @@ test "a gap of even a day leaves a joined bill out, and one across the work coun
 
     """
 }
+
+test "a mild winter isn't a saving on half-yearly bills" {
+  clear_sites()
+  add_site("Hall", "half_yearly_hall.txt")
+  expect report_on_files() == """
+    Hall: no savings claimed, as the baseline fails its fit checks
+      Work              2025-07-18 to 2025-08-16, 1 bill left out
+      Baseline          2021-01-16 to 2025-07-17, 9 bills, 1,644 days
+      Model             base load only
+        base load       500 a day
+      Fit               scatter 4.7%, drift -0.3% a year
+      Failed check      the bills of up to 135 days cover 0 days, and 180 are needed
+      After the work    2025-08-17 to 2026-08-14, 2 bills, 363 days
+      Without the work  181,631 (unreliable)
+      Actual use        154,078
+
+    """
+}
