@@ -296,6 +296,11 @@ pub fn assess(site: Site, scale: Scale, confidence: Confidence) -> Assessment {
   // There's no verdict, and no figure for savings, on fewer than 84 billed days after the work.
   claim if succeeds and result.finding is :compared(found) { billed_days(found.after.kept) >= 84 }
 
+  // Nor is there one unless baseline bills of up to 135 days cover at least 180 days.
+  claim if succeeds and result.finding is :compared(found) {
+    billed_days(found.baseline.bills.filter(seen => seen.bill.days <= 135)) >= 180
+  }
+
   // No day is billed twice.
   claim if succeeds {
     every day: Int { site.bills.count(bill => bill.period.covers(day)) <= 1 }
