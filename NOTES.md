@@ -23,6 +23,7 @@ None.
 12. How the supplier split the use between joined bills changes no verdict, and nor does the usage on a
     bill that's awaiting a reading.
 13. A site with no bill marked yes gets the same report with the column `estimated` as without it.
+14. No savings are claimed unless baseline bills of up to 135 days cover at least 180 days.
 
 ## Other rules
 - A site whose baseline fails still shows its model and the use without the work, marked unreliable,

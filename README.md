@@ -116,7 +116,8 @@ seconds, and one with years of daily bills takes a few. An activity load takes a
 - **The fit checks.** One year is enough for a baseline. It needs at least 9 bills, or 10 with an
   activity load, which cover at least 330 days and part of every calendar month. Its scatter, or
   CV(RMSE), may be at most 20%. It fails if use was already drifting by over 2% a year, and that drift
-  is significant at 99%.
+  is significant at 99%. If it has a bill of over 135 days, its other bills have to cover at least 180
+  days, since long ones can hide what the weather does. Later bills may be any length.
 - **The drift** is measured by fitting the model's loads again, beside a term that grows with time. If
   the activity load is 0, it's also measured as if the site had no levels. That drift is used in the
   report, the checks and the margin if it's a decline that's significant at 90%, and lies more of its own

@@ -10,6 +10,10 @@ pub const min_days = 330
 pub const max_scatter = 0.2
 pub const max_drift = 0.02
 
+// Longer bills than this may all have much the same weather, so they can't show whether it matters.
+pub const longest_short_bill = 135
+pub const min_days_in_short_bills = 180
+
 // Fewer days than this without a load hardly show where it stops.
 const min_idle_days = 10
 
@@ -36,9 +40,10 @@ pub data Quality {
   months: Int,    // how many of the twelve calendar months have a billed day
   scatter: F64,   // CV(RMSE): a bill's typical error, as a share of the mean bill
   drift: Drift?,  // none if time and weather can't be told apart
+  days_in_short_bills: Int,
 }
 
-pub type Check = days | months | scatter | drift
+pub type Check = days | months | scatter | drift | long_bills
 
 // Each test says what passes, so that a NaN can't.
 fn Quality.passes(self, check: Check) -> Bool {
@@ -48,6 +53,7 @@ fn Quality.passes(self, check: Check) -> Bool {
     :scatter => @scatter <= max_scatter
     :drift => @drift is some(drift)
       and (drift.per_year.abs() <= max_drift or drift.per_year.abs() <= drift.margin)
+    :long_bills => @days_in_short_bills == @days or @days_in_short_bills >= min_days_in_short_bills
   }
 }
 
@@ -58,6 +64,7 @@ pub spec fn Quality.is_sound(self) -> Bool {
     and @scatter <= 0.2
     and @drift is some(drift)
     and (drift.per_year.abs() <= 0.02 or drift.per_year.abs() <= drift.margin)
+    and @days_in_short_bills >= 180
 }
 
 pub fn Quality.failed_checks(self) -> List<Check> {
@@ -93,6 +100,8 @@ pub fn learn(bills: [Observation], scale: Scale) -> Baseline {
 
   claim if succeeds {
     result.quality.days == bills.sum(seen => seen.bill.days)
+      and result.quality.days_in_short_bills
+        == bills.filter(seen => seen.bill.days <= 135).sum(seen => seen.bill.days)
       and (result.quality.months == 12) == every month in 1..=12 { has_month(bills, month) }
   }
 
@@ -120,6 +129,11 @@ pub fn learn(bills: [Observation], scale: Scale) -> Baseline {
     months: months_covered(bills),
     scatter: (fit.variance / days_per_bill).sqrt() / model.mean_per_day(bills),
     drift: choose_drift(bills, fit.model),
+    days_in_short_bills: bills.sum(seen => if seen.bill.days <= longest_short_bill {
+      seen.bill.days
+    } else {
+      0
+    }),
   }
 
   Baseline { bills, fit, quality }

@@ -128,10 +128,12 @@ test "each limit is exact, and a NaN fails" {
     months: 12,
     scatter: 0.2,
     drift: Drift { per_year: -0.02, margin: 0.0, margin_at_90: 0.0 },
+    days_in_short_bills: 180,
   }
 
   expect edge.failed_checks() == []
   expect Quality { ..edge, days: 329 }.failed_checks() == [:days]
+  expect Quality { ..edge, days_in_short_bills: 179 }.failed_checks() == [:long_bills]
   expect Quality { ..edge, months: 11 }.failed_checks() == [:months]
   expect Quality { ..edge, scatter: each(0.2001, F64.infinity() * 0.0) }.failed_checks()
     == [:scatter]
@@ -206,4 +208,10 @@ test "a drift that can't be told from the levels is unknown, even with an activi
 test "a drift that's only a rounding error never outweighs a decline" {
   rounding = Drift { per_year: -1e-16, margin: 1e-18, margin_at_90: 5e-19 }
   expect Drift { per_year: -0.03, margin: 0.04, margin_at_90: 0.02 }.shows_clearer_decline(rounding)
+}
+
+test "long bills are the last check to be listed, and only if there are any" {
+  poor = Quality { days: 150, months: 6, scatter: 0.3, drift: none, days_in_short_bills: 14 }
+  expect poor.failed_checks() == [:days, :months, :scatter, :drift, :long_bills]
+  expect not Quality { ..poor, days_in_short_bills: 150 }.failed_checks().has(:long_bills)
 }

@@ -984,3 +984,44 @@ test "a mild winter isn't a saving on half-yearly bills" {
 
     """
 }
+
+test "bills of up to 135 days have to cover 180" {
+  expect report_on(["Barn on 179", "Barn on 180", "Barn with a bill of 135"]) == """
+    Barn on 179: no savings claimed, as the baseline fails its fit checks
+      Work              2025-10-01 to 2025-10-30, 1 bill left out
+      Baseline          2024-07-07 to 2025-09-30, 11 bills, 451 days
+      Model             base load with heating
+        base load       300 a day
+        heating         40.3 per degree-day below 15.5 °C
+      Fit               scatter 2.2%, drift -1.1% a year
+      Failed check      the bills of up to 135 days cover 179 days, and 180 are needed
+      After the work    2025-10-31 to 2026-02-27, 4 bills, 120 days
+      Without the work  89,046 (unreliable)
+      Actual use        72,047
+
+    Barn on 180: savings established
+      Work              2025-10-01 to 2025-10-30, 1 bill left out
+      Baseline          2024-07-06 to 2025-09-30, 11 bills, 452 days
+      Model             base load with heating
+        base load       299 a day
+        heating         40.4 per degree-day below 15.5 °C
+      Fit               scatter 1.9%, drift -1.0% a year
+      After the work    2025-10-31 to 2026-02-27, 4 bills, 120 days
+      Without the work  89,111 ± 3,100 at 95% confidence
+      Actual use        72,047
+      Reduction         17,064 (19.1%) ± 3,100 at 95% confidence
+
+    Barn with a bill of 135: savings established
+      Work              2025-10-01 to 2025-10-30, 1 bill left out
+      Baseline          2024-07-08 to 2025-09-30, 11 bills, 450 days
+      Model             base load with heating
+        base load       300 a day
+        heating         40.3 per degree-day below 15.5 °C
+      Fit               scatter 2.2%, drift -1.3% a year
+      After the work    2025-10-31 to 2026-02-27, 4 bills, 120 days
+      Without the work  89,053 ± 3,506 at 95% confidence
+      Actual use        72,047
+      Reduction         17,006 (19.1%) ± 3,506 at 95% confidence
+
+    """
+}

@@ -158,6 +158,10 @@ fn complaint(check: Check, quality: Quality) -> Text {
     } else {
       "use was already changing by over {percent(baseline.max_drift)} a year"
     }
+    :long_bills => {
+      covered = quality.days_in_short_bills.with_noun("day", "days")
+      "the bills of up to {baseline.longest_short_bill} days cover {covered}, and {baseline.min_days_in_short_bills} are needed"
+    }
   }
 }
 

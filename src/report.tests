@@ -260,8 +260,13 @@ test "a failed baseline with no later bills shows no later figures" {
 test "a site with no renovation, and an unknown drift, are explained" {
   expect reason(:no_bills) == "it has renovation dates, but no bills"
   expect reason(:no_renovation) == "it has bills, but no renovation dates"
-  expect complaint(:drift, Quality { days: 365, months: 12, scatter: 0.1, drift: none })
-    == "a drift over time can't be told from the weather"
+  expect complaint(:drift, Quality {
+    days: 365,
+    months: 12,
+    scatter: 0.1,
+    drift: none,
+    days_in_short_bills: 365,
+  }) == "a drift over time can't be told from the weather"
 }
 
 type IdleDays = Int where 0 <= it <= 20

@@ -477,3 +477,25 @@ test "the finding is as if the bills that await a reading weren't there" {
   without = assess(Site { ..site, bills: copy site.bills[..actual] }, :celsius, 95)
   expect found == Assessment { ..without, ledger: found.ledger }
 }
+
+test "a baseline bill's length is judged after joining, and a later one may be any length" {
+  // The meter is read twice in 25 months, and then every day for a week.
+  weather = climate(1)
+  var site = Site {
+    bills: Building {}.bills(weather, 0, 25),
+    weather,
+    renovations: [Period { first: 900, last: 900 }],
+  }
+
+  for at, edit bill in site.bills { bill.is_estimated = at != 12 and at != 24 }
+  for day in 800..807 {
+    site.bills.push(Bill { period: Period { first: day, last: day }, usage: 100.0, line: 0 })
+  }
+
+  expect assess(site, :celsius, 95).finding is :failed_checks(learned, _)
+    and learned.quality.failed_checks() == [:long_bills]
+    and learned.quality.days_in_short_bills == 7
+
+  found = comparison(with_estimates(office(), List.filled_by(11, at => 14 + at)))
+  expect found.after.kept.size == 1 and found.verdict == :established
+}
