@@ -1025,3 +1025,52 @@ test "bills of up to 135 days have to cover 180" {
 
     """
 }
+
+test "a dead meter is noted, but an estimate of 0 or a boiler's idle summer isn't" {
+  clear_sites()
+  add_site("School", "unmetered_school.txt")
+  add_site("School with an estimate of 0", "unread_school.txt")
+  add_site("Boiler", "boiler.txt")
+  mark_lines([43])
+  expect report_on_files() == """
+    School: savings established
+      Work              2025-10-01 to 2025-10-30, 1 bill left out
+      Baseline          2024-10-02 to 2025-09-30, 12 bills, 364 days
+      Model             base load with heating
+        base load       297 a day
+        heating         36.2 per degree-day below 16.5 °C
+      Fit               scatter 8.5%, drift 18.4% a year
+      After the work    2025-10-31 to 2026-10-28, 12 bills, 363 days
+      Without the work  184,480 ± 18,453 at 95% confidence
+      Actual use        142,070
+      Reduction         42,410 (23.0%) ± 18,453 at 95% confidence
+      Note              the usage is 0 on 2 bills after the work, so check that the meter was working
+
+    School with an estimate of 0: savings not established, as the change is within the uncertainty
+      Work              2025-10-01 to 2025-10-30, 1 bill left out
+      Estimated         1 bill joined to the next, 0 awaiting a reading
+      Baseline          2024-10-02 to 2025-09-30, 12 bills, 364 days
+      Model             base load with heating
+        base load       297 a day
+        heating         36.2 per degree-day below 16.5 °C
+      Fit               scatter 8.5%, drift 18.4% a year
+      After the work    2025-10-31 to 2026-10-28, 11 bills, 363 days
+      Without the work  184,480 ± 18,453 at 95% confidence
+      Actual use        186,079
+      Reduction         -1,599 (-0.9%) ± 18,453 at 95% confidence
+
+    Boiler: savings established
+      Work              2025-10-01 to 2025-10-30, 1 bill left out
+      Baseline          2024-10-02 to 2025-09-30, 12 bills, 364 days
+      Model             base load with heating
+        base load       0 a day
+        heating         83.0 per degree-day below 13.5 °C
+      Fit               scatter 12.1%, drift 31.9% a year
+      After the work    2025-10-31 to 2026-10-28, 12 bills, 363 days
+      Without the work  84,494 ± 14,626 at 95% confidence
+      Actual use        68,261
+      Reduction         16,233 (19.2%) ± 14,626 at 95% confidence
+      Note              the usage is 0 on 1 bill after the work, so check that the meter was working
+
+    """
+}
