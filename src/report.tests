@@ -302,3 +302,39 @@ test "any model is noted as uncertain exactly when under 10 baseline days show i
     "the bills hardly show {load.name} stop, so its balance point and the base load are uncertain\n"
   )
 }
+
+type Meter = working | dead | nearly_dead | dead_while_closed
+type Meters = List<Meter> where it.size <= 6
+
+test "the first note counts the kept later bills of 0, with any headline" (
+  meters: Meters,
+  is_sound: Bool,
+) {
+  // Every day is heated, so there's a note on the balance point too.
+  weather = climate(1, place: :tropical)
+  building = Building { heating: 12.0, heats_below: 45.0 }
+  var site = Site {
+    bills: building.bills(weather, 0, if is_sound { 12 } else { 9 }),
+    weather,
+    renovations: [Period { first: 370, last: 380 }],
+    activity: [Spell { period: Period { first: 0, last: 365 }, level: 1.0, line: 0 }],
+  }
+
+  for at, bill in building.bills(weather, 394, meters.size) {
+    (usage, level) = match meters[at] {
+      :working => (F64(bill.usage), 1.0)
+      :dead => (0.0, 1.0)
+      :nearly_dead => (1e-9, 1.0)
+      :dead_while_closed => (0.0, 0.0)
+    }
+
+    site.bills.push(Bill { ..bill, usage })
+    site.activity.push(Spell { period: bill.period, level, line: 0 })
+  }
+
+  found = notes(sites.assess(site, :celsius, 95).finding)
+  expect found.last()?.starts_with("the bills hardly show heating stop") == true
+  dead = meters.count(meter => meter is :dead)
+  expect found.size == if dead == 0 { 1 } else { 2 }
+  if dead > 0 { expect found[0].starts_with("the usage is 0 on {dead} bill") }
+}
