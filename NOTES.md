@@ -70,6 +70,8 @@ None.
 - A drift's intervals at 90% and 99% are two-sided, and `--confidence` changes neither. A decline is
   counted from the middle of the baseline's days, before rounding. One that isn't significant at 90%
   doesn't widen the margin, and nor does a rise. No drift changes the use without the work.
+- The note on bills of 0 comes before all other notes, with any headline that has a model and kept bills.
+  A bill isn't counted if its expected use passes the limit by under a billionth of the mean daily use.
 - The note on an uncertain balance point comes with any headline that has a model, after every row but
   the note on a decline, and changes no figure or verdict. A day right at the balance point is one
   without the load.

@@ -130,6 +130,9 @@ seconds, and one with years of daily bills takes a few. An activity load takes a
   milder than any of the baseline's. And if the baseline passes the checks but shows a decline that's
   significant at 90%, the margin covers its going on at the steep end of its 99% interval, and a note
   says how much that adds.
+- **Bills of 0.** A note counts the kept later bills whose usage is 0, although the model expects more
+  per day than a tenth of the baseline's mean daily use. The meter may be dead, but it may also have
+  been capped, so the figures and the verdict stand.
 
 ## Limits
 Each figure below is from 300 sites made by demo/made_up.py, with a mild winter after the work. Unless

@@ -17,6 +17,9 @@ pub const min_days_in_short_bills = 180
 // Fewer days than this without a load hardly show where it stops.
 const min_idle_days = 10
 
+// A working meter may read 0 where the model expects up to this share of the mean daily use.
+const max_idle_share = 0.1
+
 // The change in use that the weather doesn't explain, as a share per year. `margin` is at 99%.
 pub data Drift { per_year: F64, margin: F64, margin_at_90: F64 }
 
@@ -83,6 +86,12 @@ pub type Baseline {
 
 pub fn Baseline.hardly_shows_stop(self, balance: Balance) -> Bool {
   @quality.days - @bills.sum(seen => seen.active_days(balance)) < min_idle_days
+}
+
+pub fn Baseline.count_unexpected_zeros(self, later: [Observation]) -> Int {
+  // A little is added, so that a bill that's exactly at the limit is within it in every unit.
+  limit = (max_idle_share + model.negligible) * model.mean_per_day(@bills)
+  later.count(seen => seen.bill.usage == 0.0 and @fit.model.predict(seen) / days(seen) > limit)
 }
 
 // Why no model could be fitted at all.

@@ -215,3 +215,22 @@ test "long bills are the last check to be listed, and only if there are any" {
   expect poor.failed_checks() == [:days, :months, :scatter, :drift, :long_bills]
   expect not Quality { ..poor, days_in_short_bills: 150 }.failed_checks().has(:long_bills)
 }
+
+test "a bill of 0 is unexpected only above a tenth of the mean daily use, in any unit" {
+  // Half of the days are 10 degrees below the balance point, so the mean is 5 degree-days.
+  var weather = climate(1)
+  for day in 0..366 {
+    weather.by_day[day] = if day < 183 { 550 } else { 1550 }
+  }
+
+  weather.by_day[0] = 50
+  weather.by_day[100] = 1050
+  gas = Building { base: 0.0, heating: 12.0 * each(1.0, 3.0, 0.0341, 29.3, 1e6) }
+  learned = learn(observe_each(weather, gas.bills(weather, 0, 12)), :celsius)
+
+  for (temperature, count) in [(1499, 1), (1500, 0)] {
+    for day in 400..428 { weather.by_day[day] = temperature }
+    later = observe_each(weather, gas.bills(weather, 400, 1, share: 0.0))
+    expect learned.count_unexpected_zeros(later) == count
+  }
+}

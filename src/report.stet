@@ -206,12 +206,23 @@ fn places_of(estimate: Estimate) -> Int { places_for(estimate.margin, digits: 2)
 fn notes(finding: Finding) -> List<Text> {
   match finding {
     :unfittable(_) => []
-    :no_bills_after(before)
-      | :failed_checks(before, _)
-      | :too_few_days_after(before, _)
-      | :unusual_activity(before, _) => balance_notes(before)
-    :compared(found) => balance_notes(found.baseline) + decline_notes(found.estimate)
+    :no_bills_after(before) => balance_notes(before)
+    :failed_checks(before, after)
+      | :too_few_days_after(before, after)
+      | :unusual_activity(before, after) => meter_notes(before, after) + balance_notes(before)
+    :compared(found) => meter_notes(found.baseline, found.after)
+      + balance_notes(found.baseline)
+      + decline_notes(found.estimate)
   }
+}
+
+// A meter may really have been capped, so this only warns.
+fn meter_notes(before: Baseline, after: Later) -> List<Text> {
+  zeros = before.count_unexpected_zeros(after.kept)
+  if zeros == 0 { return [] }
+
+  counted = zeros.with_noun("bill", "bills")
+  ["the usage is 0 on {counted} after the work, so check that the meter was working"]
 }
 
 fn balance_notes(before: Baseline) -> List<Text> {
