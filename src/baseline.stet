@@ -243,6 +243,5 @@ fn noise_along(column: [F64], errors: [F64]) -> F64 {
 
 // The mean of the bill's days, in years.
 pub fn middle_year(seen: Observation) -> F64 {
-  doubled = seen.bill.rows.sum(row => (row.period.first + row.period.last) * row.period.days())
-  F64(doubled) / days(seen) / 2.0 / 365.25
+  F64(seen.bill.span.first + seen.bill.span.last) / 2.0 / 365.25
 }
