@@ -131,18 +131,15 @@ pub fn learn(bills: [Observation], scale: Scale) -> Baseline {
   if bills.all(seen => seen.bill.usage == 0.0) { fail Unfittable.no_usage }
 
   fit = model.best_fit(bills, scale)
-  total_days = bills.sum(seen => seen.temperatures.size)
+  lengths = bills.map(seen => seen.bill.days)
+  total_days = lengths.sum()
   days_per_bill = F64(total_days) / F64(bills.size)
   quality = Quality {
     days: total_days,
     months: months_covered(bills),
     scatter: (fit.variance / days_per_bill).sqrt() / model.mean_per_day(bills),
     drift: choose_drift(bills, fit.model),
-    days_in_short_bills: bills.sum(seen => if seen.bill.days <= longest_short_bill {
-      seen.bill.days
-    } else {
-      0
-    }),
+    days_in_short_bills: lengths.filter(length => length <= longest_short_bill).sum(),
   }
 
   Baseline { bills, fit, quality }
@@ -168,6 +165,7 @@ fn months_covered(bills: [Observation]) -> Int {
 
   var months = Set<Int>()
   for at, seen in bills {
+    // The set holds the months of the bills so far.
     invariant every month: Int { months.has(month) == has_month(bills[..at], month) }
 
     for done, row in seen.bill.rows {
