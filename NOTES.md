@@ -1,7 +1,10 @@
 # Notes
 
 ## Open questions about the spec
-None.
+- With an activity load of 0, should both drifts count if both are significant declines? The program
+  uses only the one that lies more of its own margins below zero, as the ticket says, and rule 7 is read
+  as being about that one. It may be the gentler: a baseline that would fail at -2.4% a year with its
+  levels can pass at -1.7% without them, and the margin then covers only the latter's steep end.
 
 ## Rules that must always hold
 1. Bills and activity levels from during or after the work never influence the baseline.
@@ -18,7 +21,8 @@ None.
 8. The meter's unit changes neither the chosen model nor the verdict, and nor does the levels' unit.
 9. No savings are claimed on fewer than 84 billed days after the work. Bills set aside don't count.
 10. A fall in use that activity explains is no saving, and no verdict rests on a bill that's set aside.
-    The one exception is that steady activity may fall by 0.1%, which the margin doesn't cover.
+    The one exception is that steady activity may fall 0.1% beyond the baseline's range, which the
+    margin doesn't cover.
 11. A site with no activity rows gets the same report with `--activity` as without it.
 12. How the supplier split the use between joined bills changes no verdict, and nor does the usage on a
     bill that's awaiting a reading.

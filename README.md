@@ -78,7 +78,7 @@ left, and a baseline needs 9, or 10 with an activity load. Give earlier bills to
 
 Every day in an activity row's period has its level, so give tonnes a day, and not the month's total.
 Any unit will do, such as rooms let, or 1 for open and 0 for closed. A site with no rows is judged on the
-weather alone. One with any needs a level for every billed day before and after the work.
+weather alone. One with any needs a level for every day of each bill that's used or set aside.
 
 A file that's cut off inside its last number can't be told from a whole one, so check that an export
 is complete.
@@ -149,16 +149,16 @@ confidence, where 2.5% is intended. With errors that were correlated (0.5), 4 to
 
   | Bills before the work | Decline | With 2% noise | With 4% noise |
   |-|-|-|-|
-  | One year | 10% a year | 58% | 77% |
-  | Two years | 1.8% a year | 32% | 22% |
-  | Five years | 1.8% a year | none | 4% |
+  | One year | 10% a year | 53% | 78% |
+  | Two years | 1.8% a year | 37% | 22% |
+  | Five years | 1.8% a year | none | 2% |
 
-  Covering every measured decline would cost too many real verdicts. A real saving of 10% is
-  established at 95% of sites, and it would then be at 78%.
+  Covering the weaker declines too, even at their measured rate, would cost too many real verdicts. A
+  real saving of 10% is established at 96% of sites, and it would then be at 77%.
 - **Look at the days after the work.** The 84 days only dilute a holiday. With a fortnight's closure
   that cut use by 55%, 53% of sites got a false claim on three later bills, and 18% on twelve. A bill
-  that's too low because the meter wasn't read can pass for savings too, if it isn't marked as estimated,
-  or if the bill that put it right is missing from between two others.
+  that's too low because the meter wasn't read can pass for savings too, if it isn't marked as estimated.
+  So can a dead meter, which gets a note only if a whole bill is 0.
 - **Give the activity.** With it, closures and slow months seldom pass for savings. This many sites got
   a false claim:
 
@@ -172,14 +172,31 @@ confidence, where 2.5% is intended. With errors that were correlated (0.5), 4 to
   | It makes 50% less | 89% | 1%, and 9% get no verdict |
 
   The office and the school use 300 a day when open and 50 when closed, and 20 per degree-day. The
-  factory is like the demo's. If it makes 10% more and really saves 10%, that's established at 95% of
+  factory is like the demo's. If it makes 10% more and really saves 10%, that's established at 94% of
   sites with `--activity`, and at 7% without.
+
+**Activity that changes steadily can still hide a decline,** since the two are hard to tell apart. Take
+an office with two years of bills before the work, whose use falls by 10% a year. If its staff grew from
+200 to 223 in that time, under 1% of sites got a false claim. If it shrank from 223 to 200, 48% did, and
+none without `--activity`. So where levels have a trend, look at the report without them too.
 
 **Heating that's turned down on closed days isn't modelled.** A closed day is taken to save the same
 amount in any weather, so a closure in winter may save more than the model allows for.
 
 **Only one measure of activity is allowed for.** If a hotel lets as many rooms as before but serves
 fewer meals, that can still pass for savings.
+
+**These can pass for savings too:**
+- A mild winter, where there's frost heating that few baseline bills show.
+- A hard winter, with a boiler at full output.
+- A drop in use just before the work.
+- Use that wanders from week to week, on daily bills. Their margin is too narrow.
+- Zeros in place of missing temperatures.
+- A low estimate, if the column `estimated` is misspelled, since it's then ignored.
+- A fall in activity, if the activity file is empty or misspells the site. That site is judged without
+  levels, and its report doesn't say so.
+
+**If several days have two temperatures,** the one that's named needn't be the earliest.
 
 **"Use rose" doesn't blame the work.** A rise that was already under way isn't allowed for, and it
 also makes real savings look smaller.
@@ -192,9 +209,12 @@ margin's size are only tested.
   none. No row is lost or repeated, and both kinds are counted correctly. A joined bill has its rows'
   days and their total usage, and it's one bill in the rest of this list. One that awaits a reading
   counts in neither the baseline nor the savings.
+- **Gaps.** A joined bill with an unbilled day inside it counts in neither of them, and needs no
+  temperatures or levels. It's counted as left out just once: for the work if it touches that, and
+  otherwise for the gap. The bills before and after the work, below, are those with no gap.
 - **Rejections.** A site is assessed only if none of its days is billed twice, or is in two activity
   rows. It's rejected only for a fault that it really has. Spotting a day with two different
-  temperatures is only tested, and so is naming the earliest fault.
+  temperatures is only tested, and so is which of several faults is named.
 - **Before the work.** The baseline is learned from all of the site's bills that ended before any work
   began, once each, and from no others.
 - **After the work.** If there's a model, each bill that began after all the work ended is either kept or
@@ -208,7 +228,8 @@ margin's size are only tested.
   activity was found to vary.
 - **The fit checks.** Savings are estimated exactly when the baseline passes the checks and the kept
   bills cover at least 84 days. A baseline that passes really has at least 9 bills, 330 days and part of
-  every calendar month. That it needs 10 bills with an activity load is only tested.
+  every calendar month, and its bills of up to 135 days cover at least 180. That it needs 10 bills with an
+  activity load is only tested.
 - **The figures.** The actual use is the kept bills' total, and the use without the work is the total of
   the model's predictions for them.
 - **The headline.** An assessed site's report begins with its headline. That is "savings established"
@@ -216,18 +237,19 @@ margin's size are only tested.
   matches the confidence level is only tested.
 
 ## What's only tested
-The tests miss some cases. REVIEWS.md has a mild winter and a decline that's significant at 90% which
-do pass for savings, and a rejection that doesn't name the earliest fault.
+The cases under "Limits" are exceptions to these.
 - **The numerics:** the search, a model's prediction, scatter, drift and the margin. They're compared
   with cases worked out by hand, and with a plain version that does its own fitting
   (src/plain.tests), on irregular bills in three climates. It follows the same method, so it can't
   show that the method is right. For that, the verdicts are checked on 320 made-up sites whose savings
   are known.
-- **That the meter's unit changes neither the model nor the verdict,** that neither the weather alone
-  nor a decline that's significant at 90% is a saving, and that the base load is never negative.
-- **That a fall which activity explains is no saving** (except that steady activity may fall by 0.1%),
-  that the levels' unit changes no verdict, that the activity load is never negative, and that
-  `--activity` doesn't change the report on a site with no rows.
+- **That the meter's unit changes neither the model nor the verdict,** that the weather alone is no
+  saving, and that the base load is never negative.
+- **That a decline which is significant at 90% fails the checks or is covered** at the steep end of its
+  99% interval, and that an activity load of 0 doesn't hide one.
+- **That a fall which activity explains is no saving** (except that steady activity may fall 0.1% beyond
+  the baseline's range), that the levels' unit changes no verdict, that the activity load is never
+  negative, and that `--activity` doesn't change the report on a site with no rows.
 - **That neither the split between joined bills nor the usage awaiting a reading changes a verdict,**
   and that the column `estimated` doesn't change the report on a site with no bill marked yes.
 - **Reading the files,** printing each site under its own name, the rows below the headline, which
