@@ -1,213 +1,164 @@
 import system { FakeDisk, FakeEnv, FakeLog, FakeStdout }
 import time { Date }
 import ./buildings { Building, climate }
+import ./end_to_end/files { Files, case_file }
+
+pub data Outcome { exit_code: u8, printed: Text, logged: List<Text> }
+
+pub fn run_on(take disk: FakeDisk, arguments: Str) -> Outcome {
+  with Env = FakeEnv { arguments: arguments.words().map(word => Text(word)) },
+      Fs, Disk = take disk,
+      Log = FakeLog.new(),
+      Stdout, Console = FakeStdout.new() {
+    exit_code = main()
+    Outcome { exit_code, printed: Stdout.out.utf8_lossy(), logged: Log.lines }
+  }
+}
 
 // Two sites that both heat below 15 °C, which is 59 °F. Only the Hall's work saved anything.
-fn files(in_fahrenheit: Bool = false) -> FakeDisk {
+fn hall_and_shop(in_fahrenheit: Bool = false) -> Files {
   weather = climate(1, mild_from: 600)
   building = Building { heating: 18.0, heats_below: 15.0 }
-  var bills = "site,first_day,last_day,usage\n", temperatures = "site,date,temperature\n"
+  var files = Files {}
   for (name, share) in [("Hall", 0.75), ("Shop", 1.0)] {
+    files.renovations.add("{name},1971-01-05,1971-02-01\n")
     for bill in building.bills(weather, 0, 12) + building.bills(weather, 400, 12, share) {
       first = Date.from_day_number(bill.period.first)
-      bills.add("{name},{first},{Date.from_day_number(bill.period.last)},{bill.usage}\n")
+      files.bills.add("{name},{first},{Date.from_day_number(bill.period.last)},{bill.usage}\n")
     }
 
     for day, hundredths in weather.by_day {
       celsius = F64(hundredths) / 100.0
       degrees = if in_fahrenheit { celsius * 1.8 + 32.0 } else { celsius }
-      temperatures.add("{name},{Date.from_day_number(day)},{degrees}\n")
+      files.temperatures.add("{name},{Date.from_day_number(day)},{degrees}\n")
     }
   }
 
-  var disk = FakeDisk.new()
-  disk.files["bills"] = bills.into_bytes()
-  disk.files["days"] = temperatures.into_bytes()
-  disk.files["work"] =
-    concat(["site,first_day,last_day\nHall,1971-01-05,1971-02-01\nShop,1971-01-05,1971-02-01\n"])
-  disk
+  files
 }
 
-with Env = FakeEnv.new(),
-  Fs, Disk = files(),
-  Log = FakeLog.new(),
-  Stdout, Console = FakeStdout.new()
-
-fn run_with(arguments: Str) -> u8 {
-  Env.arguments = arguments.words().map(word => Text(word))
-  main()
-}
-
-fn printed() -> Text { Stdout.out.utf8_lossy() }
-
-fn headlines() -> List<Text> {
-  printed()
-    .lines()
+fn headlines(text: Str) -> List<Text> {
+  text.lines()
     .filter(line => not line.is_empty() and not line.starts_with(" "))
     .map(line => "{line}")
 }
 
-fn add_row(file: Str, row: Str) { Fs.files.get_or_insert(file, []).extend(row) }
-
 test "every site gets a verdict" {
-  expect run_with("bills days work") == 0 and Log.lines.is_empty()
-  expect headlines() == [
+  text = hall_and_shop().report()
+  expect headlines(text) == [
     "Hall: savings established",
     "Shop: savings not established, as the change is within the uncertainty",
   ]
-  expect printed().contains("18.0 per degree-day below 15 °C") and printed().contains("(25.0%)")
+  expect text.contains("18.0 per degree-day below 15 °C") and text.contains("(25.0%)")
 }
 
 test "the options reach the report" {
-  Fs.files = files(in_fahrenheit: true).files
-  expect run_with("bills days work --fahrenheit --confidence 90") == 0
-  expect printed().contains("10.0 per degree-day below 59 °F") and printed().contains("(25.0%)")
-  expect printed().contains("at 90% confidence")
+  text = hall_and_shop(in_fahrenheit: true).report("--fahrenheit --confidence 90")
+  expect text.contains("10.0 per degree-day below 59 °F") and text.contains("(25.0%)")
+  expect text.contains("at 90% confidence")
 }
 
 // The margin in the first site's last row.
-fn printed_margin() -> F64 {
-  row = printed().lines().first_where(line => line.contains("Reduction")) else panic("no estimate")
+fn margin_in(text: Str) -> F64 {
+  row = text.lines().first_where(line => line.contains("Reduction")) else panic("no estimate")
   (_, some(rest)) = row.cut_text("± ") else panic("no margin")
   rest.cut(' ').0.to_float() else panic("the margin is a number")
 }
 
 test "the level is 95% unless it's given, and it sets the margin" {
-  expect run_with("bills days work") == 0 and printed().contains("at 95% confidence")
-  usual = printed_margin()
+  usual = hall_and_shop().report()
+  expect usual.contains("at 95% confidence")
 
-  // With 9 degrees of freedom, t is 2.262 at 95% and 3.250 at 99%.
-  Stdout.out.clear()
-  expect run_with("bills days work --confidence 99") == 0
-  expect (printed_margin() - usual * 3.250 / 2.262).abs() < 1.3  // Both were rounded.
+  // With 9 degrees of freedom, t is 2.262 at 95% and 3.250 at 99%. Both margins were rounded.
+  wider = hall_and_shop().report("--confidence 99")
+  expect (margin_in(wider) - margin_in(usual) * 3.250 / 2.262).abs() < 1.3
 }
 
 test "sites come in the bills' order, with a blank line between" {
-  Fs.files["work"] =
-    concat(["site,first_day,last_day\nShop,1971-01-05,1971-02-01\nHall,1971-01-05,1971-02-01\n"])
-  expect run_with("bills days work") == 0
-  expect printed().starts_with("Hall: ") and printed().contains("confidence\n\nShop: ")
+  renovations = "site,first_day,last_day\nShop,1971-01-05,1971-02-01\nHall,1971-01-05,1971-02-01\n"
+  text = Files { ..hall_and_shop(), renovations }.report()
+  expect text.starts_with("Hall: ") and text.contains("confidence\n\nShop: ")
 }
 
 test "Fahrenheit without its option is refused" {
-  Fs.files = files(in_fahrenheit: true).files
-  expect run_with("bills days work") == 2 and printed() == ""
-  expect Log.lines[0].contains("temperature: must be from -90 to 60 °C")
+  expect hall_and_shop(in_fahrenheit: true)
+    .refusal()
+    .contains("temperature: must be from -90 to 60 °C")
 }
 
 test "one bill that's given twice rejects its site" {
-  bills = Fs.files.get("bills") else panic("there are bills")
-  add_row("bills", "{bills.utf8_lossy().lines()[20]}\n")
-  expect run_with("bills days work") == 1 and Log.lines == ["sites with rejected data: 1"]
-  expect headlines()[0] == "Hall: rejected"
+  var files = hall_and_shop()
+  files.bills.add("{files.bills.lines()[20]}\n")
+  expect headlines(files.report(rejected: 1))[0] == "Hall: rejected"
 }
 
 test "a rejected site doesn't stop the others, and the exit code says so" {
-  add_row("bills", "Hall,1970-01-28,1970-01-28,5\n")
-  add_row("work", "Shpo,1971-01-05,1971-02-01\n")
-  expect run_with("bills days work") == 1 and Log.lines == ["sites with rejected data: 2"]
-  expect headlines() == [
+  var files = hall_and_shop()
+  files.bills.add("Hall,1970-01-28,1970-01-28,5\n")
+  files.renovations.add("Shpo,1971-01-05,1971-02-01\n")
+  text = files.report(rejected: 2)
+  expect headlines(text) == [
     "Hall: rejected",
     "Shop: savings not established, as the change is within the uncertainty",
     "Shpo: rejected",
   ]
-  expect printed()
-    .contains("lines 2 (1970-01-01 to 1970-01-28) and 50 (1970-01-28 to 1970-01-28) overlap")
+  expect text.contains(
+    "lines 2 (1970-01-01 to 1970-01-28) and 50 (1970-01-28 to 1970-01-28) overlap"
+  )
 }
 
 test "a bad row stops the run before anything is reported" {
-  add_row("bills", "Shop,1975-01-01,1975-01-31,-5\n")
-  expect run_with("bills days work") == 2 and printed() == ""
-  expect Log.lines == ["bills: usage: must be 0, or from 1e-9 to 1e15, on line 50"]
+  var files = hall_and_shop()
+  files.bills.add("Shop,1975-01-01,1975-01-31,-5\n")
+  expect files.refusal() == "bills: usage: must be 0, or from 1e-9 to 1e15, on line 50"
 }
 
 test "a bad level stops the run before anything is reported" {
-  add_row("levels", "site,first_day,last_day,level\n")
-  add_row("levels", "Kiln,2024-01-01,2024-01-31,60\nKiln,2024-02-01,2024-02-29,-80\n")
-  expect run_with("bills days work --activity levels") == 2 and printed() == ""
-  expect Log.lines == ["levels: level: must be 0, or from 1e-9 to 1e15, on line 3"]
+  rows = "Kiln,2024-01-01,2024-01-31,60\nKiln,2024-02-01,2024-02-29,-80\n"
+  files = Files { ..hall_and_shop(), activity: "site,first_day,last_day,level\n{rows}" }
+  expect files.refusal() == "activity: level: must be 0, or from 1e-9 to 1e15, on line 3"
 }
 
 test "a misspelled site in the activity file is rejected last, and changes no other report" {
-  expect run_with("bills days work") == 0
-  usual = printed()
-
-  Stdout.out.clear()
-  add_row("levels", "site,first_day,last_day,level\nHal,1970-01-01,1975-01-01,1\n")
-  expect run_with("bills days work --activity levels") == 1
-  expect printed()
+  var files = hall_and_shop()
+  usual = files.report()
+  files.activity = "site,first_day,last_day,level\nHal,1970-01-01,1975-01-01,1\n"
+  expect files.report(rejected: 1)
     == "{usual}\nHal: rejected\n  Reason            it has activity levels, but no bills\n"
 }
 
+test "a column with no bill marked yes changes no report" {
+  var files = hall_and_shop()
+  usual = files.report()
+  files.mark_estimated("Hall", ["1970-01-01", "1972-01-08"], mark: "")
+  files.mark_estimated("Shop", ["1972-01-08"], mark: "")
+  expect files.report() == usual
+}
+
 test "files with no rows are an error" {
-  Fs.files["empty"] = concat(["site,first_day,last_day,usage\n"])
-  expect run_with("empty days empty") == 2 and Log.lines == ["empty: there are no bills"]
+  expect Files { temperatures: hall_and_shop().temperatures }.refusal()
+    == "bills: there are no bills"
 }
 
 test "a missing file, swapped files and bad options exit with 2" {
-  arguments = each(
-    "bills days nothing",
-    "days bills work",
-    "bills days",
-    "bills days work --activity nothing",
-    "bills days work --activity bills",
-    "bills days work --confidence 100",
-    "bills days work --confidence 49",
+  outcome = hall_and_shop().run_with(
+    each(
+      "bills temperatures nothing",
+      "temperatures bills renovations",
+      "bills temperatures",
+      "bills temperatures renovations --activity nothing",
+      "bills temperatures renovations --activity bills",
+      "bills temperatures renovations --confidence 100",
+      "bills temperatures renovations --confidence 49",
+    )
   )
-  expect run_with(arguments) == 2 and printed() == "" and not Log.lines.is_empty()
-}
-
-// Each .txt file in cases/ is a site that the owner sent. Its first line is the work's period. Each
-// other line is a bill, and then a colon and the temperatures of the bill's days. Each .csv file is
-// an activity file.
-const cases = embed "cases/"
-
-fn case_file(file: Str) -> Text {
-  (_, bytes) = cases.first_where(case => case.0 == file) else panic("there's no such case")
-  bytes.utf8_lossy()
-}
-
-fn clear_sites() {
-  Fs.files["bills"] = concat(["site,first_day,last_day,usage\n"])
-  Fs.files["days"] = concat(["site,date,temperature\n"])
-  Fs.files["work"] = concat(["site,first_day,last_day\n"])
-}
-
-// `skip_first` and `skip_last` are how many of the file's bills to leave out at each end.
-fn add_site(name: Str, file: Str, skip_first: Int = 0, skip_last: Int = 0) {
-  text = case_file(file)
-  lines = text.lines()
-  add_row("work", "{name},{lines[0]}\n")
-  for line in lines[1 + skip_first..lines.size - skip_last] {
-    (bill, some(temperatures)) = line.cut(':') else panic("a bill has temperatures")
-    add_row("bills", "{name},{bill}\n")
-    first = Date.parse(bill.cut(',').0) else panic("a bill begins with its first day")
-    for at, degrees in temperatures.words().list() {
-      add_row("days", "{name},{Date.from_day_number(first.day_number() + at)},{degrees}\n")
-    }
-  }
-}
-
-fn use_sites(names: [Str]) {
-  clear_sites()
-  for name in names { add_site(name, "{name.lower_ascii().replace(" ", "_")}.txt") }
-}
-
-// Runs the command on just these sites, and returns its report.
-fn report_on(names: [Str], options: Str = "") -> Text {
-  use_sites(names)
-  expect run_with("bills days work {options}") == 0 and Log.lines.is_empty()
-  printed()
-}
-
-fn report_with_activity(file: Str, options: Str = "") -> Text {
-  add_row("levels", case_file(file))
-  expect run_with("bills days work --activity levels {options}") == 0 and Log.lines.is_empty()
-  printed()
+  expect outcome.exit_code == 2 and outcome.printed == "" and not outcome.logged.is_empty()
 }
 
 test "a fortnight's holiday isn't a saving" {
-  expect report_on(["Office"]) == """
+  var files = Files {}
+  files.add_site("Office", "office.txt")
+  expect files.report() == """
     Office: no savings claimed, as the bills after the work cover under 84 days
       Work              2025-11-20 to 2025-12-19, 1 bill left out
       Baseline          2024-11-21 to 2025-11-19, 12 bills, 364 days
@@ -223,7 +174,10 @@ test "a fortnight's holiday isn't a saving" {
 }
 
 test "a verdict needs 84 billed days after the work, and gaps don't count" {
-  expect report_on(["Short", "Enough"]) == """
+  var files = Files {}
+  files.add_site("Short", "short.txt")
+  files.add_site("Enough", "enough.txt")
+  expect files.report() == """
     Short: no savings claimed, as the bills after the work cover under 84 days
       Work              2025-11-20 to 2025-12-19, 1 bill left out
       Baseline          2024-11-21 to 2025-11-19, 12 bills, 364 days
@@ -251,7 +205,9 @@ test "a verdict needs 84 billed days after the work, and gaps don't count" {
 }
 
 test "a decline that merely goes on isn't a saving" {
-  expect report_on(["Depot"]) == """
+  var files = Files {}
+  files.add_site("Depot", "depot.txt")
+  expect files.report() == """
     Depot: savings not established, as the change is within the uncertainty
       Work              2025-06-01 to 2025-06-30, 1 bill left out
       Baseline          2023-06-04 to 2025-05-31, 24 bills, 728 days
@@ -269,7 +225,10 @@ test "a decline that merely goes on isn't a saving" {
 }
 
 test "a decline is judged at 90%, whatever the confidence level" {
-  expect report_on(["Barely falling", "Falling"], "--confidence 80") == """
+  var files = Files {}
+  files.add_site("Barely falling", "barely_falling.txt")
+  files.add_site("Falling", "falling.txt")
+  expect files.report("--confidence 80") == """
     Barely falling: savings established
       Work              2025-06-01 to 2025-06-30, 1 bill left out
       Baseline          2024-05-31 to 2025-05-31, 12 bills, 366 days
@@ -299,7 +258,10 @@ test "a decline is judged at 90%, whatever the confidence level" {
 }
 
 test "a decline that's significant at 99% is noted too, and a rise isn't allowed for" {
-  expect report_on(["Archive", "Growing"]) == """
+  var files = Files {}
+  files.add_site("Archive", "archive.txt")
+  files.add_site("Growing", "growing.txt")
+  expect files.report() == """
     Archive: savings established
       Work              2025-06-01 to 2025-06-30, 1 bill left out
       Baseline          2023-06-03 to 2025-05-31, 24 bills, 729 days
@@ -329,7 +291,10 @@ test "a decline that's significant at 99% is noted too, and a rise isn't allowed
 }
 
 test "a balance point is noted as uncertain if under 10 days show its load stop" {
-  expect report_on(["Nine", "Ten"]) == """
+  var files = Files {}
+  files.add_site("Nine", "nine.txt")
+  files.add_site("Ten", "ten.txt")
+  expect files.report() == """
     Nine: savings not established, as the change is within the uncertainty
       Work              2025-06-01 to 2025-06-30, 1 bill left out
       Baseline          2024-06-02 to 2025-05-31, 12 bills, 364 days
@@ -360,7 +325,9 @@ test "a balance point is noted as uncertain if under 10 days show its load stop"
 }
 
 test "a drift that can't be measured is printed as unknown" {
-  expect report_on(["Kiosk"]) == """
+  var files = Files {}
+  files.add_site("Kiosk", "kiosk.txt")
+  expect files.report() == """
     Kiosk: no savings claimed, as the baseline fails its fit checks
       Work              2025-07-20 to 2025-07-30, 0 bills left out
       Baseline          2025-07-01 to 2025-07-10, 10 bills, 10 days
@@ -380,9 +347,10 @@ test "a drift that can't be measured is printed as unknown" {
 }
 
 test "a factory's slow year isn't a saving, and a site with no levels is judged without them" {
-  use_sites(["Factory"])
-  add_site("Factory without levels", "factory.txt")
-  expect report_with_activity("factory.csv") == """
+  var files = Files { activity: case_file("factory.csv") }
+  files.add_site("Factory", "factory.txt")
+  files.add_site("Factory without levels", "factory.txt")
+  expect files.report() == """
     Factory: savings not established, as the change is within the uncertainty
       Work              2025-10-01 to 2025-10-30, 1 bill left out
       Baseline          2024-10-03 to 2025-09-30, 12 bills, 363 days
@@ -411,8 +379,9 @@ test "a factory's slow year isn't a saving, and a site with no levels is judged 
 }
 
 test "a school's holidays don't hide its saving" {
-  use_sites(["School"])
-  expect report_with_activity("school.csv") == """
+  var files = Files { activity: case_file("school.csv") }
+  files.add_site("School", "school.txt")
+  expect files.report() == """
     School: savings established
       Work              2025-07-25 to 2025-08-23, 1 bill left out
       Baseline          2024-07-24 to 2025-07-24, 12 bills, 366 days
@@ -430,8 +399,10 @@ test "a school's holidays don't hide its saving" {
 }
 
 test "the refits for a decline, and for heating that may not stop, allow for activity" {
-  use_sites(["Hotel", "Lodge"])
-  expect report_with_activity("hotel_and_lodge.csv", "--fahrenheit --confidence 90") == """
+  var files = Files { activity: case_file("hotel_and_lodge.csv") }
+  files.add_site("Hotel", "hotel.txt")
+  files.add_site("Lodge", "lodge.txt")
+  expect files.report("--fahrenheit --confidence 90") == """
     Hotel: savings established
       Work              2025-03-26 to 2025-04-24, 1 bill left out
       Baseline          2023-03-28 to 2025-03-25, 24 bills, 729 days
@@ -465,12 +436,12 @@ test "the refits for a decline, and for heating that may not stop, allow for act
 }
 
 test "a closure that the baseline never saw is set aside, and doesn't count towards the 84 days" {
-  clear_sites()
-  add_site("Office", "closed_office.txt")
-  add_site("Office on three bills", "closed_office.txt", skip_last: 1)
-  add_site("Office on two bills", "closed_office.txt", skip_last: 2)
-  add_site("Office on half days", "closed_office.txt")
-  expect report_with_activity("closed_office.csv") == """
+  var files = Files { activity: case_file("closed_office.csv") }
+  files.add_site("Office", "closed_office.txt")
+  files.add_site("Office on three bills", "closed_office.txt", skip_last: 1)
+  files.add_site("Office on two bills", "closed_office.txt", skip_last: 2)
+  files.add_site("Office on half days", "closed_office.txt")
+  expect files.report() == """
     Office: savings not established, as the change is within the uncertainty
       Work              2025-10-01 to 2025-10-30, 1 bill left out
       Baseline          2024-10-02 to 2025-09-30, 12 bills, 364 days
@@ -521,10 +492,11 @@ test "a closure that the baseline never saw is set aside, and doesn't count towa
 }
 
 test "a bill exactly at the limit is kept, and an activity load needs ten bills" {
-  use_sites(["Kiln"])
-  add_site("Kiln on nine bills", "kiln.txt", skip_first: 3)
-  add_site("Kiln on ten bills", "kiln.txt", skip_first: 2)
-  expect report_with_activity("kiln.csv") == """
+  var files = Files { activity: case_file("kiln.csv") }
+  files.add_site("Kiln", "kiln.txt")
+  files.add_site("Kiln on nine bills", "kiln.txt", skip_first: 3)
+  files.add_site("Kiln on ten bills", "kiln.txt", skip_first: 2)
+  expect files.report() == """
     Kiln: savings established
       Work              2025-01-01 to 2025-01-31, 1 bill left out
       Baseline          2024-01-01 to 2024-12-31, 12 bills, 366 days
@@ -560,8 +532,10 @@ test "a bill exactly at the limit is kept, and an activity load needs ten bills"
 }
 
 test "neither the activity load nor the base load is negative" {
-  use_sites(["Hall", "Press"])
-  expect report_with_activity("hall_and_press.csv") == """
+  var files = Files { activity: case_file("hall_and_press.csv") }
+  files.add_site("Hall", "hall.txt")
+  files.add_site("Press", "press.txt")
+  expect files.report() == """
     Hall: savings established
       Work              2025-07-17 to 2025-08-15, 1 bill left out
       Baseline          2024-07-18 to 2025-07-16, 12 bills, 364 days
@@ -593,13 +567,10 @@ test "neither the activity load nor the base load is negative" {
 }
 
 test "a site with faults in its activity is rejected for the earliest" {
-  clear_sites()
-  for name in ["Overlap", "Gap", "Both", "Kiln"] { add_site(name, "kiln.txt") }
-  days = Fs.files.get("days") else panic("there are temperatures")
-  Fs.files["days"] = days.replace("Both,2024-09-01", "Nowhere,2024-09-01")
-  add_row("levels", case_file("faults.csv"))
-  expect run_with("bills days work --activity levels") == 1
-  expect printed() == """
+  var files = Files { activity: case_file("faults.csv") }
+  for name in ["Overlap", "Gap", "Both", "Kiln"] { files.add_site(name, "kiln.txt") }
+  files.temperatures = files.temperatures.replace("Both,2024-09-01", "Nowhere,2024-09-01")
+  expect files.report(rejected: 4) == """
     Overlap: rejected
       Reason            the activity rows on lines 4 (2024-03-01 to 2024-03-31) and 5 (2024-03-31 to 2024-04-30) overlap
 
@@ -628,26 +599,12 @@ test "a site with faults in its activity is rejected for the earliest" {
     """
 }
 
-// Adds the column `estimated`, with `mark` on these lines of the bills file and no on the others.
-fn mark_lines(marked: [Int], mark: Str = "yes") {
-  bills = (Fs.files.get("bills") else panic("there are bills")).utf8_lossy()
-  Fs.files["bills"] = []
-  for at, line in bills.lines() {
-    cell: Str = if at == 0 { "estimated" } else if marked.has(at + 1) { mark } else { "no" }
-    add_row("bills", "{line},{cell}\n")
-  }
-}
-
-fn report_on_files() -> Text {
-  expect run_with("bills days work") == 0 and Log.lines.is_empty()
-  printed()
-}
-
 test "estimates spoil a sound baseline only if they aren't marked" {
-  use_sites(["Flats"])
-  add_site("Flats unmarked", "flats.txt")
-  mark_lines([4, 7, 17])
-  expect report_on_files() == """
+  var files = Files {}
+  files.add_site("Flats", "flats.txt")
+  files.add_site("Flats unmarked", "flats.txt")
+  files.mark_estimated("Flats", ["2024-11-29", "2025-03-03", "2025-12-30"])
+  expect files.report() == """
     Flats: savings established
       Work              2025-10-01 to 2025-10-30, 1 bill left out
       Estimated         3 bills joined to the next, 0 awaiting a reading
@@ -677,16 +634,21 @@ test "estimates spoil a sound baseline only if they aren't marked" {
 }
 
 test "a low estimate that's awaiting a reading is no saving, and doesn't count towards the 84 days" {
-  use_sites(["Surgery"])
+  var files = Files {}
+  files.add_site("Surgery", "surgery.txt")
 
   // This site's last two bills have no temperatures.
-  add_site("Surgery with two unread", "surgery.txt", skip_last: 2)
-  add_row("bills", "Surgery with two unread,2025-12-30,2026-01-29,26434\n")
-  add_row("bills", "Surgery with two unread,2026-01-30,2026-02-28,15690\n")
+  files.add_site("Surgery with two unread", "surgery.txt", skip_last: 2)
+  files.bills.add("Surgery with two unread,2025-12-30,2026-01-29,26434\n")
+  files.bills.add("Surgery with two unread,2026-01-30,2026-02-28,15690\n")
 
-  add_site("Surgery with four unread", "surgery.txt")
-  mark_lines([18, 34, 35, 49, 50, 51, 52])
-  expect report_on_files() == """
+  files.add_site("Surgery with four unread", "surgery.txt")
+  files.mark_estimated("Surgery", ["2026-01-30"])
+  files.mark_estimated("Surgery with two unread", ["2025-12-30", "2026-01-30"])
+  files.mark_estimated("Surgery with four unread", [
+    "2025-10-31", "2025-12-02", "2025-12-30", "2026-01-30",
+  ])
+  expect files.report() == """
     Surgery: savings not established, as the change is within the uncertainty
       Work              2025-10-01 to 2025-10-30, 1 bill left out
       Estimated         0 bills joined to the next, 1 awaiting a reading
@@ -725,10 +687,10 @@ test "a low estimate that's awaiting a reading is no saving, and doesn't count t
 }
 
 test "runs of estimates are joined by date, however the file orders and spells them" {
-  clear_sites()
-  add_site("Depot", "unread_depot.txt")
-  Fs.files["bills"] = case_file("unread_depot_bills.csv").into_bytes()
-  expect report_on_files() == """
+  var files = Files {}
+  files.add_site("Depot", "unread_depot.txt")
+  files.bills = case_file("unread_depot_bills.csv")
+  expect files.report() == """
     Depot: savings established
       Work              2025-10-01 to 2025-10-30, 1 bill left out
       Estimated         7 bills joined to the next, 1 awaiting a reading
@@ -746,10 +708,14 @@ test "runs of estimates are joined by date, however the file orders and spells t
 }
 
 test "joining can leave a year with too few bills" {
-  use_sites(["Chapel"])
-  add_site("Chapel with a fourth estimate", "chapel.txt")
-  mark_lines([3, 6, 10, 28, 31, 33, 35])
-  expect report_on_files() == """
+  var files = Files {}
+  files.add_site("Chapel", "chapel.txt")
+  files.add_site("Chapel with a fourth estimate", "chapel.txt")
+  files.mark_estimated("Chapel", ["2024-11-02", "2025-02-02", "2025-06-02"])
+  files.mark_estimated("Chapel with a fourth estimate", [
+    "2024-11-02", "2025-02-02", "2025-04-03", "2025-06-02",
+  ])
+  expect files.report() == """
     Chapel: savings established
       Work              2025-10-01 to 2025-10-30, 1 bill left out
       Estimated         3 bills joined to the next, 0 awaiting a reading
@@ -772,10 +738,10 @@ test "joining can leave a year with too few bills" {
 }
 
 test "a joined bill is kept or set aside whole, by the mean level of all its days" {
-  clear_sites()
-  add_site("Kiln", "unread_kiln.txt")
-  mark_lines([7, 16, 18])
-  expect report_with_activity("unread_kiln.csv") == """
+  var files = Files { activity: case_file("unread_kiln.csv") }
+  files.add_site("Kiln", "unread_kiln.txt")
+  files.mark_estimated("Kiln", ["2024-06-01", "2025-03-01", "2025-05-01"])
+  expect files.report() == """
     Kiln: savings established
       Work              2025-01-01 to 2025-01-31, 1 bill left out
       Estimated         3 bills joined to the next, 0 awaiting a reading
@@ -794,14 +760,12 @@ test "a joined bill is kept or set aside whole, by the mean level of all its day
 }
 
 test "a missing temperature or level names the row that covers its day" {
-  clear_sites()
-  for name in ["No temperature", "No level"] { add_site(name, "unread_kiln.txt") }
-  mark_lines([7, 16, 18, 26, 35, 37])
-  days = Fs.files.get("days") else panic("there are temperatures")
-  Fs.files["days"] = days.replace("No temperature,2024-07-04", "Nowhere,2024-07-04")
-  add_row("levels", case_file("unread_faults.csv"))
-  expect run_with("bills days work --activity levels") == 1
-  expect printed() == """
+  var files = Files { activity: case_file("unread_faults.csv") }
+  for name in ["No temperature", "No level"] { files.add_site(name, "unread_kiln.txt") }
+  files.mark_estimated("No temperature", ["2024-06-01", "2025-03-01", "2025-05-01"])
+  files.mark_estimated("No level", ["2024-06-01", "2025-03-01", "2025-05-01"])
+  files.temperatures = files.temperatures.replace("No temperature,2024-07-04", "Nowhere,2024-07-04")
+  expect files.report(rejected: 2) == """
     No temperature: rejected
       Reason            2024-07-04 has no temperature, and the bill on line 8 covers it
 
@@ -812,25 +776,16 @@ test "a missing temperature or level names the row that covers its day" {
 }
 
 test "a mark that's neither yes nor no stops the run before anything is reported" {
-  clear_sites()
-  add_site("Kiln", "unread_kiln.txt")
-  mark_lines([7], "maybe")
-  add_row("levels", case_file("unread_kiln.csv"))
-  expect run_with("bills days work --activity levels") == 2 and printed() == ""
-  expect Log.lines == ["bills: estimated: must be yes, no or blank, on line 7"]
-}
-
-test "a column with no bill marked yes changes no report" {
-  expect run_with("bills days work") == 0
-  usual = printed()
-
-  Stdout.out.clear()
-  mark_lines([2, 25, 49], "")
-  expect report_on_files() == usual
+  var files = Files { activity: case_file("unread_kiln.csv") }
+  files.add_site("Kiln", "unread_kiln.txt")
+  files.mark_estimated("Kiln", ["2024-06-01"], mark: "maybe")
+  expect files.refusal() == "bills: estimated: must be yes, no or blank, on line 7"
 }
 
 test "a decline that's steeper than the baseline measured isn't a saving" {
-  expect report_on(["Shop"]) == """
+  var files = Files {}
+  files.add_site("Shop", "shop.txt")
+  expect files.report() == """
     Shop: savings not established, as the change is within the uncertainty
       Work              2025-10-01 to 2025-10-30, 1 bill left out
       Baseline          2024-10-02 to 2025-09-30, 12 bills, 364 days
@@ -848,9 +803,9 @@ test "a decline that's steeper than the baseline measured isn't a saving" {
 }
 
 test "a growing staff doesn't hide a decline" {
-  clear_sites()
-  for name in ["Office", "Office without levels"] { add_site(name, "hiring_office.txt") }
-  expect report_with_activity("hiring_office.csv") == """
+  var files = Files { activity: case_file("hiring_office.csv") }
+  for name in ["Office", "Office without levels"] { files.add_site(name, "hiring_office.txt") }
+  expect files.report() == """
     Office: no savings claimed, as the baseline fails its fit checks
       Work              2025-10-01 to 2025-10-30, 1 bill left out
       Baseline          2023-10-01 to 2025-09-30, 24 bills, 731 days
@@ -880,8 +835,10 @@ test "a growing staff doesn't hide a decline" {
 }
 
 test "the drift without levels is used only if it shows a decline more clearly" {
-  use_sites(["Studio", "Clinic"])
-  expect report_with_activity("studio_and_clinic.csv") == """
+  var files = Files { activity: case_file("studio_and_clinic.csv") }
+  files.add_site("Studio", "studio.txt")
+  files.add_site("Clinic", "clinic.txt")
+  expect files.report() == """
     Studio: savings not established, as the change is within the uncertainty
       Work              2025-10-01 to 2025-10-30, 1 bill left out
       Baseline          2023-10-01 to 2025-09-30, 24 bills, 731 days
@@ -913,10 +870,10 @@ test "the drift without levels is used only if it shows a decline more clearly" 
 }
 
 test "a low estimate whose correction is lost is no saving" {
-  clear_sites()
-  add_site("Flats", "flats_with_gap.txt")
-  mark_lines([17])
-  expect report_on_files() == """
+  var files = Files {}
+  files.add_site("Flats", "flats_with_gap.txt")
+  files.mark_estimated("Flats", ["2026-01-01"])
+  expect files.report() == """
     Flats: savings not established, as the change is within the uncertainty
       Work              2025-10-01 to 2025-10-30, 1 bill left out
       Estimated         1 bill joined to the next, 0 awaiting a reading, 1 joined bill left out for a gap
@@ -934,11 +891,12 @@ test "a low estimate whose correction is lost is no saving" {
 }
 
 test "a gap of even a day leaves a joined bill out, and one across the work counts only there" {
-  clear_sites()
-  add_site("Depot", "depot_with_gaps.txt")
-  add_site("Surgery", "surgery_with_gap.txt")
-  mark_lines([5, 6, 24, 30, 50])
-  expect report_on_files() == """
+  var files = Files {}
+  files.add_site("Depot", "depot_with_gaps.txt")
+  files.add_site("Surgery", "surgery_with_gap.txt")
+  files.mark_estimated("Depot", ["2024-01-02", "2024-02-03", "2025-08-30", "2026-03-30"])
+  files.mark_estimated("Surgery", ["2025-12-02"])
+  expect files.report() == """
     Depot: savings established
       Work              2025-10-01 to 2025-10-30, 1 bill left out
       Estimated         4 bills joined to the next, 0 awaiting a reading, 2 joined bills left out for a gap
@@ -968,9 +926,9 @@ test "a gap of even a day leaves a joined bill out, and one across the work coun
 }
 
 test "a mild winter isn't a saving on half-yearly bills" {
-  clear_sites()
-  add_site("Hall", "half_yearly_hall.txt")
-  expect report_on_files() == """
+  var files = Files {}
+  files.add_site("Hall", "half_yearly_hall.txt")
+  expect files.report() == """
     Hall: no savings claimed, as the baseline fails its fit checks
       Work              2025-07-18 to 2025-08-16, 1 bill left out
       Baseline          2021-01-16 to 2025-07-17, 9 bills, 1,644 days
@@ -986,7 +944,11 @@ test "a mild winter isn't a saving on half-yearly bills" {
 }
 
 test "bills of up to 135 days have to cover 180" {
-  expect report_on(["Barn on 179", "Barn on 180", "Barn with a bill of 135"]) == """
+  var files = Files {}
+  files.add_site("Barn on 179", "barn_on_179.txt")
+  files.add_site("Barn on 180", "barn_on_180.txt")
+  files.add_site("Barn with a bill of 135", "barn_with_a_bill_of_135.txt")
+  expect files.report() == """
     Barn on 179: no savings claimed, as the baseline fails its fit checks
       Work              2025-10-01 to 2025-10-30, 1 bill left out
       Baseline          2024-07-07 to 2025-09-30, 11 bills, 451 days
@@ -1027,12 +989,12 @@ test "bills of up to 135 days have to cover 180" {
 }
 
 test "a dead meter is noted, but an estimate of 0 or a boiler's idle summer isn't" {
-  clear_sites()
-  add_site("School", "unmetered_school.txt")
-  add_site("School with an estimate of 0", "unread_school.txt")
-  add_site("Boiler", "boiler.txt")
-  mark_lines([43])
-  expect report_on_files() == """
+  var files = Files {}
+  files.add_site("School", "unmetered_school.txt")
+  files.add_site("School with an estimate of 0", "unread_school.txt")
+  files.add_site("Boiler", "boiler.txt")
+  files.mark_estimated("School with an estimate of 0", ["2026-01-30"])
+  expect files.report() == """
     School: savings established
       Work              2025-10-01 to 2025-10-30, 1 bill left out
       Baseline          2024-10-02 to 2025-09-30, 12 bills, 364 days
