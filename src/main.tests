@@ -1,7 +1,7 @@
 import system { FakeDisk, FakeEnv, FakeLog, FakeStdout }
 import time { Date }
 import ./buildings { Building, climate }
-import ./end_to_end/files { Files, case_file }
+import ./end_to_end/files { Files, activity_file, bills_file }
 
 pub data Outcome { exit_code: u8, printed: Text, logged: List<Text> }
 
@@ -157,7 +157,7 @@ test "a missing file, swapped files and bad options exit with 2" {
 
 test "a fortnight's holiday isn't a saving" {
   var files = Files {}
-  files.add_site("Office", "office.txt")
+  files.add_site("Office", "office_with_only_a_holiday_bill.txt")
   expect files.report() == """
     Office: no savings claimed, as the bills after the work cover under 84 days
       Work              2025-11-20 to 2025-12-19, 1 bill left out
@@ -175,8 +175,8 @@ test "a fortnight's holiday isn't a saving" {
 
 test "a verdict needs 84 billed days after the work, and gaps don't count" {
   var files = Files {}
-  files.add_site("Short", "short.txt")
-  files.add_site("Enough", "enough.txt")
+  files.add_site("Short", "83_days_after_the_work.txt")
+  files.add_site("Enough", "84_days_after_the_work.txt")
   expect files.report() == """
     Short: no savings claimed, as the bills after the work cover under 84 days
       Work              2025-11-20 to 2025-12-19, 1 bill left out
@@ -206,7 +206,7 @@ test "a verdict needs 84 billed days after the work, and gaps don't count" {
 
 test "a decline that merely goes on isn't a saving" {
   var files = Files {}
-  files.add_site("Depot", "depot.txt")
+  files.add_site("Depot", "depot_in_slow_decline.txt")
   expect files.report() == """
     Depot: savings not established, as the change is within the uncertainty
       Work              2025-06-01 to 2025-06-30, 1 bill left out
@@ -226,8 +226,8 @@ test "a decline that merely goes on isn't a saving" {
 
 test "a decline is judged at 90%, whatever the confidence level" {
   var files = Files {}
-  files.add_site("Barely falling", "barely_falling.txt")
-  files.add_site("Falling", "falling.txt")
+  files.add_site("Barely falling", "decline_just_short_of_90_percent.txt")
+  files.add_site("Falling", "decline_just_past_90_percent.txt")
   expect files.report("--confidence 80") == """
     Barely falling: savings established
       Work              2025-06-01 to 2025-06-30, 1 bill left out
@@ -259,8 +259,8 @@ test "a decline is judged at 90%, whatever the confidence level" {
 
 test "a decline that's significant at 99% is noted too, and a rise isn't allowed for" {
   var files = Files {}
-  files.add_site("Archive", "archive.txt")
-  files.add_site("Growing", "growing.txt")
+  files.add_site("Archive", "archive_declining_at_99_percent.txt")
+  files.add_site("Growing", "use_slowly_rising.txt")
   expect files.report() == """
     Archive: savings established
       Work              2025-06-01 to 2025-06-30, 1 bill left out
@@ -292,8 +292,8 @@ test "a decline that's significant at 99% is noted too, and a rise isn't allowed
 
 test "a balance point is noted as uncertain if under 10 days show its load stop" {
   var files = Files {}
-  files.add_site("Nine", "nine.txt")
-  files.add_site("Ten", "ten.txt")
+  files.add_site("Nine", "nine_days_without_heating.txt")
+  files.add_site("Ten", "ten_days_without_heating.txt")
   expect files.report() == """
     Nine: savings not established, as the change is within the uncertainty
       Work              2025-06-01 to 2025-06-30, 1 bill left out
@@ -326,7 +326,7 @@ test "a balance point is noted as uncertain if under 10 days show its load stop"
 
 test "a drift that can't be measured is printed as unknown" {
   var files = Files {}
-  files.add_site("Kiosk", "kiosk.txt")
+  files.add_site("Kiosk", "kiosk_with_ten_daily_bills.txt")
   expect files.report() == """
     Kiosk: no savings claimed, as the baseline fails its fit checks
       Work              2025-07-20 to 2025-07-30, 0 bills left out
@@ -347,9 +347,9 @@ test "a drift that can't be measured is printed as unknown" {
 }
 
 test "a factory's slow year isn't a saving, and a site with no levels is judged without them" {
-  var files = Files { activity: case_file("factory.csv") }
-  files.add_site("Factory", "factory.txt")
-  files.add_site("Factory without levels", "factory.txt")
+  var files = Files { activity: activity_file("factory_with_a_slow_year.csv") }
+  files.add_site("Factory", "factory_with_a_slow_year.txt")
+  files.add_site("Factory without levels", "factory_with_a_slow_year.txt")
   expect files.report() == """
     Factory: savings not established, as the change is within the uncertainty
       Work              2025-10-01 to 2025-10-30, 1 bill left out
@@ -379,8 +379,8 @@ test "a factory's slow year isn't a saving, and a site with no levels is judged 
 }
 
 test "a school's holidays don't hide its saving" {
-  var files = Files { activity: case_file("school.csv") }
-  files.add_site("School", "school.txt")
+  var files = Files { activity: activity_file("school_with_holidays.csv") }
+  files.add_site("School", "school_with_holidays.txt")
   expect files.report() == """
     School: savings established
       Work              2025-07-25 to 2025-08-23, 1 bill left out
@@ -399,9 +399,9 @@ test "a school's holidays don't hide its saving" {
 }
 
 test "the refits for a decline, and for heating that may not stop, allow for activity" {
-  var files = Files { activity: case_file("hotel_and_lodge.csv") }
-  files.add_site("Hotel", "hotel.txt")
-  files.add_site("Lodge", "lodge.txt")
+  var files = Files { activity: activity_file("hotel_and_lodge.csv") }
+  files.add_site("Hotel", "hotel_declining_in_fahrenheit.txt")
+  files.add_site("Lodge", "lodge_always_heated_in_fahrenheit.txt")
   expect files.report("--fahrenheit --confidence 90") == """
     Hotel: savings established
       Work              2025-03-26 to 2025-04-24, 1 bill left out
@@ -436,11 +436,11 @@ test "the refits for a decline, and for heating that may not stop, allow for act
 }
 
 test "a closure that the baseline never saw is set aside, and doesn't count towards the 84 days" {
-  var files = Files { activity: case_file("closed_office.csv") }
-  files.add_site("Office", "closed_office.txt")
-  files.add_site("Office on three bills", "closed_office.txt", skip_last: 1)
-  files.add_site("Office on two bills", "closed_office.txt", skip_last: 2)
-  files.add_site("Office on half days", "closed_office.txt")
+  var files = Files { activity: activity_file("office_closures.csv") }
+  files.add_site("Office", "office_closed_on_one_of_four_bills.txt")
+  files.add_site("Office on three bills", "office_closed_on_one_of_four_bills.txt", skip_last: 1)
+  files.add_site("Office on two bills", "office_closed_on_one_of_four_bills.txt", skip_last: 2)
+  files.add_site("Office on half days", "office_closed_on_one_of_four_bills.txt")
   expect files.report() == """
     Office: savings not established, as the change is within the uncertainty
       Work              2025-10-01 to 2025-10-30, 1 bill left out
@@ -492,10 +492,10 @@ test "a closure that the baseline never saw is set aside, and doesn't count towa
 }
 
 test "a bill exactly at the limit is kept, and an activity load needs ten bills" {
-  var files = Files { activity: case_file("kiln.csv") }
-  files.add_site("Kiln", "kiln.txt")
-  files.add_site("Kiln on nine bills", "kiln.txt", skip_first: 3)
-  files.add_site("Kiln on ten bills", "kiln.txt", skip_first: 2)
+  var files = Files { activity: activity_file("kilns_at_the_limits.csv") }
+  files.add_site("Kiln", "kiln_with_exact_bills.txt")
+  files.add_site("Kiln on nine bills", "kiln_with_exact_bills.txt", skip_first: 3)
+  files.add_site("Kiln on ten bills", "kiln_with_exact_bills.txt", skip_first: 2)
   expect files.report() == """
     Kiln: savings established
       Work              2025-01-01 to 2025-01-31, 1 bill left out
@@ -532,9 +532,9 @@ test "a bill exactly at the limit is kept, and an activity load needs ten bills"
 }
 
 test "neither the activity load nor the base load is negative" {
-  var files = Files { activity: case_file("hall_and_press.csv") }
-  files.add_site("Hall", "hall.txt")
-  files.add_site("Press", "press.txt")
+  var files = Files { activity: activity_file("hall_and_press.csv") }
+  files.add_site("Hall", "hall_with_no_activity_load.txt")
+  files.add_site("Press", "press_with_no_base_load.txt")
   expect files.report() == """
     Hall: savings established
       Work              2025-07-17 to 2025-08-15, 1 bill left out
@@ -567,8 +567,11 @@ test "neither the activity load nor the base load is negative" {
 }
 
 test "a site with faults in its activity is rejected for the earliest" {
-  var files = Files { activity: case_file("faults.csv") }
-  for name in ["Overlap", "Gap", "Both", "Kiln"] { files.add_site(name, "kiln.txt") }
+  var files = Files { activity: activity_file("kilns_with_overlaps_and_gaps.csv") }
+  for name in ["Overlap", "Gap", "Both", "Kiln"] {
+    files.add_site(name, "kiln_with_exact_bills.txt")
+  }
+
   files.temperatures = files.temperatures.replace("Both,2024-09-01", "Nowhere,2024-09-01")
   expect files.report(rejected: 4) == """
     Overlap: rejected
@@ -601,8 +604,8 @@ test "a site with faults in its activity is rejected for the earliest" {
 
 test "estimates spoil a sound baseline only if they aren't marked" {
   var files = Files {}
-  files.add_site("Flats", "flats.txt")
-  files.add_site("Flats unmarked", "flats.txt")
+  files.add_site("Flats", "flats_with_poor_estimates.txt")
+  files.add_site("Flats unmarked", "flats_with_poor_estimates.txt")
   files.mark_estimated("Flats", ["2024-11-29", "2025-03-03", "2025-12-30"])
   expect files.report() == """
     Flats: savings established
@@ -635,14 +638,14 @@ test "estimates spoil a sound baseline only if they aren't marked" {
 
 test "a low estimate that's awaiting a reading is no saving, and doesn't count towards the 84 days" {
   var files = Files {}
-  files.add_site("Surgery", "surgery.txt")
+  files.add_site("Surgery", "surgery_with_a_low_last_bill.txt")
 
   // This site's last two bills have no temperatures.
-  files.add_site("Surgery with two unread", "surgery.txt", skip_last: 2)
+  files.add_site("Surgery with two unread", "surgery_with_a_low_last_bill.txt", skip_last: 2)
   files.bills.add("Surgery with two unread,2025-12-30,2026-01-29,26434\n")
   files.bills.add("Surgery with two unread,2026-01-30,2026-02-28,15690\n")
 
-  files.add_site("Surgery with four unread", "surgery.txt")
+  files.add_site("Surgery with four unread", "surgery_with_a_low_last_bill.txt")
   files.mark_estimated("Surgery", ["2026-01-30"])
   files.mark_estimated("Surgery with two unread", ["2025-12-30", "2026-01-30"])
   files.mark_estimated("Surgery with four unread", [
@@ -688,8 +691,8 @@ test "a low estimate that's awaiting a reading is no saving, and doesn't count t
 
 test "runs of estimates are joined by date, however the file orders and spells them" {
   var files = Files {}
-  files.add_site("Depot", "unread_depot.txt")
-  files.bills = case_file("unread_depot_bills.csv")
+  files.add_site("Depot", "depot_with_runs_of_estimates.txt")
+  files.bills = bills_file("depot_in_reverse_order.csv")
   expect files.report() == """
     Depot: savings established
       Work              2025-10-01 to 2025-10-30, 1 bill left out
@@ -709,8 +712,8 @@ test "runs of estimates are joined by date, however the file orders and spells t
 
 test "joining can leave a year with too few bills" {
   var files = Files {}
-  files.add_site("Chapel", "chapel.txt")
-  files.add_site("Chapel with a fourth estimate", "chapel.txt")
+  files.add_site("Chapel", "chapel_with_estimates.txt")
+  files.add_site("Chapel with a fourth estimate", "chapel_with_estimates.txt")
   files.mark_estimated("Chapel", ["2024-11-02", "2025-02-02", "2025-06-02"])
   files.mark_estimated("Chapel with a fourth estimate", [
     "2024-11-02", "2025-02-02", "2025-04-03", "2025-06-02",
@@ -738,8 +741,8 @@ test "joining can leave a year with too few bills" {
 }
 
 test "a joined bill is kept or set aside whole, by the mean level of all its days" {
-  var files = Files { activity: case_file("unread_kiln.csv") }
-  files.add_site("Kiln", "unread_kiln.txt")
+  var files = Files { activity: activity_file("kiln_with_estimates.csv") }
+  files.add_site("Kiln", "kiln_with_estimates.txt")
   files.mark_estimated("Kiln", ["2024-06-01", "2025-03-01", "2025-05-01"])
   expect files.report() == """
     Kiln: savings established
@@ -760,8 +763,8 @@ test "a joined bill is kept or set aside whole, by the mean level of all its day
 }
 
 test "a missing temperature or level names the row that covers its day" {
-  var files = Files { activity: case_file("unread_faults.csv") }
-  for name in ["No temperature", "No level"] { files.add_site(name, "unread_kiln.txt") }
+  var files = Files { activity: activity_file("kilns_with_a_missing_level.csv") }
+  for name in ["No temperature", "No level"] { files.add_site(name, "kiln_with_estimates.txt") }
   files.mark_estimated("No temperature", ["2024-06-01", "2025-03-01", "2025-05-01"])
   files.mark_estimated("No level", ["2024-06-01", "2025-03-01", "2025-05-01"])
   files.temperatures = files.temperatures.replace("No temperature,2024-07-04", "Nowhere,2024-07-04")
@@ -776,15 +779,15 @@ test "a missing temperature or level names the row that covers its day" {
 }
 
 test "a mark that's neither yes nor no stops the run before anything is reported" {
-  var files = Files { activity: case_file("unread_kiln.csv") }
-  files.add_site("Kiln", "unread_kiln.txt")
+  var files = Files { activity: activity_file("kiln_with_estimates.csv") }
+  files.add_site("Kiln", "kiln_with_estimates.txt")
   files.mark_estimated("Kiln", ["2024-06-01"], mark: "maybe")
   expect files.refusal() == "bills: estimated: must be yes, no or blank, on line 7"
 }
 
 test "a decline that's steeper than the baseline measured isn't a saving" {
   var files = Files {}
-  files.add_site("Shop", "shop.txt")
+  files.add_site("Shop", "shop_declining_faster_than_measured.txt")
   expect files.report() == """
     Shop: savings not established, as the change is within the uncertainty
       Work              2025-10-01 to 2025-10-30, 1 bill left out
@@ -803,8 +806,11 @@ test "a decline that's steeper than the baseline measured isn't a saving" {
 }
 
 test "a growing staff doesn't hide a decline" {
-  var files = Files { activity: case_file("hiring_office.csv") }
-  for name in ["Office", "Office without levels"] { files.add_site(name, "hiring_office.txt") }
+  var files = Files { activity: activity_file("office_hiring_as_use_falls.csv") }
+  for name in ["Office", "Office without levels"] {
+    files.add_site(name, "office_hiring_as_use_falls.txt")
+  }
+
   expect files.report() == """
     Office: no savings claimed, as the baseline fails its fit checks
       Work              2025-10-01 to 2025-10-30, 1 bill left out
@@ -835,9 +841,9 @@ test "a growing staff doesn't hide a decline" {
 }
 
 test "the drift without levels is used only if it shows a decline more clearly" {
-  var files = Files { activity: case_file("studio_and_clinic.csv") }
-  files.add_site("Studio", "studio.txt")
-  files.add_site("Clinic", "clinic.txt")
+  var files = Files { activity: activity_file("studio_and_clinic.csv") }
+  files.add_site("Studio", "studio_whose_levels_hide_a_decline.txt")
+  files.add_site("Clinic", "clinic_with_no_clear_decline.txt")
   expect files.report() == """
     Studio: savings not established, as the change is within the uncertainty
       Work              2025-10-01 to 2025-10-30, 1 bill left out
@@ -871,7 +877,7 @@ test "the drift without levels is used only if it shows a decline more clearly" 
 
 test "a low estimate whose correction is lost is no saving" {
   var files = Files {}
-  files.add_site("Flats", "flats_with_gap.txt")
+  files.add_site("Flats", "flats_with_a_lost_correction.txt")
   files.mark_estimated("Flats", ["2026-01-01"])
   expect files.report() == """
     Flats: savings not established, as the change is within the uncertainty
@@ -893,7 +899,7 @@ test "a low estimate whose correction is lost is no saving" {
 test "a gap of even a day leaves a joined bill out, and one across the work counts only there" {
   var files = Files {}
   files.add_site("Depot", "depot_with_gaps.txt")
-  files.add_site("Surgery", "surgery_with_gap.txt")
+  files.add_site("Surgery", "surgery_with_a_gap.txt")
   files.mark_estimated("Depot", ["2024-01-02", "2024-02-03", "2025-08-30", "2026-03-30"])
   files.mark_estimated("Surgery", ["2025-12-02"])
   expect files.report() == """
@@ -927,7 +933,7 @@ test "a gap of even a day leaves a joined bill out, and one across the work coun
 
 test "a mild winter isn't a saving on half-yearly bills" {
   var files = Files {}
-  files.add_site("Hall", "half_yearly_hall.txt")
+  files.add_site("Hall", "hall_with_half_yearly_bills.txt")
   expect files.report() == """
     Hall: no savings claimed, as the baseline fails its fit checks
       Work              2025-07-18 to 2025-08-16, 1 bill left out
@@ -945,9 +951,9 @@ test "a mild winter isn't a saving on half-yearly bills" {
 
 test "bills of up to 135 days have to cover 180" {
   var files = Files {}
-  files.add_site("Barn on 179", "barn_on_179.txt")
-  files.add_site("Barn on 180", "barn_on_180.txt")
-  files.add_site("Barn with a bill of 135", "barn_with_a_bill_of_135.txt")
+  files.add_site("Barn on 179", "barn_with_179_days_in_short_bills.txt")
+  files.add_site("Barn on 180", "barn_with_180_days_in_short_bills.txt")
+  files.add_site("Barn with a bill of 135", "barn_with_a_bill_of_135_days.txt")
   expect files.report() == """
     Barn on 179: no savings claimed, as the baseline fails its fit checks
       Work              2025-10-01 to 2025-10-30, 1 bill left out
@@ -990,9 +996,9 @@ test "bills of up to 135 days have to cover 180" {
 
 test "a dead meter is noted, but an estimate of 0 or a boiler's idle summer isn't" {
   var files = Files {}
-  files.add_site("School", "unmetered_school.txt")
-  files.add_site("School with an estimate of 0", "unread_school.txt")
-  files.add_site("Boiler", "boiler.txt")
+  files.add_site("School", "school_with_a_dead_meter.txt")
+  files.add_site("School with an estimate of 0", "school_with_an_estimate_of_0.txt")
+  files.add_site("Boiler", "boiler_off_in_summer.txt")
   files.mark_estimated("School with an estimate of 0", ["2026-01-30"])
   expect files.report() == """
     School: savings established

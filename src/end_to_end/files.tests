@@ -3,15 +3,22 @@ import system { FakeDisk }
 import time { Date }
 import /src/main { Outcome }
 
-// Each .txt file in cases/ is a site that the owner sent. Its first line is the work's period. Each
-// other line is a bill, and then a colon and the temperatures of the bill's days. Each .csv file is
-// one of the command's own.
-const cases = embed "../cases/"
+// Each of these is a site that the owner sent. Its first line is the work's period. Each other line
+// is a bill, and then a colon and the temperatures of the bill's days.
+const site_files = embed "sites/"
 
-pub fn case_file(file: Str) -> Text {
-  (_, bytes) = cases.first_where(case => case.0 == file) else panic("there's no such case")
+// These are in the command's own formats.
+const activity_files = embed "activity/"
+const bills_files = embed "bills/"
+
+fn text_of(folder: [(Str, [u8])], name: Str) -> Text {
+  (_, bytes) = folder.first_where(file => file.0 == name) else panic("there's no such file")
   bytes.utf8_lossy()
 }
+
+pub fn activity_file(name: Str) -> Text { text_of(activity_files, name) }
+
+pub fn bills_file(name: Str) -> Text { text_of(bills_files, name) }
 
 // If there's an activity file, the command is given it.
 pub data Files {
@@ -23,7 +30,7 @@ pub data Files {
 
 // `skip_first` and `skip_last` are how many of the file's bills to leave out at each end.
 pub fn Files.add_site(edit self, name: Str, file: Str, skip_first: Int = 0, skip_last: Int = 0) {
-  text = case_file(file)
+  text = text_of(site_files, file)
   lines = text.lines()
   @renovations.add("{name},{lines[0]}\n")
   for line in lines[1 + skip_first..lines.size - skip_last] {
