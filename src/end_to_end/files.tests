@@ -48,7 +48,9 @@ pub fn Files.add_site(edit self, name: Str, file: Str, skip_first: Int = 0, skip
 pub fn Files.mark_estimated(edit self, name: Str, first_days: [Str], mark: Str = "yes") {
   var rows = @bills.lines().map(row => Text(row))
   if not rows[0].ends_with(",estimated") {
-    for at, edit row in rows { row.add(if at == 0 { ",estimated" } else { ",no" }) }
+    for at, edit row in rows {
+      row.add(if at == 0 { ",estimated" } else { ",no" })
+    }
   }
 
   for day in first_days {
