@@ -1,7 +1,8 @@
+// The command's options, messages and exit codes. Whole reports are tested in end_to_end/.
 import system { FakeDisk, FakeEnv, FakeLog, FakeStdout }
 import time { Date }
 import ./buildings { Building, climate }
-import ./end_to_end/files { Files, activity_file }
+import ./end_to_end/files { Files }
 
 pub data Outcome { exit_code: u8, printed: Text, logged: List<Text> }
 
@@ -153,280 +154,4 @@ test "a missing file, swapped files and bad options exit with 2" {
     )
   )
   expect outcome.exit_code == 2 and outcome.printed == "" and not outcome.logged.is_empty()
-}
-
-test "a fortnight's holiday isn't a saving" {
-  var files = Files {}
-  files.add_site("Office", "office_with_only_a_holiday_bill.txt")
-  expect files.report() == """
-    Office: no savings claimed, as the bills after the work cover under 84 days
-      Work              2025-11-20 to 2025-12-19, 1 bill left out
-      Baseline          2024-11-21 to 2025-11-19, 12 bills, 364 days
-      Model             base load with heating
-        base load       311 a day
-        heating         20.6 per degree-day below 15 °C
-      Fit               scatter 3.0%, drift -1.8% a year
-      After the work    2025-12-20 to 2026-01-02, 1 bill, 14 days
-      Without the work  7,548 (unreliable)
-      Actual use        3,352
-
-    """
-}
-
-test "a verdict needs 84 billed days after the work, and gaps don't count" {
-  var files = Files {}
-  files.add_site("Short", "83_days_after_the_work.txt")
-  files.add_site("Enough", "84_days_after_the_work.txt")
-  expect files.report() == """
-    Short: no savings claimed, as the bills after the work cover under 84 days
-      Work              2025-11-20 to 2025-12-19, 1 bill left out
-      Baseline          2024-11-21 to 2025-11-19, 12 bills, 364 days
-      Model             base load with heating
-        base load       311 a day
-        heating         20.6 per degree-day below 15 °C
-      Fit               scatter 3.0%, drift -1.8% a year
-      After the work    2025-12-20 to 2026-03-25, 3 bills, 83 days
-      Without the work  43,782 (unreliable)
-      Actual use        34,574
-
-    Enough: savings established
-      Work              2025-11-20 to 2025-12-19, 1 bill left out
-      Baseline          2024-11-21 to 2025-11-19, 12 bills, 364 days
-      Model             base load with heating
-        base load       311 a day
-        heating         20.6 per degree-day below 15 °C
-      Fit               scatter 3.0%, drift -1.8% a year
-      After the work    2025-12-20 to 2026-03-26, 3 bills, 84 days
-      Without the work  44,265 ± 2,114 at 95% confidence
-      Actual use        34,957
-      Reduction         9,308 (21.0%) ± 2,114 at 95% confidence
-
-    """
-}
-
-test "a balance point is noted as uncertain if under 10 days show its load stop" {
-  var files = Files {}
-  files.add_site("Nine", "nine_days_without_heating.txt")
-  files.add_site("Ten", "ten_days_without_heating.txt")
-  expect files.report() == """
-    Nine: savings not established, as the change is within the uncertainty
-      Work              2025-06-01 to 2025-06-30, 1 bill left out
-      Baseline          2024-06-02 to 2025-05-31, 12 bills, 364 days
-      Model             base load with heating
-        base load       383 a day
-        heating         41.4 per degree-day below 11 °C
-      Fit               scatter 3.5%, drift -9.5% a year
-      After the work    2025-07-01 to 2025-12-27, 6 bills, 180 days
-      Without the work  126,295 ± 35,802 at 95% confidence
-      Actual use        102,635
-      Reduction         23,660 (18.7%) ± 35,802 at 95% confidence
-      Note              the bills hardly show heating stop, so its balance point and the base load are uncertain
-      Note              the margin includes 25,325 for a decline that began before the work
-
-    Ten: savings established
-      Work              2025-06-01 to 2025-06-30, 1 bill left out
-      Baseline          2024-06-02 to 2025-05-31, 12 bills, 364 days
-      Model             base load with heating
-        base load       352 a day
-        heating         38.7 per degree-day below 12 °C
-      Fit               scatter 2.3%, drift 0.9% a year
-      After the work    2025-07-01 to 2025-12-28, 6 bills, 181 days
-      Without the work  125,908 ± 4,454 at 95% confidence
-      Actual use        106,590
-      Reduction         19,318 (15.3%) ± 4,454 at 95% confidence
-
-    """
-}
-
-test "a drift that can't be measured is printed as unknown" {
-  var files = Files {}
-  files.add_site("Kiosk", "kiosk_with_ten_daily_bills.txt")
-  expect files.report() == """
-    Kiosk: no savings claimed, as the baseline fails its fit checks
-      Work              2025-07-20 to 2025-07-30, 0 bills left out
-      Baseline          2025-07-01 to 2025-07-10, 10 bills, 10 days
-      Model             base load with cooling
-        base load       250 a day
-        cooling         100 per degree-day above 12.5 °C
-      Fit               scatter 0.1%, drift unknown
-      Failed check      the bills cover 10 days, and 330 are needed
-      Failed check      the bills cover 1 of the 12 calendar months
-      Failed check      a drift over time can't be told from the weather
-      After the work    2025-07-31 to 2025-07-31, 1 bill, 1 day
-      Without the work  500 (unreliable)
-      Actual use        201
-      Note              the bills hardly show cooling stop, so its balance point and the base load are uncertain
-
-    """
-}
-
-test "a site with faults in its activity is rejected for the earliest" {
-  var files = Files { activity: activity_file("kilns_with_overlaps_and_gaps.csv") }
-  for name in ["Overlap", "Gap", "Both", "Kiln"] {
-    files.add_site(name, "kiln_with_exact_bills.txt")
-  }
-
-  files.temperatures = files.temperatures.replace("Both,2024-09-01", "Nowhere,2024-09-01")
-  expect files.report(rejected: 4) == """
-    Overlap: rejected
-      Reason            the activity rows on lines 4 (2024-03-01 to 2024-03-31) and 5 (2024-03-31 to 2024-04-30) overlap
-
-    Gap: rejected
-      Reason            2024-06-29 has no activity level, and the bill on line 26 covers it
-
-    Both: rejected
-      Reason            2024-09-01 has no temperature, and the bill on line 48 covers it
-
-    Kiln: savings established
-      Work              2025-01-01 to 2025-01-31, 1 bill left out
-      Baseline          2024-01-01 to 2024-12-31, 12 bills, 366 days
-      Model             base load with activity
-        base load       100 a day
-        activity        5.00 a day per unit of level
-      Fit               scatter 0.1%, drift 0.0% a year
-      Set aside         2025-04-01 to 2025-05-31, 2 bills, 61 days, for unusual activity
-      After the work    2025-02-01 to 2025-07-31, 4 bills, 120 days
-      Without the work  57,520 ± 90 at 95% confidence
-      Actual use        51,768
-      Reduction         5,752 (10.0%) ± 90 at 95% confidence
-
-    Klin: rejected
-      Reason            it has activity levels, but no bills
-
-    """
-}
-
-test "a missing temperature or level names the row that covers its day" {
-  var files = Files { activity: activity_file("kilns_with_a_missing_level.csv") }
-  for name in ["No temperature", "No level"] { files.add_site(name, "kiln_with_estimates.txt") }
-  files.mark_estimated("No temperature", ["2024-06-01", "2025-03-01", "2025-05-01"])
-  files.mark_estimated("No level", ["2024-06-01", "2025-03-01", "2025-05-01"])
-  files.temperatures = files.temperatures.replace("No temperature,2024-07-04", "Nowhere,2024-07-04")
-  expect files.report(rejected: 2) == """
-    No temperature: rejected
-      Reason            2024-07-04 has no temperature, and the bill on line 8 covers it
-
-    No level: rejected
-      Reason            2025-03-01 has no activity level, and the bill on line 35 covers it
-
-    """
-}
-
-test "a mark that's neither yes nor no stops the run before anything is reported" {
-  var files = Files { activity: activity_file("kiln_with_estimates.csv") }
-  files.add_site("Kiln", "kiln_with_estimates.txt")
-  files.mark_estimated("Kiln", ["2024-06-01"], mark: "maybe")
-  expect files.refusal() == "bills: estimated: must be yes, no or blank, on line 7"
-}
-
-test "a mild winter isn't a saving on half-yearly bills" {
-  var files = Files {}
-  files.add_site("Hall", "hall_with_half_yearly_bills.txt")
-  expect files.report() == """
-    Hall: no savings claimed, as the baseline fails its fit checks
-      Work              2025-07-18 to 2025-08-16, 1 bill left out
-      Baseline          2021-01-16 to 2025-07-17, 9 bills, 1,644 days
-      Model             base load only
-        base load       500 a day
-      Fit               scatter 4.7%, drift -0.3% a year
-      Failed check      the bills of up to 135 days cover 0 days, and 180 are needed
-      After the work    2025-08-17 to 2026-08-14, 2 bills, 363 days
-      Without the work  181,631 (unreliable)
-      Actual use        154,078
-
-    """
-}
-
-test "bills of up to 135 days have to cover 180" {
-  var files = Files {}
-  files.add_site("Barn on 179", "barn_with_179_days_in_short_bills.txt")
-  files.add_site("Barn on 180", "barn_with_180_days_in_short_bills.txt")
-  files.add_site("Barn with a bill of 135", "barn_with_a_bill_of_135_days.txt")
-  expect files.report() == """
-    Barn on 179: no savings claimed, as the baseline fails its fit checks
-      Work              2025-10-01 to 2025-10-30, 1 bill left out
-      Baseline          2024-07-07 to 2025-09-30, 11 bills, 451 days
-      Model             base load with heating
-        base load       300 a day
-        heating         40.3 per degree-day below 15.5 °C
-      Fit               scatter 2.2%, drift -1.1% a year
-      Failed check      the bills of up to 135 days cover 179 days, and 180 are needed
-      After the work    2025-10-31 to 2026-02-27, 4 bills, 120 days
-      Without the work  89,046 (unreliable)
-      Actual use        72,047
-
-    Barn on 180: savings established
-      Work              2025-10-01 to 2025-10-30, 1 bill left out
-      Baseline          2024-07-06 to 2025-09-30, 11 bills, 452 days
-      Model             base load with heating
-        base load       299 a day
-        heating         40.4 per degree-day below 15.5 °C
-      Fit               scatter 1.9%, drift -1.0% a year
-      After the work    2025-10-31 to 2026-02-27, 4 bills, 120 days
-      Without the work  89,111 ± 3,100 at 95% confidence
-      Actual use        72,047
-      Reduction         17,064 (19.1%) ± 3,100 at 95% confidence
-
-    Barn with a bill of 135: savings established
-      Work              2025-10-01 to 2025-10-30, 1 bill left out
-      Baseline          2024-07-08 to 2025-09-30, 11 bills, 450 days
-      Model             base load with heating
-        base load       300 a day
-        heating         40.3 per degree-day below 15.5 °C
-      Fit               scatter 2.2%, drift -1.3% a year
-      After the work    2025-10-31 to 2026-02-27, 4 bills, 120 days
-      Without the work  89,053 ± 3,506 at 95% confidence
-      Actual use        72,047
-      Reduction         17,006 (19.1%) ± 3,506 at 95% confidence
-
-    """
-}
-
-test "a dead meter is noted, but an estimate of 0 or a boiler's idle summer isn't" {
-  var files = Files {}
-  files.add_site("School", "school_with_a_dead_meter.txt")
-  files.add_site("School with an estimate of 0", "school_with_an_estimate_of_0.txt")
-  files.add_site("Boiler", "boiler_off_in_summer.txt")
-  files.mark_estimated("School with an estimate of 0", ["2026-01-30"])
-  expect files.report() == """
-    School: savings established
-      Work              2025-10-01 to 2025-10-30, 1 bill left out
-      Baseline          2024-10-02 to 2025-09-30, 12 bills, 364 days
-      Model             base load with heating
-        base load       297 a day
-        heating         36.2 per degree-day below 16.5 °C
-      Fit               scatter 8.5%, drift 18.4% a year
-      After the work    2025-10-31 to 2026-10-28, 12 bills, 363 days
-      Without the work  184,480 ± 18,453 at 95% confidence
-      Actual use        142,070
-      Reduction         42,410 (23.0%) ± 18,453 at 95% confidence
-      Note              the usage is 0 on 2 bills after the work, so check that the meter was working
-
-    School with an estimate of 0: savings not established, as the change is within the uncertainty
-      Work              2025-10-01 to 2025-10-30, 1 bill left out
-      Estimated         1 bill joined to the next, 0 awaiting a reading
-      Baseline          2024-10-02 to 2025-09-30, 12 bills, 364 days
-      Model             base load with heating
-        base load       297 a day
-        heating         36.2 per degree-day below 16.5 °C
-      Fit               scatter 8.5%, drift 18.4% a year
-      After the work    2025-10-31 to 2026-10-28, 11 bills, 363 days
-      Without the work  184,480 ± 18,453 at 95% confidence
-      Actual use        186,079
-      Reduction         -1,599 (-0.9%) ± 18,453 at 95% confidence
-
-    Boiler: savings established
-      Work              2025-10-01 to 2025-10-30, 1 bill left out
-      Baseline          2024-10-02 to 2025-09-30, 12 bills, 364 days
-      Model             base load with heating
-        base load       0 a day
-        heating         83.0 per degree-day below 13.5 °C
-      Fit               scatter 12.1%, drift 31.9% a year
-      After the work    2025-10-31 to 2026-10-28, 12 bills, 363 days
-      Without the work  84,494 ± 14,626 at 95% confidence
-      Actual use        68,261
-      Reduction         16,233 (19.2%) ± 14,626 at 95% confidence
-      Note              the usage is 0 on 1 bill after the work, so check that the meter was working
-
-    """
 }
