@@ -119,3 +119,43 @@ test "a balance point is noted as uncertain if under 10 days show its load stop"
 
     """
 }
+
+test "a baseline needs some use, and every month, though one may be estimated" {
+  var files = Files {}
+  files.add_site("New wing", "new_wing_with_no_earlier_use.txt")
+  files.add_site("Theatre", "theatre_with_one_july_bill.txt")
+  files.bills = files.bills.replace("Theatre,2025-07-01,2025-07-31,9118\n", "")
+  files.add_site("Theatre with an estimated July", "theatre_with_one_july_bill.txt")
+  files.mark_estimated("Theatre with an estimated July", ["2025-06-03", "2025-07-01"])
+  expect files.report() == """
+    New wing: no savings claimed, as nothing was used before the work
+      Work              2025-10-01 to 2025-10-30, 1 bill left out
+      Baseline          12 bills
+
+    Theatre: no savings claimed, as the baseline fails its fit checks
+      Work              2025-10-01 to 2025-10-30, 1 bill left out
+      Baseline          2023-10-03 to 2025-09-30, 21 bills, 637 days
+      Model             base load with heating
+        base load       297 a day
+        heating         39.4 per degree-day below 15.5 °C
+      Fit               scatter 4.7%, drift 3.1% a year
+      Failed check      the bills cover 11 of the 12 calendar months
+      After the work    2025-10-31 to 2026-03-03, 4 bills, 124 days
+      Without the work  87,849 (unreliable)
+      Actual use        71,292
+
+    Theatre with an estimated July: savings established
+      Work              2025-10-01 to 2025-10-30, 1 bill left out
+      Estimated         2 bills joined to the next, 0 awaiting a reading
+      Baseline          2023-10-03 to 2025-09-30, 20 bills, 668 days
+      Model             base load with heating
+        base load       297 a day
+        heating         39.4 per degree-day below 15.5 °C
+      Fit               scatter 4.7%, drift 3.1% a year
+      After the work    2025-10-31 to 2026-03-03, 4 bills, 124 days
+      Without the work  87,848 ± 4,807 at 95% confidence
+      Actual use        71,292
+      Reduction         16,556 (18.8%) ± 4,807 at 95% confidence
+
+    """
+}

@@ -176,3 +176,24 @@ test "the drift without levels is used only if it shows a decline more clearly" 
 
     """
 }
+
+test "if both drifts are declines, only the clearer counts, even if it's the gentler" {
+  var files = Files { activity: activity_file("bank_with_two_declines.csv") }
+  files.add_site("Bank", "bank_with_two_declines.txt")
+  expect files.report() == """
+    Bank: savings not established, as the change is within the uncertainty
+      Work              2025-10-01 to 2025-10-30, 1 bill left out
+      Baseline          2023-10-04 to 2025-09-30, 24 bills, 728 days
+      Model             base load with heating and activity
+        base load       303 a day
+        heating         41.4 per degree-day below 15.5 °C
+        activity        0 a day per unit of level
+      Fit               scatter 1.5%, drift -2.0% a year
+      After the work    2025-10-31 to 2026-05-01, 6 bills, 183 days
+      Without the work  122,127 ± 9,244 at 95% confidence
+      Actual use        119,097
+      Reduction         3,030 (2.5%) ± 9,244 at 95% confidence
+      Note              the margin includes 4,572 for a decline that began before the work
+
+    """
+}

@@ -98,3 +98,45 @@ test "a dead meter is noted, but an estimate of 0 or a boiler's idle summer isn'
 
     """
 }
+
+test "bills between two renovations aren't after the work" {
+  var files = Files {}
+  files.add_site("Museum", "museum_renovated_twice.txt")  // This has the work in January.
+  files.renovations.add("Museum,2025-10-01,2025-10-30\n")
+  expect files.report() == """
+    Museum: savings established
+      Work              2025-10-01 to 2026-01-16, 4 bills left out
+      Baseline          2024-10-02 to 2025-09-30, 12 bills, 364 days
+      Model             base load with heating
+        base load       313 a day
+        heating         37.4 per degree-day below 16 °C
+      Fit               scatter 5.8%, drift -11.5% a year
+      After the work    2026-01-30 to 2026-07-02, 5 bills, 154 days
+      Without the work  84,634 ± 6,696 at 95% confidence
+      Actual use        67,286
+      Reduction         17,348 (20.5%) ± 6,696 at 95% confidence
+
+    """
+}
+
+test "a bill of 0 is noted before a balance point and a decline" {
+  var files = Files {}
+  files.add_site("Station", "station_with_every_note.txt")
+  expect files.report() == """
+    Station: savings established
+      Work              2025-10-01 to 2025-10-30, 1 bill left out
+      Baseline          2023-10-01 to 2025-09-30, 24 bills, 731 days
+      Model             base load with heating
+        base load       645 a day
+        heating         41.1 per degree-day below 15.5 °C
+      Fit               scatter 1.4%, drift -1.9% a year
+      After the work    2025-10-31 to 2026-04-29, 6 bills, 181 days
+      Without the work  272,557 ± 18,485 at 95% confidence
+      Actual use        218,328
+      Reduction         54,229 (19.9%) ± 18,485 at 95% confidence
+      Note              the usage is 0 on 1 bill after the work, so check that the meter was working
+      Note              the bills hardly show heating stop, so its balance point and the base load are uncertain
+      Note              the margin includes 11,437 for a decline that began before the work
+
+    """
+}
