@@ -1,14 +1,8 @@
 import time { DayNumber }
-import ./bills { Bill }
-import ./buildings { climate, observe_each }
-
-fn spell(first: DayNumber, last: DayNumber, level: Level = 1.0) -> Spell {
-  Spell { period: Period { first, last }, level, line: 0 }
-}
+import ./buildings { bill, climate, observe_each, spell }
 
 fn observed(spells: [Spell], first: DayNumber, last: DayNumber) -> Observation {
-  bill = Bill { period: Period { first, last }, usage: 1.0, line: 0 }
-  Calendar(spells).observe_all(observe_each(climate(1), [bill]))[0]
+  Calendar(spells).observe_all(observe_each(climate(1), [bill(first, last)]))[0]
 }
 
 test "a bill's level is the mean over its own days" {

@@ -1,6 +1,7 @@
 import ./activity { Calendar, Spell }
-import ./bills { Bill, Period }
-import ./buildings { Building, climate, is_near, observe_each, orders, staff }
+import ./buildings {
+  Building, bill, climate, is_near, observe_each, orders, staff, thirty_day_bills,
+}
 
 fn failures(bills: [Observation]) -> List<Check> { learn(bills, :celsius).quality.failed_checks() }
 
@@ -28,9 +29,7 @@ test "two winters don't stand in for a summer" {
 
 // Day 30 is January 31, and day 334 is December 1.
 fn months_of(first: DayNumber, last: DayNumber) -> Int {
-  months_covered(observe_each(climate(1), [
-    Bill { period: Period { first, last }, usage: 1.0, line: 0 },
-  ]))
+  months_covered(observe_each(climate(1), [bill(first, last)]))
 }
 
 test months_of {
@@ -45,12 +44,7 @@ test months_of {
 test "scatter is the CV(RMSE) of the bills" {
   // Twelve bills of 30 days, which are 10% over and under 3,000 by turns.
   weather = climate(1)
-  bills = List.filled_by(12, at => Bill {
-    period: Period { first: 30 * at, last: 30 * at + 29 },
-    usage: if at % 2 == 0 { 3300.0 } else { 2700.0 },
-    line: 0,
-  })
-
+  bills = thirty_day_bills(0, List.filled_by(12, at => if at % 2 == 0 { 3300.0 } else { 2700.0 }))
   expect is_near(
     learn(observe_each(weather, bills), :celsius).quality.scatter,
     0.1 * (12.0 / 11.0).sqrt(),
@@ -73,12 +67,13 @@ test "use that was already falling or rising fails" {
 fn rising(step: F64) -> Quality {
   var weather = climate(1)
   for day in 0..360 { weather.by_day[day] = 1000 }
-  bills = List.filled_by(12, at => Bill {
-    period: Period { first: 30 * at, last: 30 * at + 29 },
-    usage: 3000.0 + step * (F64(at) - 5.5) + [100.0, -100.0, -100.0, 100.0][at % 4],
-    line: 0,
-  })
-
+  bills = thirty_day_bills(
+    0,
+    List.filled_by(
+      12,
+      at => 3000.0 + step * (F64(at) - 5.5) + [100.0, -100.0, -100.0, 100.0][at % 4],
+    ),
+  )
   learn(observe_each(weather, bills), :celsius).quality
 }
 
@@ -194,12 +189,7 @@ test "an activity load of 0 never hides a decline that shows without levels" (
 test "a drift that can't be told from the levels is unknown, even with an activity load of 0" {
   var weather = climate(1)
   for day in 0..360 { weather.by_day[day] = 1000 }
-  bills = List.filled_by(12, at => Bill {
-    period: Period { first: 30 * at, last: 30 * at + 29 },
-    usage: 3000.0 - F64(at),
-    line: 0,
-  })
-
+  bills = thirty_day_bills(0, List.filled_by(12, at => 3000.0 - F64(at)))
   found = learn(Calendar(staff(1, 30)).observe_all(observe_each(weather, bills)), :celsius)
   expect found.fit.model.per_level == 0.0 and found.quality.drift is none
   expect found.quality.failed_checks() == [:drift]

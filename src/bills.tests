@@ -1,6 +1,4 @@
-fn bill(first: DayNumber, last: DayNumber) -> Bill {
-  Bill { period: Period { first, last }, usage: 1.0, line: 0 }
-}
+import ./buildings { bill, estimated }
 
 test "a period includes both of its ends" {
   expect Period { first: 0, last: 30 }.days() == 31
@@ -41,10 +39,6 @@ test "a bill that touches the work is neither before nor after it" {
   expect ledger.after(Period { first: 19, last: 20 }) == [Joined([bill(30, 39)])]
   expect ledger.before(Period { first: 10, last: 29 }) == [Joined([bill(0, 9)])]
   expect ledger.after(Period { first: 10, last: 29 }) == [Joined([bill(30, 39)])]
-}
-
-fn estimated(first: DayNumber, last: DayNumber) -> Bill {
-  Bill { ..bill(first, last), is_estimated: true }
 }
 
 test "estimated bills are joined to the next actual one by date" {

@@ -1,10 +1,28 @@
-// Made-up weather and buildings for the tests. It's written from the physics, and uses none of the
-// program's arithmetic.
+// Made-up bills, weather and buildings for the tests. It's written from the physics, and uses none
+// of the program's arithmetic.
 import math { tau }
 import random
+import time { DayNumber }
 import ./activity { Calendar, Spell }
 import ./bills { Bill, Joined, Period }
 import ./weather { Observation, Weather }
+
+pub fn bill(first: DayNumber, last: DayNumber, usage: F64 = 1.0) -> Bill {
+  Bill { period: Period { first, last }, usage, line: 0 }
+}
+
+pub fn estimated(first: DayNumber, last: DayNumber) -> Bill {
+  Bill { ..bill(first, last), is_estimated: true }
+}
+
+// These follow one another, from day `from` on.
+pub fn thirty_day_bills(from: Int, usages: [F64]) -> List<Bill> {
+  List.filled_by(usages.size, at => bill(from + 30 * at, from + 30 * at + 29, usages[at]))
+}
+
+pub fn spell(first: DayNumber, last: DayNumber, level: F64 = 1.0) -> Spell {
+  Spell { period: Period { first, last }, level, line: 0 }
+}
 
 // The year's mean temperature, and how far the seasons take it each way.
 pub table Place | mean: F64 | swing: F64 {
@@ -32,7 +50,7 @@ pub fn orders(seed: u64, unit: F64 = 1.0) -> List<Spell> {
   var rng = random.new(seed +% 99), spells = List<Spell>()
   for first in 0..1200 by 25 {
     level = F64(20 + rng.below(81)) * unit
-    spells.push(Spell { period: Period { first, last: first + 24 }, level, line: 0 })
+    spells.push(spell(first, first + 24, level))
   }
 
   spells
@@ -40,11 +58,10 @@ pub fn orders(seed: u64, unit: F64 = 1.0) -> List<Spell> {
 
 // A level of 200, which changes by `step` once in so many days.
 pub fn staff(step: Int, days: Int) -> List<Spell> {
-  List.filled_by(1200.ceil_div(days), at => Spell {
-    period: Period { first: at * days, last: at * days + days - 1 },
-    level: F64(200 + step * at),
-    line: 0,
-  })
+  List.filled_by(
+    1200.ceil_div(days),
+    at => spell(at * days, at * days + days - 1, F64(200 + step * at)),
+  )
 }
 
 // `noise` is the largest share by which a bill may be off, and `growth` is a share per year.

@@ -1,6 +1,5 @@
-import ./activity { Spell }
 import ./bills { Bill, Overlap, Period }
-import ./buildings { Building, climate }
+import ./buildings { Building, climate, spell }
 import ./sites { Site }
 import ./weather { Load, MissingDay, Weather }
 
@@ -231,7 +230,8 @@ fn expect_finite(amounts: [Amount], kind: Climate, levels: [Amount], coldest: In
 
   var site = Site { bills, weather, renovations: [Period { first: 370, last: 370 }] }
   for at, level in levels {
-    site.activity.push(Spell { period: site.bills[at].period, level: level.value, line: 0 })
+    period = site.bills[at].period
+    site.activity.push(spell(period.first, period.last, level.value))
   }
 
   // Whole degrees make the search of so wide a range four times as quick.
@@ -317,7 +317,7 @@ test "the first note counts the kept later bills of 0, with any headline" (
     bills: building.bills(weather, 0, if is_sound { 12 } else { 9 }),
     weather,
     renovations: [Period { first: 370, last: 380 }],
-    activity: [Spell { period: Period { first: 0, last: 365 }, level: 1.0, line: 0 }],
+    activity: [spell(0, 365)],
   }
 
   for at, bill in building.bills(weather, 394, meters.size) {
@@ -329,7 +329,7 @@ test "the first note counts the kept later bills of 0, with any headline" (
     }
 
     site.bills.push(Bill { ..bill, usage })
-    site.activity.push(Spell { period: bill.period, level, line: 0 })
+    site.activity.push(spell(bill.period.first, bill.period.last, level))
   }
 
   found = notes(sites.assess(site, :celsius, 95).finding)

@@ -1,5 +1,4 @@
-import ./bills { Bill, Period }
-import ./buildings { Building, Place, climate, is_near, observe_each }
+import ./buildings { Building, Place, bill, climate, is_near, observe_each, thirty_day_bills }
 import ./weather { Temperature, Weather }
 
 // A year's baseline, and then `count` bills from the next November on, in a mild winter.
@@ -90,8 +89,7 @@ test "a change in the weather alone has no effect, wherever a load begins" (
 
 test "milder days widen the margin only if the load may go on falling" {
   weather = Weather { by_day: Map.of_pairs([(0, 1000), (1, 3500), (2, 3600)]) }
-  later =
-    observe_each(weather, [Bill { period: Period { first: 0, last: 2 }, usage: 1.0, line: 0 }])
+  later = observe_each(weather, [bill(0, 2)])
 
   bills = Building { heating: 12.0, heats_below: 22.0 }.observed(place: :subarctic)
   warmest = F64(bills.flat_map(seen => copy seen.temperatures).max() else panic("no days")) / 100.0
@@ -165,14 +163,7 @@ test "more confidence, or fewer bills, means a wider interval" {
 
 // Bills of 30 days from day `from` on.
 fn flat_bills(from: Int, usages: [F64]) -> List<Observation> {
-  observe_each(
-    climate(1),
-    List.filled_by(usages.size, at => Bill {
-      period: Period { first: from + 30 * at, last: from + 30 * at + 29 },
-      usage: usages[at],
-      line: 0,
-    }),
-  )
+  observe_each(climate(1), thirty_day_bills(from, usages))
 }
 
 test "a flat building gets the textbook's prediction interval" {
@@ -220,11 +211,10 @@ test "errors that come in runs widen the interval" {
 
 // Bills of 30 days from day `from` on, each with one temperature throughout and its usage.
 fn steady_bills(from: Int, months: [(Temperature, F64)]) -> List<Observation> {
-  var weather = Weather {}, bills = List<Bill>()
-  for at, (temperature, usage) in months {
-    period = Period { first: from + 30 * at, last: from + 30 * at + 29 }
-    for day in period.first..=period.last { weather.by_day[day] = temperature }
-    bills.push(Bill { period, usage, line: 0 })
+  bills = thirty_day_bills(from, months.map(((_, usage)) => usage))
+  var weather = Weather {}
+  for at, (temperature, _) in months {
+    for day in bills[at].period.first..=bills[at].period.last { weather.by_day[day] = temperature }
   }
 
   observe_each(weather, bills)

@@ -1,5 +1,5 @@
 import random
-import ./buildings { Building, Place, climate, is_near, orders, staff }
+import ./buildings { Building, Place, bill, climate, is_near, orders, spell, staff }
 import ./model
 import ./plain
 import ./report
@@ -68,7 +68,7 @@ test "work at either end of the bills leaves nothing to compare" {
 test "an overlap is rejected before, during or after the work" {
   day = each(5, 380, 500)
   var site = office()
-  site.bills.push(Bill { period: Period { first: day, last: day }, usage: 1.0, line: 99 })
+  site.bills.push(bill(day, day))
   expect assess(site, :celsius, 95) fails :overlap(_)
 }
 
@@ -85,10 +85,6 @@ test "incomplete or disputed data is rejected" {
   expect assess(Site { ..office(), bills: [] }, :celsius, 95) fails :no_bills
   expect assess(Site { ..office(), renovations: [] }, :celsius, 95) fails :no_renovation
   expect assess(Site { ..office(), disputed_day: 7 }, :celsius, 95) fails :disputed_temperature(7)
-}
-
-fn spell(first: DayNumber, last: DayNumber, level: F64 = 1.0) -> Spell {
-  Spell { period: Period { first, last }, level, line: 0 }
 }
 
 test "a level may be missing only for a day that isn't compared" {
@@ -488,9 +484,7 @@ test "a baseline bill's length is judged after joining, and a later one may be a
   }
 
   for at, edit bill in site.bills { bill.is_estimated = at != 12 and at != 24 }
-  for day in 800..807 {
-    site.bills.push(Bill { period: Period { first: day, last: day }, usage: 100.0, line: 0 })
-  }
+  for day in 800..807 { site.bills.push(bill(day, day, 100.0)) }
 
   expect assess(site, :celsius, 95).finding is :failed_checks(learned, _)
     and learned.quality.failed_checks() == [:long_bills]
