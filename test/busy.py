@@ -1,13 +1,6 @@
-#!/usr/bin/env python3
+#!/usr/bin/env -S python3 -B
 """Runs the built program, $PROGRAM, on 80 noisy factories whose real savings are known."""
-import os
-import subprocess
-import sys
-from pathlib import Path
-
-sys.dont_write_bytecode = True
-sys.path.insert(0, str(Path(__file__).resolve().parent.parent / "demo"))
-from made_up import Building, Portfolio, orders
+from harness import Building, Portfolio, orders, report_on
 
 
 def claims(count, later, saving):
@@ -16,9 +9,7 @@ def claims(count, later, saving):
     for number in range(count):
         factory = Building(base=600, heating=40, per_level=12, level=orders(number, later), saving=saving)
         portfolio.add(f"site{number}", factory)
-    command = [os.environ["PROGRAM"], *portfolio.write(".")]
-    report = subprocess.run(command, check=True, capture_output=True, encoding="utf-8").stdout
-    return report.count(": savings established")
+    return report_on(portfolio).count(": savings established")
 
 
 false_claims, true_claims = claims(60, later=0.75, saving=0), claims(20, later=1.1, saving=0.2)

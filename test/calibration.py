@@ -1,15 +1,9 @@
-#!/usr/bin/env python3
+#!/usr/bin/env -S python3 -B
 """Runs the built program, $PROGRAM, on 240 noisy sites whose real savings are known."""
-import os
 import re
-import subprocess
-import sys
 from dataclasses import replace
-from pathlib import Path
 
-sys.dont_write_bytecode = True
-sys.path.insert(0, str(Path(__file__).resolve().parent.parent / "demo"))
-from made_up import Building, Portfolio
+from harness import Building, Portfolio, report_on
 
 KINDS = [
     Building(),
@@ -25,8 +19,7 @@ for number in range(240):
     building = replace(KINDS[number % len(KINDS)], saving=0 if number < 180 else 0.2)
     truth[f"site{number}"] = portfolio.add(f"site{number}", building)
 
-command = [os.environ["PROGRAM"], *portfolio.write(".")]
-sections = subprocess.run(command, check=True, capture_output=True, encoding="utf-8").stdout.split("\n\n")
+sections = report_on(portfolio).split("\n\n")
 assert len(sections) == len(truth)
 
 false_claims = true_claims = intervals = misses = 0

@@ -1,13 +1,6 @@
-#!/usr/bin/env python3
+#!/usr/bin/env -S python3 -B
 """Runs the built program, $PROGRAM, on a site with runs of up to 200,000 estimated bills."""
-import os
-import subprocess
-import sys
-from pathlib import Path
-
-sys.dont_write_bytecode = True
-sys.path.insert(0, str(Path(__file__).resolve().parent.parent / "demo"))
-from made_up import Building, Portfolio
+from harness import Building, Portfolio, report_on
 
 BEFORE, JOINED_AFTER, AWAITING = 720, 200_000, 50_000
 
@@ -23,8 +16,7 @@ header, *rows = portfolio.bills
 portfolio.bills = [f"{header},estimated"]
 portfolio.bills += [f"{row},{'no' if at in readings else 'yes'}" for at, row in enumerate(rows)]
 
-command = [os.environ["PROGRAM"], *portfolio.write(".")]
-report = subprocess.run(command, check=True, capture_output=True, encoding="utf-8").stdout
+report = report_on(portfolio)
 print(report)
 
 assert report.startswith("Depot: savings established\n")
