@@ -181,6 +181,11 @@ pub fn Plain.drift(self, level: regression.Confidence) -> (F64, F64) {
   @trend(level, uses_levels)
 }
 
+pub fn Plain.fails_for_drift(self) -> Bool {
+  (per_year, margin) = @drift(99)
+  per_year.abs() > max(0.02, margin)
+}
+
 fn Plain.trend(self, level: regression.Confidence, uses_levels: Bool) -> (F64, F64) {
   center = @rows.sum(row => row.middle) / F64(@rows.size)
   trend = @rows.map(row => @daily(row) * (row.middle - center) / 365.25)

@@ -1,7 +1,7 @@
 import random
 import ./buildings { Building, Place, bill, climate, is_near, orders, spell, staff }
 import ./model
-import ./plain
+import ./plain { Plain }
 import ./report
 
 const work = Period { first: 370, last: 400 }
@@ -131,34 +131,27 @@ fn irregular_site(building: Building, place: Place, seed: u64) -> (Site, List<Bi
 
 fn agrees(a: F64, b: F64) -> Bool { is_near(a, b, 1e-6 * b.abs()) }
 
-fn compare_with_plain(building: Building, place: Place, seed: u64) {
+// The program's finding on a site, and the plain version's baseline and later bills.
+data Trial { finding: Finding, wanted: Plain, later: List<plain.Row>, confidence: Confidence }
+
+fn Trial.new(site: Site, before: [Bill], after: [Bill], seed: u64) -> Trial {
+  confidence: Confidence = if seed % 2 == 0 { 95 } else { 80 }
+  Trial {
+    finding: assess(site, :celsius, confidence).finding,
+    wanted: plain.search(plain.rows(before, site.weather, site.activity)),
+    later: plain.rows(after, site.weather, site.activity),
+    confidence,
+  }
+}
+
+fn irregular_trial(building: Building, place: Place, seed: u64) -> Trial {
   // A slow decline needs quiet bills to show.
   noise = if building.growth < 0.0 { 0.01 } else { 0.1 }
   (site, before, after) = irregular_site(Building { ..building, noise }, place, seed)
-  expect_agreement(site, before, after, seed)
+  Trial(site, before, after, seed)
 }
 
-fn expect_agreement(site: Site, before: [Bill], after: [Bill], seed: u64) {
-  confidence: Confidence = if seed % 2 == 0 { 95 } else { 80 }
-  finding = assess(site, :celsius, confidence).finding
-  wanted = plain.search(plain.rows(before, site.weather, site.activity))
-  if wanted.rows.size < 10 and not site.activity.is_empty() {
-    expect finding == :unfittable(:too_few_bills)
-    return
-  }
-
-  later = wanted.kept(plain.rows(after, site.weather, site.activity))
-  if later.size < after.size and later.sum(row => row.outdoors.size) < 84 {
-    expect finding is :unusual_activity(_, _)
-    return
-  }
-
-  learned = match finding {
-    :compared(found) => found.baseline
-    :failed_checks(failed, _) => failed
-    else => panic("the site has enough bills on each side of the work")
-  }
-
+fn expect_baseline_agrees(learned: Baseline, wanted: Plain) {
   model = learned.fit.model
   expect model.terms.map(term => (term.balance.load, F64(term.balance.temperature) / 100.0))
     == wanted.knees.map(knee => (knee.load, knee.degrees))
@@ -174,20 +167,42 @@ fn expect_agreement(site: Site, before: [Bill], after: [Bill], seed: u64) {
     and agrees(drift.per_year, per_year)
     and agrees(drift.margin, margin)
     and agrees(drift.margin_at_90, wanted.drift(90).1)
+}
 
-  if per_year.abs() > max(0.02, margin) {
-    expect finding is :failed_checks(_, _) and quality.failed_checks() == [:drift]
-    return
-  }
+fn Trial.expect_every_figure_agrees(self) {
+  :compared(found) = @finding else panic("the site gets a verdict")
+  expect_baseline_agrees(found.baseline, @wanted)
+  expect not @wanted.fails_for_drift()
 
-  :compared(found) = finding else panic("the site is sound")
-  expect agrees(found.estimate.expected, wanted.expected(later))
+  later = @wanted.kept(@later)
+  expect later.sum(row => row.outdoors.size) >= 84
+  expect agrees(found.estimate.expected, @wanted.expected(later))
   expect agrees(found.estimate.actual, later.sum(row => row.usage))
-  expect agrees(found.estimate.margin, wanted.margin(later, confidence))
-  match wanted.decline(later) {
+  expect agrees(found.estimate.margin, @wanted.margin(later, @confidence))
+  match @wanted.decline(later) {
     some(fall) => expect found.estimate.decline is some(decline) and agrees(decline, fall)
     none => expect found.estimate.decline is none
   }
+}
+
+// There are no figures to compare.
+fn Trial.expect_too_few_bills(self) {
+  expect @wanted.rows.size < 10 and @finding == :unfittable(:too_few_bills)
+}
+
+// Only the baseline's figures are compared.
+fn Trial.expect_unusual_activity(self) {
+  :unusual_activity(learned, _) = @finding else panic("too many bills are set aside")
+  expect_baseline_agrees(learned, @wanted)
+  kept = @wanted.kept(@later)
+  expect kept.size < @later.size and kept.sum(row => row.outdoors.size) < 84
+}
+
+// Only the baseline's figures are compared.
+fn Trial.expect_steep_drift(self) {
+  :failed_checks(learned, _) = @finding else panic("the baseline fails")
+  expect_baseline_agrees(learned, @wanted)
+  expect @wanted.fails_for_drift() and learned.quality.failed_checks() == [:drift]
 }
 
 test "every figure agrees with the plain version's" {
@@ -202,7 +217,7 @@ test "every figure agrees with the plain version's" {
     (Building { heating: 12.0, heats_below: 22.0 }, Place.subarctic),
     (Building { cooling: 12.0, cools_above: 16.0 }, Place.tropical),
   )
-  compare_with_plain(building, place, u64(each(1..5)))
+  irregular_trial(building, place, u64(each(1..5))).expect_every_figure_agrees()
 }
 
 test "every figure agrees with the plain version's where activity varies" {
@@ -217,12 +232,37 @@ test "every figure agrees with the plain version's where activity varies" {
     (Building { cooling: 12.0, cools_above: 16.0, per_level: 1.0 }, Place.tropical),
   )
   seed = u64(each(1..5))
-  compare_with_plain(Building { ..building, activity: orders(seed) }, place, seed)
+  trial = irregular_trial(Building { ..building, activity: orders(seed) }, place, seed)
+
+  // With one seed, too few of the later days have levels like the baseline's.
+  if seed == 3 { trial.expect_unusual_activity() } else { trial.expect_every_figure_agrees() }
 }
 
 test "every figure agrees with the plain version's where the staff grows as use falls" {
   building = Building { growth: -0.008, per_level: each(0.0, -0.02), activity: staff(2, 150) }
-  compare_with_plain(building, :temperate, u64(each(1..7)))
+  irregular_trial(building, :temperate, u64(each(1..7))).expect_every_figure_agrees()
+}
+
+test "every figure agrees with the plain version's where bills are estimated" {
+  seed = u64(each(1..5))
+  building = each(
+    Building { heating: 12.0, noise: 0.1 },
+    Building { heating: 12.0, growth: -0.015, noise: 0.01 },
+    Building { heating: 12.0, per_level: 3.0, activity: orders(seed), noise: 0.1 },
+  )
+  (site, earlier, _) = irregular_site(building, :temperate, seed)
+  var before = copy earlier, after = building.bills(site.weather, 700, 12, 0.9, seed + 1)
+
+  // On each side, the first estimate is followed by a gap. The last two await a reading.
+  _ = after.remove(1)
+  for at in [0, 4] { before[at].is_estimated = true }
+  for at in [0, 3, 4, 9, 10] { after[at].is_estimated = true }
+  trial = Trial(Site { ..site, bills: after + before }, before, after, seed)
+  match seed {
+    2 | 4 if not building.activity.is_empty() => trial.expect_too_few_bills()
+    3 if building.growth < 0.0 => trial.expect_steep_drift()
+    else => trial.expect_every_figure_agrees()
+  }
 }
 
 test "the meter's unit changes no check and no verdict" {
@@ -392,23 +432,6 @@ test "the finding is as if a joined bill with a gap weren't there" (
 
   site.bills.remove_range(start, start + estimates + 1)
   expect found.finding == assess(site, :celsius, 95).finding
-}
-
-test "every figure agrees with the plain version's where bills are estimated" {
-  seed = u64(each(1..5))
-  building = each(
-    Building { heating: 12.0, noise: 0.1 },
-    Building { heating: 12.0, growth: -0.015, noise: 0.01 },
-    Building { heating: 12.0, per_level: 3.0, activity: orders(seed), noise: 0.1 },
-  )
-  (site, earlier, _) = irregular_site(building, :temperate, seed)
-  var before = copy earlier, after = building.bills(site.weather, 700, 12, 0.9, seed + 1)
-
-  // On each side, the first estimate is followed by a gap. The last two await a reading.
-  _ = after.remove(1)
-  for at in [0, 4] { before[at].is_estimated = true }
-  for at in [0, 3, 4, 9, 10] { after[at].is_estimated = true }
-  expect_agreement(Site { ..site, bills: after + before }, before, after, seed)
 }
 
 // The report, and the figures behind it before they're rounded. Joining can leave a baseline that
