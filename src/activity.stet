@@ -1,6 +1,6 @@
 // How busy a site was on each day, and the pairing of each bill with its own days' levels.
 import ./bills { Period, Usage, dates }
-import ./model { negligible }
+import ./rounding { negligible }
 import ./weather { MissingDay, Observation }
 
 // Levels that differ by no more than this share of the highest say nothing about an activity load.

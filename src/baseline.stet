@@ -4,6 +4,7 @@ import ./activity
 import ./bills { Bill }
 import ./model { Fit, Model, days, sum_of_squares, weighted }
 import ./regression { Regression }
+import ./rounding { negligible }
 import ./weather { Balance, Observation, Scale }
 
 pub const min_days = 330
@@ -15,10 +16,10 @@ pub const longest_short_bill = 135
 pub const min_days_in_short_bills = 180
 
 // Fewer days than this without a load hardly show where it stops.
-const min_idle_days = 10
+const min_days_without_load = 10
 
 // A working meter may read 0 where the model expects up to this share of the mean daily use.
-const max_idle_share = 0.1
+const max_share_read_as_zero = 0.1
 
 // The change in use that the weather doesn't explain, as a share per year. `margin` is at 99%.
 pub data Drift { per_year: F64, margin: F64, margin_at_90: F64 }
@@ -27,7 +28,7 @@ pub data Drift { per_year: F64, margin: F64, margin_at_90: F64 }
 // 90%. The bills may show only part of a decline, so this is the steep end of its 99% interval.
 pub fn Drift.decline(self) -> F64? {
   // With exact bills the margins are rounding errors too, so even one of those can be significant.
-  if @per_year > -model.negligible { return none }
+  if @per_year > -negligible { return none }
 
   if @per_year < -@margin_at_90 { @margin - @per_year } else { none }
 }
@@ -46,6 +47,8 @@ pub data Quality {
   days_in_short_bills: Int,
 }
 
+fn Quality.has_long_bill(self) -> Bool { @days_in_short_bills != @days }
+
 pub type Check = days | months | scatter | drift | long_bills
 
 // Each test says what passes, so that a NaN can't.
@@ -56,7 +59,8 @@ fn Quality.passes(self, check: Check) -> Bool {
     :scatter => @scatter <= max_scatter
     :drift => @drift is some(drift)
       and (drift.per_year.abs() <= max_drift or drift.per_year.abs() <= drift.margin)
-    :long_bills => @days_in_short_bills == @days or @days_in_short_bills >= min_days_in_short_bills
+    // With no long bill, this would only repeat the check on days, and blame the bills' length.
+    :long_bills => not @has_long_bill() or @days_in_short_bills >= min_days_in_short_bills
   }
 }
 
@@ -85,12 +89,12 @@ pub type Baseline {
   claim @fit.model.is_physical()
 
 pub fn Baseline.hardly_shows_stop(self, balance: Balance) -> Bool {
-  @quality.days - @bills.sum(seen => seen.active_days(balance)) < min_idle_days
+  @quality.days - @bills.sum(seen => seen.active_days(balance)) < min_days_without_load
 }
 
 pub fn Baseline.count_unexpected_zeros(self, later: [Observation]) -> Int {
   // A little is added, so that a bill that's exactly at the limit is within it in every unit.
-  limit = (max_idle_share + model.negligible) * model.mean_per_day(@bills)
+  limit = (max_share_read_as_zero + negligible) * model.mean_per_day(@bills)
   later.count(seen => seen.bill.usage == 0.0 and @fit.model.predict(seen) / days(seen) > limit)
 }
 
@@ -199,7 +203,8 @@ fn months_covered(bills: [Observation]) -> Int {
 // activity load of 0, the drift is also measured without them.
 fn choose_drift(bills: [Observation], fitted: Model) -> Drift? {
   drift = try measure_drift(bills, fitted)
-  if fitted.per_level != 0.0 { return drift }
+  activity_load = fitted.per_level else return drift
+  if activity_load != 0.0 { return drift }
 
   without_levels = try measure_drift(bills, Model { ..fitted, per_level: none })
   if without_levels.shows_clearer_decline(drift) { without_levels } else { drift }

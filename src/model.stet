@@ -3,6 +3,7 @@
 // If activity varied, there's also so much for each unit of its level.
 import ./activity
 import ./regression { Regression }
+import ./rounding { negligible }
 import ./weather { Balance, Load, Observation, Scale }
 
 // The largest model has five parameters, or six with activity, and these leave enough over to
@@ -17,10 +18,6 @@ const min_active_days = 10
 // No meter is trusted beyond 0.1%. Otherwise rounding errors would choose among exact fits, and
 // would count as savings against an uncertainty of zero.
 const min_scatter = 0.001
-
-// Figures that differ by less than this share are taken to be equal. Rounding errors are far
-// smaller, but they change with the meter's unit, so they mustn't decide anything.
-pub const negligible = 1e-9
 
 pub data Term { balance: Balance, per_degree_day: F64 }
 

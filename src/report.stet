@@ -53,7 +53,7 @@ fn section(name: Str, title: Str, rows: [Row]) -> Text {
   text
 }
 
-fn headline(finding: Finding) -> Str {
+fn headline(finding: Finding) -> Text {
   claim (result == "savings established")
     == (finding is :compared(found) and found.verdict is :established)
 
@@ -63,7 +63,7 @@ fn headline(finding: Finding) -> Str {
     :failed_checks(_, _) => "no savings claimed, as the baseline fails its fit checks"
     :no_bills_after(_) => "no savings claimed, as there are no bills after the work"
     :too_few_days_after(_, _) =>
-      "no savings claimed, as the bills after the work cover under 84 days"
+      "no savings claimed, as the bills after the work cover under {sites.min_days_after} days"
     :unusual_activity(_, _) =>
       "no savings claimed, as activity after the work is unlike the baseline's"
     :compared(found) => match found.verdict {

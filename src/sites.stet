@@ -8,7 +8,7 @@ import ./savings { Estimate, Verdict }
 import ./weather { MissingDay, Observation, Scale, Weather }
 
 // Over less time than this, a holiday could pass for savings.
-const min_days_after = 84
+pub const min_days_after = 84
 
 // All that the files say about a site. `disputed_day` is one that was given two temperatures.
 pub data Site {
