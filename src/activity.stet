@@ -1,5 +1,5 @@
 // How busy a site was on each day, and the pairing of each bill with its own days' levels.
-import ./bills { Period, Usage, dates }
+import ./bills { Period, Usage }
 import ./rounding { negligible }
 import ./weather { MissingDay, Observation }
 
@@ -57,9 +57,10 @@ spec fn has_level(spells: [Spell], day: Int, level: Level) -> Bool {
 
 // Says that the levels are those of the bill's own days, all of them and no others.
 pub spec fn matches(spells: [Spell], seen: Observation) -> Bool {
-  days = dates(seen.bill.rows)
-  seen.levels.size == (if spells.is_empty() { 0 } else { days.size })
-    and every at in 0..seen.levels.size { has_level(spells, days[at], seen.levels[at]) }
+  seen.levels.size == (if spells.is_empty() { 0 } else { seen.days() })
+    and every at in 0..seen.levels.size {
+      has_level(spells, seen.bill.span.first + at, seen.levels[at])
+    }
 }
 
 pub spec fn is_gap(spells: [Spell], day: Int) -> Bool {
@@ -92,10 +93,8 @@ fn Calendar.observe(self, seen: Observation) -> Observation {
   if @spells.is_empty() { return seen.with_levels([]) }
 
   var levels = List<Level>()
-  for row in seen.bill.rows {
-    for day in row.period.first..row.period.last + 1 {
-      levels.push(@level_on(day) else fail MissingDay { bill: row, day })
-    }
+  for day in seen.bill.span.first..seen.bill.span.last + 1 {
+    levels.push(@level_on(day) else fail MissingDay { bill: seen.bill.row_on(day), day })
   }
 
   seen.with_levels(levels)

@@ -1,8 +1,7 @@
 // The model of a site before the work, and the checks that say whether it can be relied on.
 import time { Date, DayNumber }
 import ./activity
-import ./bills { Bill }
-import ./model { Fit, Model, days, sum_of_squares, weighted }
+import ./model { Fit, Model, sum_of_squares, weighted }
 import ./regression { Regression }
 import ./rounding { negligible }
 import ./weather { Balance, Observation, Scale }
@@ -95,7 +94,9 @@ pub fn Baseline.hardly_shows_stop(self, balance: Balance) -> Bool {
 pub fn Baseline.count_unexpected_zeros(self, later: [Observation]) -> Int {
   // A little is added, so that a bill that's exactly at the limit is within it in every unit.
   limit = (max_share_read_as_zero + negligible) * model.mean_per_day(@bills)
-  later.count(seen => seen.bill.usage == 0.0 and @fit.model.predict(seen) / days(seen) > limit)
+  later.count(
+    seen => seen.bill.usage == 0.0 and @fit.model.predict(seen) / F64(seen.days()) > limit
+  )
 }
 
 // Why no model could be fitted at all.
@@ -112,9 +113,9 @@ pub fn learn(bills: [Observation], scale: Scale) -> Baseline {
   }
 
   claim if succeeds {
-    result.quality.days == bills.sum(seen => seen.bill.days)
+    result.quality.days == bills.sum(seen => seen.days())
       and result.quality.days_in_short_bills
-        == bills.filter(seen => seen.bill.days <= 135).sum(seen => seen.bill.days)
+        == bills.filter(seen => seen.days() <= 135).sum(seen => seen.days())
       and (result.quality.months == 12) == every month in 1..=12 { has_month(bills, month) }
   }
 
@@ -135,11 +136,11 @@ pub fn learn(bills: [Observation], scale: Scale) -> Baseline {
   if bills.all(seen => seen.bill.usage == 0.0) { fail Unfittable.no_usage }
 
   fit = model.best_fit(bills, scale)
-  lengths = bills.map(seen => seen.bill.days)
-  total_days = lengths.sum()
-  days_per_bill = F64(total_days) / F64(bills.size)
+  lengths = bills.map(seen => seen.days())
+  days = lengths.sum()
+  days_per_bill = F64(days) / F64(bills.size)
   quality = Quality {
-    days: total_days,
+    days,
     months: months_covered(bills),
     scatter: (fit.variance / days_per_bill).sqrt() / model.mean_per_day(bills),
     drift: choose_drift(bills, fit.model),
@@ -155,13 +156,11 @@ spec fn touches(first: DayNumber, end: Int, month: Int) -> Bool {
   }
 }
 
-spec fn rows_have_month(rows: [Bill], month: Int) -> Bool {
-  any row in rows { touches(row.period.first, row.period.last + 1, month) }
-}
-
 // Says that some billed day is in this calendar month.
 spec fn has_month(bills: [Observation], month: Int) -> Bool {
-  any seen in bills { rows_have_month(seen.bill.rows, month) }
+  any seen in bills {
+    touches(seen.bill.span.first, seen.bill.span.last + 1, month)
+  }
 }
 
 fn months_covered(bills: [Observation]) -> Int {
@@ -172,22 +171,13 @@ fn months_covered(bills: [Observation]) -> Int {
     // The set holds the months of the bills so far.
     invariant every month: Int { months.has(month) == has_month(bills[..at], month) }
 
-    for done, row in seen.bill.rows {
+    span = seen.bill.span
+    for day in span.first..span.last + 1 {
       invariant every month: Int {
-        months.has(month)
-          == (has_month(bills[..at], month) or rows_have_month(seen.bill.rows[..done], month))
+        months.has(month) == (has_month(bills[..at], month) or touches(span.first, day, month))
       }
 
-      for day in row.period.first..row.period.last + 1 {
-        invariant every month: Int {
-          months.has(month)
-            == (has_month(bills[..at], month)
-              or rows_have_month(seen.bill.rows[..done], month)
-              or touches(row.period.first, day, month))
-        }
-
-        months.add(Date.from_day_number(day).month)
-      }
+      months.add(Date.from_day_number(day).month)
     }
   }
 
@@ -216,7 +206,7 @@ fn measure_drift(bills: [Observation], fitted: Model) -> Drift? {
   center = bills.sum(seen => middle_year(seen)) / F64(bills.size)
   var columns: List<List<F64>> = [
     weighted(bills, seen => fitted.predict(seen) * (middle_year(seen) - center)),
-    weighted(bills, seen => days(seen)),
+    weighted(bills, seen => F64(seen.days())),
   ]
   for term in fitted.terms {
     columns.push(weighted(bills, seen => seen.degree_days(term.balance)))

@@ -22,11 +22,10 @@ pub type Usage = F64 where it == 0.0 or 1e-9 <= it <= 1e15
 pub data Bill { period: Period, usage: Usage, line: Int, is_estimated: Bool = false }
 
 // An actual bill, with any estimated ones that it puts right. Only their total can be trusted, so
-// they count as one bill. `span` includes any gaps between them, but `days` doesn't.
+// they count as one bill. It's only used if it has no gap, and its days are then those of `span`.
 pub type Joined {
   pub readonly rows: List<Bill>,
   pub readonly span: Period,
-  pub readonly days: Int,
   pub readonly usage: F64,
 }
   claim is_run(@rows)
@@ -34,7 +33,6 @@ pub type Joined {
   claim every row in @rows {
     @span.first <= row.period.first and row.period.last <= @span.last
   }
-  claim @days == dates(@rows).size
   claim identical(@usage, @rows.sum(row => F64(row.usage)))
 
 // No day is billed twice.
@@ -55,9 +53,8 @@ pub fn Joined.new(take rows: List<Bill>) -> Joined {
   proved require is_run(rows)
 
   span = Period { first: rows[0].period.first, last: rows[rows.size - 1].period.last }
-  days = rows.sum(row => row.period.days())
   usage = rows.sum(row => F64(row.usage))
-  Joined { rows, span, days, usage }
+  Joined { rows, span, usage }
 }
 
 // Says that each day of the span is billed.
@@ -70,7 +67,7 @@ pub spec fn Joined.is_whole(self) -> Bool {
 }
 
 // A gap may be the lost bill that put an estimate right, so not even the total can be trusted.
-pub fn Joined.has_gap(self) -> Bool {
+fn Joined.has_gap(self) -> Bool {
   claim result == not @is_whole()
 
   for at in 1..@rows.size {
@@ -90,9 +87,11 @@ pub fn Joined.has_gap(self) -> Bool {
   false
 }
 
-// Each day that these rows cover.
-pub spec fn dates(rows: [Bill]) -> [Int] {
-  rows.flat_map(row => range_list(row.period.first, row.period.last + 1))
+pub fn Joined.row_on(self, day: Int) -> Bill {
+  proved require @is_whole() and @span.covers(day)
+  claim @rows.has(result) and result.period.covers(day)
+
+  @rows.first_where(row => row.period.first <= day <= row.period.last) else panic("there's no gap")
 }
 
 pub data Overlap { earlier: Bill, later: Bill }
@@ -177,9 +176,12 @@ proof fn all_but_one_row_each_is_estimated(joined: [Joined]) {
 }
 
 // A bill that shares even one day with the work is neither before it nor after it.
-pub fn Joined.touches(self, work: Period) -> Bool {
+fn Joined.touches(self, work: Period) -> Bool {
   work.first <= @span.last and @span.first <= work.last
 }
+
+// Only these may be used.
+pub spec fn Ledger.whole_bills(self) -> [Joined] { @joined.filter(bill => bill.is_whole()) }
 
 pub fn Ledger.before(self, work: Period) -> List<Joined> {
   @joined.filter(bill => bill.span.last < work.first and not bill.has_gap())
@@ -187,4 +189,11 @@ pub fn Ledger.before(self, work: Period) -> List<Joined> {
 
 pub fn Ledger.after(self, work: Period) -> List<Joined> {
   @joined.filter(bill => bill.span.first > work.last and not bill.has_gap())
+}
+
+pub fn Ledger.count_during(self, work: Period) -> Int { @joined.count(bill => bill.touches(work)) }
+
+// One that touches the work is already left out for that.
+pub fn Ledger.count_with_gap(self, work: Period) -> Int {
+  @joined.count(bill => bill.has_gap() and not bill.touches(work))
 }

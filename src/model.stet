@@ -4,7 +4,7 @@
 import ./activity
 import ./regression { Regression }
 import ./rounding { negligible }
-import ./weather { Balance, Load, Observation, Scale }
+import ./weather { Balance, Load, Observation, Scale, total_days }
 
 // The largest model has five parameters, or six with activity, and these leave enough over to
 // measure the scatter by.
@@ -36,7 +36,7 @@ spec fn is_heating_then_cooling(low: Balance, high: Balance) -> Bool {
 }
 
 pub fn Model.predict(self, seen: Observation) -> F64 {
-  @base_per_day * days(seen)
+  @base_per_day * F64(seen.days())
     + @terms.sum(term => term.per_degree_day * seen.degree_days(term.balance))
     + (@per_level.map(load => load * seen.level_days()) else 0.0)
 }
@@ -51,21 +51,17 @@ pub fn Model.loads(self) -> Int {
 // A balance point is learned from the bills, so it counts as well as its slope.
 pub fn Model.parameters(self) -> Int { @loads() + @terms.size }
 
-pub fn days(seen: Observation) -> F64 { F64(seen.temperatures.size) }
-
 // The variance of a bill's total grows with its days. So each amount is scaled in this way before
 // it's fitted, which gives every day the same weight.
 pub fn weighted(bills: [Observation], amount: fn(Observation) -> F64) -> List<F64> {
-  bills.map(seen => amount(seen) / days(seen).sqrt())
+  bills.map(seen => amount(seen) / F64(seen.days()).sqrt())
 }
 
 pub fn sum_of_squares(values: [F64]) -> F64 { values.sum(value => value * value) }
 
 pub fn total_usage(bills: [Observation]) -> F64 { bills.sum(seen => seen.bill.usage) }
 
-pub fn mean_per_day(bills: [Observation]) -> F64 {
-  total_usage(bills) / bills.sum(seen => days(seen))
-}
+pub fn mean_per_day(bills: [Observation]) -> F64 { total_usage(bills) / F64(total_days(bills)) }
 
 // `variance` is that of one day's use about the model.
 pub data Fit { model: Model, variance: F64 }
@@ -200,11 +196,11 @@ pub fn has_enough_bills(bills: [Observation]) -> Bool {
 fn varied_activity(bills: [Observation]) -> Activity? {
   if activity.spread(bills).is_steady() { return none }
 
-  mean = bills.sum(seen => seen.level_days()) / bills.sum(seen => days(seen))
+  mean = bills.sum(seen => seen.level_days()) / F64(total_days(bills))
   Activity {
     mean,
     column: weighted(bills, seen => seen.level_days()),
-    centered: weighted(bills, seen => seen.level_days() - mean * days(seen)),
+    centered: weighted(bills, seen => seen.level_days() - mean * F64(seen.days())),
   }
 }
 
@@ -214,10 +210,10 @@ pub fn best_fit(bills: [Observation], scale: Scale) -> Fit {
   claim result.model.is_physical()
   claim (result.model.per_level is none) == activity.spread(bills).is_steady()
 
-  days_per_bill = bills.sum(seen => days(seen)) / F64(bills.size)
+  days_per_bill = F64(total_days(bills)) / F64(bills.size)
   search = Search {
     usage: weighted(bills, seen => seen.bill.usage),
-    days: weighted(bills, seen => days(seen)),
+    days: weighted(bills, seen => F64(seen.days())),
     min_base: negligible * mean_per_day(bills),
     min_variance: (min_scatter * mean_per_day(bills)).powi(2) * days_per_bill,
     activity: varied_activity(bills),

@@ -7,7 +7,7 @@ import ./model { Model, Term }
 import ./regression { Confidence }
 import ./savings { Estimate, Verdict }
 import ./sites { Assessment, Finding, Later, Rejection }
-import ./weather { Observation, Scale }
+import ./weather { Observation, Scale, total_days }
 
 const least_figure = 1e-13  // round_to allows no more than 15 places.
 
@@ -244,7 +244,7 @@ fn coverage(bills: [Observation]) -> Text {
 
   first = Date.from_day_number(bills[0].bill.span.first)
   last = Date.from_day_number(bills[bills.size - 1].bill.span.last)
-  days = bills.sum(seen => seen.temperatures.size)
+  days = total_days(bills)
   "{first} to {last}, {bills.size.with_noun("bill", "bills")}, {days.with_noun("day", "days")}"
 }
 

@@ -1,9 +1,9 @@
 // Compares the bills after the work with what the baseline expects in the same weather, and at the
 // same levels of activity.
 import ./baseline { Baseline, middle_year }
-import ./model { Model, days, sum_of_squares, weighted }
+import ./model { Model, sum_of_squares, weighted }
 import ./regression { Confidence, Regression }
-import ./weather { Balance, Observation }
+import ./weather { Balance, Observation, total_days }
 
 // `expected` is the probable use without the work, and it's uncertain by `margin` either way.
 // `decline` is the part of the margin that covers a decline, if the baseline shows one.
@@ -33,7 +33,7 @@ pub fn estimate(before: Baseline, after: [Observation], confidence: Confidence) 
   critical = regression.critical_value(confidence, freedom)
 
   // The later bills have noise of their own, and the model's parameters are uncertain too.
-  variance = before.fit.variance * (after.sum(seen => days(seen)) + leverage(before, after))
+  variance = before.fit.variance * (F64(total_days(after)) + leverage(before, after))
     * persistence(before) * heaviness(before, after)
 
   decline = decline_under_way(before, after)
@@ -50,7 +50,7 @@ pub fn estimate(before: Baseline, after: [Observation], confidence: Confidence) 
 // How much a bill's prediction moves with each parameter, up to a constant factor. Moving a balance
 // point adds to each of its active days.
 fn sensitivities(fitted: Model, seen: Observation) -> List<F64> {
-  var amounts: List<F64> = [days(seen)]
+  var amounts: List<F64> = [F64(seen.days())]
   if fitted.per_level is not none { amounts.push(seen.level_days()) }
   for term in fitted.terms {
     amounts.push(seen.degree_days(term.balance))
@@ -96,7 +96,7 @@ fn heaviness(before: Baseline, after: [Observation]) -> F64 {
 }
 
 fn mean_square(fitted: Model, bills: [Observation]) -> F64 {
-  sum_of_squares(weighted(bills, seen => fitted.predict(seen))) / bills.sum(seen => days(seen))
+  sum_of_squares(weighted(bills, seen => fitted.predict(seen))) / F64(total_days(bills))
 }
 
 // Where summers are cold, the baseline may never show heating stop, and likewise cooling in the
@@ -127,7 +127,7 @@ fn milder_than_seen(before: Baseline, after: [Observation], critical: F64) -> F6
 fn rules_out(before: Baseline, balance: Balance, critical: F64) -> Bool {
   usage = weighted(before.bills, seen => seen.bill.usage)
   var columns: List<List<F64>> = [
-    weighted(before.bills, seen => days(seen)),
+    weighted(before.bills, seen => F64(seen.days())),
     weighted(before.bills, seen => seen.degree_days(balance)),
   ]
   if before.fit.model.per_level is not none {
@@ -147,6 +147,6 @@ fn decline_under_way(before: Baseline, after: [Observation]) -> F64? {
   rate = try drift.decline()
 
   // The model gives the level of use in the middle of the baseline's days.
-  middle = before.bills.sum(seen => days(seen) * middle_year(seen)) / F64(before.quality.days)
+  middle = before.bills.sum(seen => F64(seen.days()) * middle_year(seen)) / F64(before.quality.days)
   rate * after.sum(seen => before.fit.model.predict(seen) * (middle_year(seen) - middle))
 }

@@ -5,7 +5,7 @@ import ./baseline { Baseline, Unfittable }
 import ./bills { Bill, Joined, Ledger, Overlap, Period }
 import ./regression { Confidence }
 import ./savings { Estimate, Verdict }
-import ./weather { MissingDay, Observation, Scale, Weather }
+import ./weather { MissingDay, Observation, Scale, Weather, total_days }
 
 // Over less time than this, a holiday could pass for savings.
 pub const min_days_after = 84
@@ -110,8 +110,8 @@ spec fn Site.is_all_before(self, ledger: Ledger, observations: [Observation]) ->
   @owns(ledger, observations)
     and is_in_order(observations)
     and (every seen in observations { @is_before_work(seen.bill) })
-    and every bill in ledger.joined {
-      if @is_before_work(bill) and not bill.has_gap() { includes(observations, bill) }
+    and every bill in ledger.whole_bills() {
+      if @is_before_work(bill) { includes(observations, bill) }
     }
 }
 
@@ -122,8 +122,8 @@ spec fn Site.is_some_after(self, ledger: Ledger, observations: [Observation]) ->
 }
 
 spec fn Site.is_all_after(self, ledger: Ledger, observations: [Observation]) -> Bool {
-  @is_some_after(ledger, observations) and every bill in ledger.joined {
-    if @is_after_work(bill) and not bill.has_gap() { includes(observations, bill) }
+  @is_some_after(ledger, observations) and every bill in ledger.whole_bills() {
+    if @is_after_work(bill) { includes(observations, bill) }
   }
 }
 
@@ -135,8 +135,8 @@ spec fn Site.is_split(self, ledger: Ledger, learned: Baseline, later: Later) -> 
     and @is_some_after(ledger, later.set_aside)
     and (every seen in later.kept { usual.allows(seen.level()) })
     and (every seen in later.set_aside { not usual.allows(seen.level()) })
-    and every bill in ledger.joined {
-      if @is_after_work(bill) and not bill.has_gap() {
+    and every bill in ledger.whole_bills() {
+      if @is_after_work(bill) {
         includes(later.kept, bill) != includes(later.set_aside, bill)
       }
     }
@@ -153,10 +153,8 @@ spec fn Site.is_settled(self, row: Bill) -> Bool {
 spec fn Site.is_needed(self, gap: MissingDay) -> Bool {
   gap.bill.period.covers(gap.day)
     and any Ledger.new(_) returned ledger {
-      @has_ledger(ledger) and any bill in ledger.joined {
-        bill.rows.has(gap.bill)
-          and not bill.has_gap()
-          and (@is_before_work(bill) or @is_after_work(bill))
+      @has_ledger(ledger) and any bill in ledger.whole_bills() {
+        bill.rows.has(gap.bill) and (@is_before_work(bill) or @is_after_work(bill))
       }
     }
 }
@@ -175,7 +173,7 @@ spec fn Site.has_fault(self, reason: Rejection) -> Bool {
   }
 }
 
-spec fn billed_days(observations: [Observation]) -> Int { observations.sum(seen => seen.bill.days) }
+spec fn billed_days(observations: [Observation]) -> Int { observations.sum(seen => seen.days()) }
 
 spec fn was_learned(learned: Baseline) -> Bool {
   any baseline.learn(_, _) returned made { identical(made, learned) }
@@ -227,13 +225,12 @@ pub fn assess(site: Site, scale: Scale, confidence: Confidence) -> Assessment {
   }
 
   claim if succeeds {
-    result.bills_before
-        == result.ledger.joined.count(bill => site.is_before_work(bill) and not bill.has_gap())
+    result.bills_before == result.ledger.whole_bills().count(bill => site.is_before_work(bill))
       and result.bills_during == result.ledger.joined.count(
         bill => not site.is_before_work(bill) and not site.is_after_work(bill)
       )
       and result.bills_with_gap == result.ledger.joined.count(
-        bill => bill.has_gap() and (site.is_before_work(bill) or site.is_after_work(bill))
+        bill => not bill.is_whole() and (site.is_before_work(bill) or site.is_after_work(bill))
       )
   }
 
@@ -278,8 +275,8 @@ pub fn assess(site: Site, scale: Scale, confidence: Confidence) -> Assessment {
     match result.finding {
       :unfittable(:too_few_bills) => result.bills_before
         < if site.activity.is_empty() { 9 } else { 10 }
-      :unfittable(:no_usage) => every bill in result.ledger.joined {
-        if site.is_before_work(bill) and not bill.has_gap() { bill.usage == 0.0 }
+      :unfittable(:no_usage) => every bill in result.ledger.whole_bills() {
+        if site.is_before_work(bill) { bill.usage == 0.0 }
       }
       :failed_checks(learned, _) => not learned.quality.is_sound()
       :no_bills_after(learned) => learned.quality.is_sound()
@@ -298,7 +295,7 @@ pub fn assess(site: Site, scale: Scale, confidence: Confidence) -> Assessment {
 
   // Nor is there one unless baseline bills of up to 135 days cover at least 180 days.
   claim if succeeds and result.finding is :compared(found) {
-    billed_days(found.baseline.bills.filter(seen => seen.bill.days <= 135)) >= 180
+    billed_days(found.baseline.bills.filter(seen => seen.days() <= 135)) >= 180
   }
 
   // No day is billed twice.
@@ -353,8 +350,8 @@ pub fn assess(site: Site, scale: Scale, confidence: Confidence) -> Assessment {
     work,
     ledger,
     bills_before: before.size,
-    bills_during: ledger.joined.count(bill => bill.touches(work)),
-    bills_with_gap: ledger.joined.count(bill => bill.has_gap() and not bill.touches(work)),
+    bills_during: ledger.count_during(work),
+    bills_with_gap: ledger.count_with_gap(work),
     finding: find(before, after, scale, confidence),
   }
 }
@@ -369,8 +366,8 @@ spec fn Site.has_observed(self, bills: [Joined], observations: [Observation]) ->
 
 // Gives these bills their days' temperatures and levels. Any fault in the temperatures comes first.
 fn Site.observe(self, before: [Joined], after: [Joined]) -> (List<Observation>, List<Observation>) {
-  proved require every bill in before { not bill.has_gap() }
-  proved require every bill in after { not bill.has_gap() }
+  proved require every bill in before { bill.is_whole() }
+  proved require every bill in after { bill.is_whole() }
   claim if succeeds {
     @has_observed(before, result.0) and @has_observed(after, result.1)
   }
@@ -436,6 +433,4 @@ fn split(learned: Baseline, after: [Observation]) -> Later {
   Later { kept, set_aside }
 }
 
-fn has_enough_days(after: [Observation]) -> Bool {
-  after.sum(seen => seen.bill.days) >= min_days_after
-}
+fn has_enough_days(after: [Observation]) -> Bool { total_days(after) >= min_days_after }

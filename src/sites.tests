@@ -393,7 +393,7 @@ test "a joined bill with a gap is no saving, and needs no temperatures or levels
   found = comparison(site)
   expect found.verdict == :within_uncertainty
     and agrees(found.estimate.expected, found.estimate.actual)
-  expect found.after.kept.sum(seen => seen.temperatures.size) == 366 - left_out
+  expect total_days(found.after.kept) == 366 - left_out
 }
 
 test "a joined bill with a gap counts towards neither the 84 days nor the fit checks" {

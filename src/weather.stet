@@ -1,7 +1,7 @@
 // A site's daily temperatures, and the pairing of each bill with its own days.
 import time { DayNumber }
 import ./activity { Level }
-import ./bills { Bill, Joined, dates }
+import ./bills { Bill, Joined }
 
 // Hundredths of a degree, so that sums of degree-days are exact. The range covers both scales.
 pub type Temperature = Int where -13_000 <= it <= 14_000
@@ -18,9 +18,13 @@ pub type Observation {
   pub readonly temperatures: List<Temperature>,
   pub readonly levels: List<Level> = [],
 }
-  claim @temperatures.size == @bill.days
+  claim @temperatures.size == @bill.span.days()
   // Every figure is worked out from observations, so none can rest on a bill that has a gap.
   claim @bill.is_whole()
+
+pub fn Observation.days(self) -> Int { @bill.span.days() }
+
+pub fn total_days(bills: [Observation]) -> Int { bills.sum(seen => seen.days()) }
 
 pub fn Observation.with_levels(self, take levels: List<Level>) -> Observation {
   Observation { ..self, levels }
@@ -33,36 +37,34 @@ pub fn Observation.level_days(self) -> F64 { @levels.sum(level => F64(level)) }
 pub fn Observation.level(self) -> F64 {
   claim if @levels.is_empty() { result == 0.0 }
 
-  @level_days() / F64(@bill.days)
+  @level_days() / F64(@days())
 }
 
 // Says that the temperatures are those of the bill's own days, all of them and no others.
 pub spec fn Weather.matches(self, seen: Observation) -> Bool {
-  days = dates(seen.bill.rows)
-  seen.temperatures.size == days.size
-    and every at in 0..days.size { @by_day.get(days[at]) == seen.temperatures[at] }
+  every at in 0..seen.days() {
+    @by_day.get(seen.bill.span.first + at) == seen.temperatures[at]
+  }
 }
 
 // A missing day is never skipped or guessed.
 pub fn Weather.observe(self, bill: Joined) -> Observation {
-  proved require not bill.has_gap()
+  proved require bill.is_whole()
   claim if succeeds { identical(result.bill, bill) and @matches(result) }
   claim if fails MissingDay { bill: row, day } {
     bill.rows.has(row) and row.period.covers(day) and not @by_day.has(day)
   }
 
   var temperatures = List<Temperature>()
-  for row in bill.rows {
-    for day in row.period.first..row.period.last + 1 {
-      temperatures.push(@by_day.get(day) else fail MissingDay { bill: row, day })
-    }
+  for day in bill.span.first..bill.span.last + 1 {
+    temperatures.push(@by_day.get(day) else fail MissingDay { bill: bill.row_on(day), day })
   }
 
   Observation { bill, temperatures }
 }
 
 pub fn Weather.observe_all(self, bills: [Joined]) -> List<Observation> {
-  proved require every bill in bills { not bill.has_gap() }
+  proved require every bill in bills { bill.is_whole() }
   claim if succeeds {
     result.size == bills.size and every at in 0..bills.size {
       identical(result[at].bill, bills[at]) and @matches(result[at])

@@ -18,7 +18,7 @@ test "a day with no temperature is named" {
 
 test "a joined bill gets its rows' days, and a missing one is named with its own row" {
   guess = estimated(0, 1)
-  expect five_days().observe(Joined([guess, bill(3, 4)])).temperatures == [-500, 1000, 2000, 2500]
+  expect five_days().observe(Joined([guess, bill(2, 3)])).temperatures == [-500, 1000, 1550, 2000]
   expect five_days().observe(Joined([guess, bill(2, 5)])) fails MissingDay {
     bill: bill(2, 5),
     day: 5,
