@@ -1,7 +1,6 @@
-// How busy a site was on each day, and the pairing of each bill with its own days' levels.
-import ./bills { Period, Usage }
+// How busy a site was on each day, and which levels a baseline can be trusted at.
+import ./bills { Joined, MissingDay, Period, Usage }
 import ./rounding { negligible }
-import ./weather { MissingDay, Observation }
 
 // Levels that differ by no more than this share of the highest say nothing about an activity load.
 const steady_share = 0.001
@@ -55,12 +54,10 @@ spec fn has_level(spells: [Spell], day: Int, level: Level) -> Bool {
   any spell in spells { spell.period.covers(day) and identical(spell.level, level) }
 }
 
-// Says that the levels are those of the bill's own days, all of them and no others.
-pub spec fn matches(spells: [Spell], seen: Observation) -> Bool {
-  seen.levels.size == (if spells.is_empty() { 0 } else { seen.days() })
-    and every at in 0..seen.levels.size {
-      has_level(spells, seen.bill.span.first + at, seen.levels[at])
-    }
+// Says that these are the levels of the period's days, all of them and no others.
+pub spec fn matches(spells: [Spell], period: Period, levels: [Level]) -> Bool {
+  levels.size == (if spells.is_empty() { 0 } else { period.days() })
+    and every at in 0..levels.size { has_level(spells, period.first + at, levels[at]) }
 }
 
 pub spec fn is_gap(spells: [Spell], day: Int) -> Bool {
@@ -79,62 +76,23 @@ fn Calendar.level_on(self, day: Int) -> Level? {
 }
 
 // A missing day is never skipped or guessed, unless the site has no levels at all.
-fn Calendar.observe(self, seen: Observation) -> Observation {
-  claim if succeeds {
-    identical(result.bill, seen.bill)
-      and result.temperatures == seen.temperatures
-      and matches(@spells, result)
-  }
+pub fn Calendar.levels_for(self, bill: Joined) -> List<Level> {
+  proved require bill.is_whole()
+  claim if succeeds { matches(@spells, bill.span, result) }
+  claim if fails MissingDay(missing) { missing.is_in(bill) and is_gap(@spells, missing.day) }
 
-  claim if fails MissingDay { bill: row, day } {
-    seen.bill.rows.has(row) and row.period.covers(day) and is_gap(@spells, day)
-  }
-
-  if @spells.is_empty() { return seen.with_levels([]) }
+  if @spells.is_empty() { return [] }
 
   var levels = List<Level>()
-  for day in seen.bill.span.first..seen.bill.span.last + 1 {
-    levels.push(@level_on(day) else fail MissingDay { bill: seen.bill.row_on(day), day })
+  for day in bill.span.first..bill.span.last + 1 {
+    levels.push(@level_on(day) else fail bill.missing(day))
   }
 
-  seen.with_levels(levels)
-}
-
-pub fn Calendar.observe_all(self, bills: [Observation]) -> List<Observation> {
-  claim if succeeds {
-    result.size == bills.size and every at in 0..bills.size {
-      identical(result[at].bill, bills[at].bill)
-        and result[at].temperatures == bills[at].temperatures
-        and matches(@spells, result[at])
-    }
-  }
-
-  claim if fails MissingDay { bill: row, day } {
-    (any seen in bills { seen.bill.rows.has(row) })
-      and row.period.covers(day)
-      and is_gap(@spells, day)
-  }
-
-  var observations = List<Observation>()
-  for seen in bills { observations.push(@observe(seen)) }
-  observations
+  levels
 }
 
 // The lowest and the highest of some bills' levels.
 pub data Spread { lowest: F64, highest: F64 }
-
-pub fn spread(bills: [Observation]) -> Spread {
-  require not bills.is_empty()
-  claim if every seen in bills { seen.levels.is_empty() } {
-    result.lowest == 0.0 and result.highest == 0.0 and result.is_steady()
-  }
-
-  levels = bills.map(seen => seen.level())
-  Spread {
-    lowest: levels.min() else panic("there are bills"),
-    highest: levels.max() else panic("there are bills"),
-  }
-}
 
 // A little is added, so that a level that's exactly at a limit is within it in every unit.
 fn Spread.allowance(self, share: F64) -> F64 { (share + negligible) * @highest }

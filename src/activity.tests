@@ -1,8 +1,9 @@
 import time { DayNumber }
 import ./buildings { bill, climate, observe_each, spell }
+import ./observation { Observation, spread }
 
 fn observed(spells: [Spell], first: DayNumber, last: DayNumber) -> Observation {
-  Calendar(spells).observe_all(observe_each(climate(1), [bill(first, last)]))[0]
+  observe_each(climate(1), [bill(first, last)], spells)[0]
 }
 
 test "a bill's level is the mean over its own days" {

@@ -1,10 +1,10 @@
 // The model of a site before the work, and the checks that say whether it can be relied on.
 import time { Date, DayNumber }
-import ./activity
 import ./model { Fit, Model, sum_of_squares, weighted }
+import ./observation { Observation, total_days }
 import ./regression { Regression }
 import ./rounding { negligible }
-import ./weather { Balance, Observation, Scale }
+import ./weather { Balance, Scale }
 
 pub const min_days = 330
 pub const max_scatter = 0.2
@@ -93,7 +93,7 @@ pub fn Baseline.hardly_shows_stop(self, balance: Balance) -> Bool {
 
 pub fn Baseline.count_unexpected_zeros(self, later: [Observation]) -> Int {
   // A little is added, so that a bill that's exactly at the limit is within it in every unit.
-  limit = (max_share_read_as_zero + negligible) * model.mean_per_day(@bills)
+  limit = (max_share_read_as_zero + negligible) * observation.mean_per_day(@bills)
   later.count(
     seen => seen.bill.usage == 0.0 and @fit.model.predict(seen) / F64(seen.days()) > limit
   )
@@ -120,7 +120,7 @@ pub fn learn(bills: [Observation], scale: Scale) -> Baseline {
   }
 
   claim if fails Unfittable.too_few_bills {
-    bills.size < 9 or bills.size < 10 and not activity.spread(bills).is_steady()
+    bills.size < 9 or bills.size < 10 and not observation.spread(bills).is_steady()
   }
 
   // A site with no levels needs only 9.
@@ -142,7 +142,7 @@ pub fn learn(bills: [Observation], scale: Scale) -> Baseline {
   quality = Quality {
     days,
     months: months_covered(bills),
-    scatter: (fit.variance / days_per_bill).sqrt() / model.mean_per_day(bills),
+    scatter: (fit.variance / days_per_bill).sqrt() / observation.mean_per_day(bills),
     drift: choose_drift(bills, fit.model),
     days_in_short_bills: lengths.filter(length => length <= longest_short_bill).sum(),
   }

@@ -1,4 +1,4 @@
-import ./activity { Calendar, Spell }
+import ./activity { Spell }
 import ./buildings {
   Building, bill, climate, is_near, observe_each, orders, staff, thirty_day_bills,
 }
@@ -190,7 +190,7 @@ test "a drift that can't be told from the levels is unknown, even with an activi
   var weather = climate(1)
   for day in 0..360 { weather.by_day[day] = 1000 }
   bills = thirty_day_bills(0, List.filled_by(12, at => 3000.0 - F64(at)))
-  found = learn(Calendar(staff(1, 30)).observe_all(observe_each(weather, bills)), :celsius)
+  found = learn(observe_each(weather, bills, staff(1, 30)), :celsius)
   expect found.fit.model.per_level == 0.0 and found.quality.drift is none
   expect found.quality.failed_checks() == [:drift]
 }

@@ -87,11 +87,19 @@ fn Joined.has_gap(self) -> Bool {
   false
 }
 
-pub fn Joined.row_on(self, day: Int) -> Bill {
-  proved require @is_whole() and @span.covers(day)
-  claim @rows.has(result) and result.period.covers(day)
+// A billed day that has no temperature, or no level. `bill` is the row that covers it.
+pub data MissingDay { bill: Bill, day: DayNumber }
 
-  @rows.first_where(row => row.period.first <= day <= row.period.last) else panic("there's no gap")
+pub spec fn MissingDay.is_in(self, joined: Joined) -> Bool {
+  joined.rows.has(@bill) and @bill.period.covers(@day)
+}
+
+pub fn Joined.missing(self, day: DayNumber) -> MissingDay {
+  proved require @is_whole() and @span.covers(day)
+  claim result.day == day and result.is_in(self)
+
+  found = @rows.first_where(row => row.period.first <= day <= row.period.last)
+  MissingDay { bill: found else panic("the bill has no gap"), day }
 }
 
 pub data Overlap { earlier: Bill, later: Bill }

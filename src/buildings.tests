@@ -5,7 +5,8 @@ import random
 import time { DayNumber }
 import ./activity { Calendar, Spell }
 import ./bills { Bill, Joined, Period }
-import ./weather { Observation, Weather }
+import ./observation { Observation, with_levels, with_weather }
+import ./weather { Weather }
 
 pub fn bill(first: DayNumber, last: DayNumber, usage: F64 = 1.0) -> Bill {
   Bill { period: Period { first, last }, usage, line: 0 }
@@ -111,8 +112,8 @@ pub fn Building.bills(
 }
 
 // None of these bills is joined to another.
-pub fn observe_each(weather: Weather, bills: [Bill]) -> List<Observation> {
-  weather.observe_all(bills.map(bill => Joined([bill])))
+pub fn observe_each(weather: Weather, bills: [Bill], activity: [Spell] = []) -> List<Observation> {
+  with_levels(with_weather(bills.map(row => Joined([row])), weather), Calendar(activity))
 }
 
 // Twelve bills cover days 0 to 365.
@@ -124,7 +125,7 @@ pub fn Building.observed(
   unit: F64 = 1.0,
 ) -> List<Observation> {
   weather = climate(seed, place: place)
-  Calendar(@activity).observe_all(observe_each(weather, @bills(weather, 0, count, unit, seed)))
+  observe_each(weather, @bills(weather, 0, count, unit, seed), @activity)
 }
 
 pub fn is_near(a: F64, b: F64, tolerance: F64 = 1e-6) -> Bool { (a - b).abs() <= tolerance }

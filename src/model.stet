@@ -1,10 +1,10 @@
 // The search for the model that best explains a set of bills. A day's use is a base load, plus so
 // much for each degree below the heating balance point, and so much for each above the cooling one.
 // If activity varied, there's also so much for each unit of its level.
-import ./activity
+import ./observation { Observation, mean_per_day, total_days }
 import ./regression { Regression }
 import ./rounding { negligible }
-import ./weather { Balance, Load, Observation, Scale, total_days }
+import ./weather { Balance, Load, Scale }
 
 // The largest model has five parameters, or six with activity, and these leave enough over to
 // measure the scatter by.
@@ -59,10 +59,6 @@ pub fn weighted(bills: [Observation], amount: fn(Observation) -> F64) -> List<F6
 
 pub fn sum_of_squares(values: [F64]) -> F64 { values.sum(value => value * value) }
 
-pub fn total_usage(bills: [Observation]) -> F64 { bills.sum(seen => seen.bill.usage) }
-
-pub fn mean_per_day(bills: [Observation]) -> F64 { total_usage(bills) / F64(total_days(bills)) }
-
 // `variance` is that of one day's use about the model.
 pub data Fit { model: Model, variance: F64 }
 
@@ -74,7 +70,7 @@ fn candidates(bills: [Observation], load: Load, scale: Scale) -> List<Candidate>
   claim every found in result { found.balance.load == load }
 
   // One further out than these would be past on every day or on none, and would fit no better.
-  (coldest, warmest) = weather.extremes(bills)
+  (coldest, warmest) = observation.extremes(bills)
   var found = List<Candidate>()
   for steps in coldest.floor_div(scale.step)..=warmest.ceil_div(scale.step) {
     balance = Balance { load, temperature: steps * scale.step }
@@ -190,11 +186,11 @@ fn Search.choose(self, fits: [Fit]) -> Fit? {
 
 pub fn has_enough_bills(bills: [Observation]) -> Bool {
   bills.size >= min_bills_with_activity
-    or bills.size >= min_bills and activity.spread(bills).is_steady()
+    or bills.size >= min_bills and observation.spread(bills).is_steady()
 }
 
 fn varied_activity(bills: [Observation]) -> Activity? {
-  if activity.spread(bills).is_steady() { return none }
+  if observation.spread(bills).is_steady() { return none }
 
   mean = bills.sum(seen => seen.level_days()) / F64(total_days(bills))
   Activity {
@@ -208,7 +204,7 @@ fn varied_activity(bills: [Observation]) -> Activity? {
 pub fn best_fit(bills: [Observation], scale: Scale) -> Fit {
   require has_enough_bills(bills)
   claim result.model.is_physical()
-  claim (result.model.per_level is none) == activity.spread(bills).is_steady()
+  claim (result.model.per_level is none) == observation.spread(bills).is_steady()
 
   days_per_bill = F64(total_days(bills)) / F64(bills.size)
   search = Search {

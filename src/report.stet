@@ -4,10 +4,11 @@ import time { Date }
 import ./baseline { Baseline, Check, Quality }
 import ./bills { Ledger }
 import ./model { Model, Term }
+import ./observation { Observation, total_days }
 import ./regression { Confidence }
 import ./savings { Estimate, Verdict }
 import ./sites { Assessment, Finding, Later, Rejection }
-import ./weather { Observation, Scale, total_days }
+import ./weather { Scale }
 
 const least_figure = 1e-13  // round_to allows no more than 15 places.
 
@@ -177,7 +178,7 @@ fn unreliable_rows(fitted: Model, after: [Observation]) -> List<Row> {
   [
     ["After the work", coverage(after)],
     ["Without the work", "{figure(fitted.predict_total(after))} (unreliable)"],
-    ["Actual use", figure(model.total_usage(after))],
+    ["Actual use", figure(observation.total_usage(after))],
   ]
 }
 

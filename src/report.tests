@@ -1,7 +1,7 @@
-import ./bills { Bill, Overlap, Period }
+import ./bills { Bill, MissingDay, Overlap, Period }
 import ./buildings { Building, climate, spell }
 import ./sites { Site }
-import ./weather { Load, MissingDay, Weather }
+import ./weather { Load, Weather }
 
 // The work is in the thirteenth bill after day 0, and use then falls to `share`.
 fn report_on(

@@ -2,8 +2,9 @@
 // same levels of activity.
 import ./baseline { Baseline, middle_year }
 import ./model { Model, sum_of_squares, weighted }
+import ./observation { Observation, total_days }
 import ./regression { Confidence, Regression }
-import ./weather { Balance, Observation, total_days }
+import ./weather { Balance }
 
 // `expected` is the probable use without the work, and it's uncertain by `margin` either way.
 // `decline` is the part of the margin that covers a decline, if the baseline shows one.
@@ -39,7 +40,7 @@ pub fn estimate(before: Baseline, after: [Observation], confidence: Confidence) 
   decline = decline_under_way(before, after)
   Estimate {
     expected: fitted.predict_total(after),
-    actual: model.total_usage(after),
+    actual: observation.total_usage(after),
     margin: critical * variance.sqrt()
       + milder_than_seen(before, after, critical)
       + (decline else 0.0),
@@ -107,7 +108,7 @@ fn milder_than_seen(before: Baseline, after: [Observation], critical: F64) -> F6
   [term] = before.fit.model.terms else return 0.0
 
   load = term.balance.load
-  (coldest, warmest) = weather.extremes(before.bills)
+  (coldest, warmest) = observation.extremes(before.bills)
   mildest = if load is :heating { warmest } else { coldest }
   if rules_out(before, Balance { load, temperature: mildest }, critical) { return 0.0 }
 

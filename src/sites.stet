@@ -2,10 +2,11 @@
 import time { DayNumber }
 import ./activity { Calendar, Spell }
 import ./baseline { Baseline, Unfittable }
-import ./bills { Bill, Joined, Ledger, Overlap, Period }
+import ./bills { Bill, Joined, Ledger, MissingDay, Overlap, Period }
+import ./observation { Observation, total_days, with_levels, with_weather }
 import ./regression { Confidence }
 import ./savings { Estimate, Verdict }
-import ./weather { MissingDay, Observation, Scale, Weather, total_days }
+import ./weather { Scale, Weather }
 
 // Over less time than this, a holiday could pass for savings.
 pub const min_days_after = 84
@@ -77,8 +78,8 @@ spec fn Site.has_ledger(self, ledger: Ledger) -> Bool { is_permutation(ledger.bi
 // days.
 spec fn Site.owns(self, ledger: Ledger, observations: [Observation]) -> Bool {
   every seen in observations {
-    @weather.matches(seen)
-      and activity.matches(@activity, seen)
+    @weather.matches(seen.bill.span, seen.temperatures)
+      and activity.matches(@activity, seen.bill.span, seen.levels)
       and any bill in ledger.joined { identical(bill, seen.bill) }
   }
 }
@@ -130,7 +131,7 @@ spec fn Site.is_all_after(self, ledger: Ledger, observations: [Observation]) -> 
 // Says that each of the ledger's whole bills from after the work is either kept or set aside, once,
 // and that it's kept exactly if the baseline's levels allow its own.
 spec fn Site.is_split(self, ledger: Ledger, learned: Baseline, later: Later) -> Bool {
-  usual = activity.spread(learned.bills)
+  usual = observation.spread(learned.bills)
   @is_some_after(ledger, later.kept)
     and @is_some_after(ledger, later.set_aside)
     and (every seen in later.kept { usual.allows(seen.level()) })
@@ -201,7 +202,7 @@ pub fn assess(site: Site, scale: Scale, confidence: Confidence) -> Assessment {
   // It's compared with the bills that began after all of the work ended, and never with one whose
   // activity was unusual.
   claim before savings.estimate(learned, compared, _) {
-    (every seen in compared { activity.spread(learned.bills).allows(seen.level()) })
+    (every seen in compared { observation.spread(learned.bills).allows(seen.level()) })
       and any Ledger.new(_) returned ledger {
         site.has_ledger(ledger) and site.is_some_after(ledger, compared)
       }
@@ -359,8 +360,8 @@ pub fn assess(site: Site, scale: Scale, confidence: Confidence) -> Assessment {
 spec fn Site.has_observed(self, bills: [Joined], observations: [Observation]) -> Bool {
   observations.size == bills.size and every at in 0..bills.size {
     identical(observations[at].bill, bills[at])
-      and @weather.matches(observations[at])
-      and activity.matches(@activity, observations[at])
+      and @weather.matches(observations[at].bill.span, observations[at].temperatures)
+      and activity.matches(@activity, observations[at].bill.span, observations[at].levels)
   }
 }
 
@@ -381,12 +382,12 @@ fn Site.observe(self, before: [Joined], after: [Joined]) -> (List<Observation>, 
       or any bill in after { bill.rows.has(gap.bill) }
   }
 
-  (earlier, later) = (@weather.observe_all(before), @weather.observe_all(after)) catch gap {
+  (earlier, later) = (with_weather(before, @weather), with_weather(after, @weather)) catch gap {
     fail Rejection.missing_temperature(gap)
   }
 
   calendar = Calendar(@activity) catch overlap { fail Rejection.activity_overlap(overlap) }
-  (calendar.observe_all(earlier), calendar.observe_all(later)) catch gap {
+  (with_levels(earlier, calendar), with_levels(later, calendar)) catch gap {
     fail Rejection.missing_level(gap)
   }
 }
@@ -418,7 +419,7 @@ fn split(learned: Baseline, after: [Observation]) -> Later {
   claim billed_days(result.kept) + billed_days(result.set_aside) == billed_days(after)
   claim result.kept.size + result.set_aside.size == after.size
 
-  usual = activity.spread(learned.bills)
+  usual = observation.spread(learned.bills)
   kept = after.filter(seen => usual.allows(seen.level()))
   set_aside = after.filter(seen => not usual.allows(seen.level()))
   prove if is_in_order(after) { is_in_order(kept) and is_in_order(set_aside) }
