@@ -24,10 +24,7 @@ pub fn assessed(name: Str, assessment: Assessment, scale: Scale, confidence: Con
   rows += estimated_rows(assessment.ledger, assessment.bills_with_gap)
   match assessment.finding {
     :unfittable(_) => rows.push(["Baseline", assessment.bills_before.with_noun("bill", "bills")])
-    :no_bills_after(before) => rows += baseline_rows(before, scale)
-    :failed_checks(before, after)
-        | :too_few_days_after(before, after)
-        | :unusual_activity(before, after) => {
+    :no_verdict(_, before, after) => {
       rows += baseline_rows(before, scale) + set_aside_rows(after)
       rows += unreliable_rows(before.fit.model, after.kept)
     }
@@ -61,11 +58,11 @@ fn headline(finding: Finding) -> Text {
   match finding {
     :unfittable(:too_few_bills) => "no savings claimed, as there are too few bills before the work"
     :unfittable(:no_usage) => "no savings claimed, as nothing was used before the work"
-    :failed_checks(_, _) => "no savings claimed, as the baseline fails its fit checks"
-    :no_bills_after(_) => "no savings claimed, as there are no bills after the work"
-    :too_few_days_after(_, _) =>
+    :no_verdict(:failed_checks, _, _) => "no savings claimed, as the baseline fails its fit checks"
+    :no_verdict(:no_bills_after, _, _) => "no savings claimed, as there are no bills after the work"
+    :no_verdict(:too_few_days_after, _, _) =>
       "no savings claimed, as the bills after the work cover under {sites.min_days_after} days"
-    :unusual_activity(_, _) =>
+    :no_verdict(:unusual_activity, _, _) =>
       "no savings claimed, as activity after the work is unlike the baseline's"
     :compared(found) => match found.verdict {
       :established => "savings established"
@@ -207,10 +204,7 @@ fn places_of(estimate: Estimate) -> Int { places_for(estimate.margin, digits: 2)
 fn notes(finding: Finding) -> List<Text> {
   match finding {
     :unfittable(_) => []
-    :no_bills_after(before) => balance_notes(before)
-    :failed_checks(before, after)
-      | :too_few_days_after(before, after)
-      | :unusual_activity(before, after) => meter_notes(before, after) + balance_notes(before)
+    :no_verdict(_, before, after) => meter_notes(before, after) + balance_notes(before)
     :compared(found) => meter_notes(found.baseline, found.after)
       + balance_notes(found.baseline)
       + decline_notes(found.estimate)

@@ -37,12 +37,12 @@ pub data Later { kept: List<Observation>, set_aside: List<Observation> }
 
 pub data Comparison { baseline: Baseline, after: Later, estimate: Estimate, verdict: Verdict }
 
+// Why a site that has a model gets no verdict.
+pub type Obstacle = failed_checks | no_bills_after | too_few_days_after | unusual_activity
+
 pub type Finding =
   | unfittable(Unfittable)
-  | failed_checks(Baseline, Later)
-  | no_bills_after(Baseline)
-  | too_few_days_after(Baseline, Later)
-  | unusual_activity(Baseline, Later)
+  | no_verdict(Obstacle, Baseline, Later)
   | compared(Comparison)
 
 pub data Assessment {
@@ -214,12 +214,8 @@ pub fn assess(site: Site, scale: Scale, confidence: Confidence) -> Assessment {
   claim if succeeds {
     match result.finding {
       :unfittable(_) => true
-      :no_bills_after(learned) =>
-        site.is_all_before(result.ledger, learned.bills) and site.is_all_after(result.ledger, [])
-      :failed_checks(learned, later)
-        | :too_few_days_after(learned, later)
-        | :unusual_activity(learned, later) => site.is_all_before(result.ledger, learned.bills)
-          and site.is_split(result.ledger, learned, later)
+      :no_verdict(_, learned, later) => site.is_all_before(result.ledger, learned.bills)
+        and site.is_split(result.ledger, learned, later)
       :compared(found) => site.is_all_before(result.ledger, found.baseline.bills)
         and site.is_split(result.ledger, found.baseline, found.after)
     }
@@ -258,10 +254,7 @@ pub fn assess(site: Site, scale: Scale, confidence: Confidence) -> Assessment {
   claim if succeeds {
     match result.finding {
       :unfittable(reason) => baseline.learn failed reason
-      :no_bills_after(learned)
-        | :failed_checks(learned, _)
-        | :too_few_days_after(learned, _)
-        | :unusual_activity(learned, _) => was_learned(learned)
+      :no_verdict(_, learned, _) => was_learned(learned)
       :compared(found) => was_learned(found.baseline) and was_estimated(found, confidence)
     }
   }
@@ -279,12 +272,13 @@ pub fn assess(site: Site, scale: Scale, confidence: Confidence) -> Assessment {
       :unfittable(:no_usage) => every bill in result.ledger.whole_bills() {
         if site.is_before_work(bill) { bill.usage == 0.0 }
       }
-      :failed_checks(learned, _) => not learned.quality.is_sound()
-      :no_bills_after(learned) => learned.quality.is_sound()
-      :too_few_days_after(learned, later) => learned.quality.is_sound()
+      :no_verdict(:failed_checks, learned, _) => not learned.quality.is_sound()
+      :no_verdict(:no_bills_after, learned, later) =>
+        learned.quality.is_sound() and later.kept.size + later.set_aside.size == 0
+      :no_verdict(:too_few_days_after, learned, later) => learned.quality.is_sound()
         and later.kept.size + later.set_aside.size > 0
         and billed_days(later.kept) + billed_days(later.set_aside) < 84
-      :unusual_activity(learned, later) => learned.quality.is_sound()
+      :no_verdict(:unusual_activity, learned, later) => learned.quality.is_sound()
         and billed_days(later.kept) < 84
         and billed_days(later.kept) + billed_days(later.set_aside) >= 84
       :compared(found) => found.after.kept.size > 0
@@ -400,10 +394,9 @@ fn find(
 ) -> Finding {
   learned = baseline.learn(before, scale) catch reason { return :unfittable(reason) }
   later = split(learned, after)
-  if not learned.quality.failed_checks().is_empty() { return :failed_checks(learned, later) }
-  if after.is_empty() { return :no_bills_after(learned) }
-  if not has_enough_days(after) { return :too_few_days_after(learned, later) }
-  if not has_enough_days(later.kept) { return :unusual_activity(learned, later) }
+  if obstacle(learned, after, later.kept) is some(found) {
+    return :no_verdict(found, learned, later)
+  }
 
   estimate = savings.estimate(learned, later.kept, confidence)
   :compared(Comparison { baseline: learned, after: later, estimate, verdict: estimate.verdict() })
@@ -434,4 +427,10 @@ fn split(learned: Baseline, after: [Observation]) -> Later {
   Later { kept, set_aside }
 }
 
-fn has_enough_days(after: [Observation]) -> Bool { total_days(after) >= min_days_after }
+fn obstacle(learned: Baseline, after: [Observation], kept: [Observation]) -> Obstacle? {
+  if not learned.quality.failed_checks().is_empty() { return :failed_checks }
+  if after.is_empty() { return :no_bills_after }
+  if total_days(after) < min_days_after { return :too_few_days_after }
+  if total_days(kept) < min_days_after { return :unusual_activity }
+  none
+}

@@ -55,14 +55,14 @@ test "several renovations count as one" {
 
 test "a huge fall in use isn't claimed from a bad baseline" {
   site = site_of(each(Building { noise: 0.9 }, Building { growth: -0.2 }), 0.1)
-  expect assess(site, :celsius, 95).finding is :failed_checks(_, _)
+  expect assess(site, :celsius, 95).finding is :no_verdict(:failed_checks, _, _)
 }
 
 test "work at either end of the bills leaves nothing to compare" {
   early = Site { ..office(), renovations: [Period { first: -10, last: -5 }] }
   late = Site { ..office(), renovations: [Period { first: 370, last: 2_000_000 }] }
   expect assess(early, :celsius, 95).finding == :unfittable(:too_few_bills)
-  expect assess(late, :celsius, 95).finding is :no_bills_after(_)
+  expect assess(late, :celsius, 95).finding is :no_verdict(:no_bills_after, _, _)
 }
 
 test "an overlap is rejected before, during or after the work" {
@@ -192,7 +192,7 @@ fn Trial.expect_too_few_bills(self) {
 
 // Only the baseline's figures are compared.
 fn Trial.expect_unusual_activity(self) {
-  :unusual_activity(learned, _) = @finding else panic("too many bills are set aside")
+  :no_verdict(:unusual_activity, learned, _) = @finding else panic("too many bills are set aside")
   expect_baseline_agrees(learned, @wanted)
   kept = @wanted.kept(@later)
   expect kept.size < @later.size and kept.sum(row => row.outdoors.size) < 84
@@ -200,7 +200,7 @@ fn Trial.expect_unusual_activity(self) {
 
 // Only the baseline's figures are compared.
 fn Trial.expect_steep_drift(self) {
-  :failed_checks(learned, _) = @finding else panic("the baseline fails")
+  :no_verdict(:failed_checks, learned, _) = @finding else panic("the baseline fails")
   expect_baseline_agrees(learned, @wanted)
   expect @wanted.fails_for_drift() and learned.quality.failed_checks() == [:drift]
 }
@@ -308,7 +308,7 @@ test "a fall in use that activity explains is never a saving" (
   site = factory(if was_steady { steady } else { changed_orders(seed, percent) }, 1.0, 0.0)
   match assess(site, :celsius, 95).finding {
     :compared(found) => expect found.verdict == :within_uncertainty
-    :unusual_activity(_, _) => expect not was_steady
+    :no_verdict(:unusual_activity, _, _) => expect not was_steady
     else => panic("the site is sound, and has a year of later bills")
   }
 }
@@ -318,7 +318,7 @@ test "no level from during or after the work changes the baseline" (percent: Per
   changed = Site { ..site, activity: changed_orders(1, percent) }
   learned = match assess(changed, :celsius, 95).finding {
     :compared(found) => found.baseline
-    :unusual_activity(before, _) => before
+    :no_verdict(:unusual_activity, before, _) => before
     else => panic("the site is sound, and has a year of later bills")
   }
 
@@ -367,7 +367,7 @@ test "a joined bill that touches the work is left out whole" {
 
 test "estimates that run into the work can leave the baseline too short" {
   finding = assess(with_estimates(office(), [0, 10, 11]), :celsius, 95).finding
-  expect finding is :failed_checks(learned, _)
+  expect finding is :no_verdict(:failed_checks, learned, _)
     and learned.bills.size == 9
     and learned.quality.failed_checks() == [:days, :months]
 }
@@ -399,12 +399,12 @@ test "a joined bill with a gap is no saving, and needs no temperatures or levels
 test "a joined bill with a gap counts towards neither the 84 days nor the fit checks" {
   var short = with_estimates(office(), [14])
   short.bills = short.bills[..15] + short.bills[23..]
-  expect assess(short, :celsius, 95).finding is :too_few_days_after(_, _)
+  expect assess(short, :celsius, 95).finding is :no_verdict(:too_few_days_after, _, _)
 
   // The first three bills cover 93 days, and no other has any of February or March.
   var holed = with_estimates(office(), [0])
   _ = holed.bills.remove(1)
-  expect assess(holed, :celsius, 95).finding is :failed_checks(learned, _)
+  expect assess(holed, :celsius, 95).finding is :no_verdict(:failed_checks, learned, _)
     and learned.quality.days == 366 - 93
     and learned.quality.months == 10
 }
@@ -441,7 +441,7 @@ fn figures(site: Site) -> (Text, model.Fit, baseline.Quality, Estimate?) {
   text = report.assessed("Office", found, :celsius, 95)
   match found.finding {
     :compared(made) => (text, made.baseline.fit, made.baseline.quality, made.estimate)
-    :failed_checks(learned, _) => (text, learned.fit, learned.quality, none)
+    :no_verdict(:failed_checks, learned, _) => (text, learned.fit, learned.quality, none)
     else => panic("the site has enough bills on each side of the work")
   }
 }
@@ -509,7 +509,7 @@ test "a baseline bill's length is judged after joining, and a later one may be a
   for at, edit bill in site.bills { bill.is_estimated = at != 12 and at != 24 }
   for day in 800..807 { site.bills.push(bill(day, day, 100.0)) }
 
-  expect assess(site, :celsius, 95).finding is :failed_checks(learned, _)
+  expect assess(site, :celsius, 95).finding is :no_verdict(:failed_checks, learned, _)
     and learned.quality.failed_checks() == [:long_bills]
     and learned.quality.days_in_short_bills == 7
 
