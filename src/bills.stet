@@ -4,7 +4,11 @@ import time { Date, DayNumber }
 // A run of whole days that includes both of its ends.
 pub data Period { first: DayNumber, last: DayNumber } where first <= last
 
-pub fn Period.days(self) -> Int { @last - @first + 1 }
+pub fn Period.days(self) -> Int {
+  claim result == range_list(@first, @last + 1).size
+
+  @last - @first + 1
+}
 
 pub spec fn Period.covers(self, day: Int) -> Bool { @first <= day <= @last }
 

@@ -56,7 +56,11 @@ pub fn with_levels(bills: [Observation], calendar: Calendar) -> List<Observation
   observations
 }
 
-pub fn Observation.days(self) -> Int { @bill.span.days() }
+pub fn Observation.days(self) -> Int {
+  claim result == @temperatures.size
+
+  @bill.span.days()
+}
 
 // This is to an activity load what degree-days are to heating.
 pub fn Observation.level_days(self) -> F64 { @levels.sum(level => F64(level)) }
