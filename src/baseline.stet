@@ -1,6 +1,7 @@
 // The model of a site before the work, and the checks that say whether it can be relied on.
 import time { Date, DayNumber }
-import ./model { Fit, Model, sum_of_squares, weighted }
+import ./columns { usage_column, weighted }
+import ./model { Fit, Model, sum_of_squares }
 import ./observation { Observation, total_days }
 import ./regression { Regression }
 import ./rounding { negligible }
@@ -204,24 +205,16 @@ fn choose_drift(bills: [Observation], fitted: Model) -> Drift? {
 // fits the model's loads again, beside a term that grows with time.
 fn measure_drift(bills: [Observation], fitted: Model) -> Drift? {
   center = bills.sum(seen => middle_year(seen)) / F64(bills.size)
-  var columns: List<List<F64>> = [
-    weighted(bills, seen => fitted.predict(seen) * (middle_year(seen) - center)),
-    weighted(bills, seen => F64(seen.days())),
-  ]
-  for term in fitted.terms {
-    columns.push(weighted(bills, seen => seen.degree_days(term.balance)))
-  }
+  trend = weighted(bills, seen => fitted.predict(seen) * (middle_year(seen) - center))
+  columns = [copy trend] + fitted.drivers().map(driver => driver.column(bills))
+  solution = try regression.solve(columns, usage_column(bills))
 
-  if fitted.per_level is not none { columns.push(weighted(bills, seen => seen.level_days())) }
-
-  usage = weighted(bills, seen => seen.bill.usage)
-  multiples = try Regression.fit(columns, usage)
   freedom = bills.size - fitted.parameters() - 1
-  variance = noise_along(columns[0], regression.residuals(columns, multiples, usage)) / F64(freedom)
+  variance = noise_along(trend, solution.residuals) / F64(freedom)
   drift_alone = List.filled_by(columns.size, at => if at == 0 { 1.0 } else { 0.0 })
   error = (variance * Regression.leverage(columns, drift_alone)).sqrt()
   Drift {
-    per_year: multiples[0],
+    per_year: solution.multiples[0],
     margin: regression.critical_value(99, freedom) * error,
     margin_at_90: regression.critical_value(90, freedom) * error,
   }

@@ -1,8 +1,9 @@
 // The search for the model that best explains a set of bills. A day's use is a base load, plus so
 // much for each degree below the heating balance point, and so much for each above the cooling one.
 // If activity varied, there's also so much for each unit of its level.
+import ./columns { Driver, usage_column }
 import ./observation { Observation, mean_per_day, total_days }
-import ./regression { Regression }
+import ./regression
 import ./rounding { negligible }
 import ./weather { Balance, Load, Scale }
 
@@ -27,8 +28,11 @@ pub data Model { base_per_day: F64, terms: List<Term>, per_level: F64? }
 // No load uses less as the weather gets harsher, and no day is both heated and cooled.
 pub spec fn Model.is_physical(self) -> Bool {
   (every term in @terms { term.per_degree_day > 0.0 })
-    and (@terms.size <= 1
-      or @terms.size == 2 and is_heating_then_cooling(@terms[0].balance, @terms[1].balance))
+    and can_coexist(@terms.map(term => term.balance))
+}
+
+spec fn can_coexist(balances: [Balance]) -> Bool {
+  balances.size <= 1 or balances.size == 2 and is_heating_then_cooling(balances[0], balances[1])
 }
 
 spec fn is_heating_then_cooling(low: Balance, high: Balance) -> Bool {
@@ -43,6 +47,16 @@ pub fn Model.predict(self, seen: Observation) -> F64 {
 
 pub fn Model.predict_total(self, bills: [Observation]) -> F64 { bills.sum(seen => @predict(seen)) }
 
+// The drivers that the model would have with these balance points in place of its own. They include
+// the base load's and any activity load's, even if those are 0.
+pub fn Model.drivers_at(self, balances: [Balance]) -> List<Driver> {
+  var drivers = [Driver.days] + balances.map(balance => Driver.degree_days(balance))
+  if @per_level is not none { drivers.push(:level_days(0.0)) }
+  drivers
+}
+
+pub fn Model.drivers(self) -> List<Driver> { @drivers_at(@terms.map(term => term.balance)) }
+
 // This counts the base load and any activity load, even at 0.
 pub fn Model.loads(self) -> Int {
   @terms.size + if @per_level is none { 1 } else { 2 }
@@ -51,10 +65,15 @@ pub fn Model.loads(self) -> Int {
 // A balance point is learned from the bills, so it counts as well as its slope.
 pub fn Model.parameters(self) -> Int { @loads() + @terms.size }
 
-// The variance of a bill's total grows with its days. So each amount is scaled in this way before
-// it's fitted, which gives every day the same weight.
-pub fn weighted(bills: [Observation], amount: fn(Observation) -> F64) -> List<F64> {
-  bills.map(seen => amount(seen) / F64(seen.days()).sqrt())
+fn Model.add_load(edit self, driver: Driver, multiple: F64) {
+  match driver {
+    :days => @base_per_day += multiple
+    :degree_days(balance) => @terms.push(Term { balance, per_degree_day: multiple })
+    :level_days(origin) => {
+      @per_level = multiple
+      @base_per_day -= multiple * origin  // The base load is the use at a level of 0.
+    }
+  }
 }
 
 pub fn sum_of_squares(values: [F64]) -> F64 { values.sum(value => value * value) }
@@ -62,21 +81,19 @@ pub fn sum_of_squares(values: [F64]) -> F64 { values.sum(value => value * value)
 // `variance` is that of one day's use about the model.
 pub data Fit { model: Model, variance: F64 }
 
-// A balance point that's worth trying, and the weighted degree-days that it gives each bill.
-data Candidate { balance: Balance, column: List<F64> }
-
-// Those that put the load on for the fewest days come first.
-fn candidates(bills: [Observation], load: Load, scale: Scale) -> List<Candidate> {
-  claim every found in result { found.balance.load == load }
+// The balance points that are worth trying. Those that put the load on for the fewest days come
+// first.
+fn candidates(bills: [Observation], load: Load, scale: Scale) -> List<Balance> {
+  claim every found in result { found.load == load }
 
   // One further out than these would be past on every day or on none, and would fit no better.
   (coldest, warmest) = observation.extremes(bills)
-  var found = List<Candidate>()
+  var found = List<Balance>()
   for steps in coldest.floor_div(scale.step)..=warmest.ceil_div(scale.step) {
     balance = Balance { load, temperature: steps * scale.step }
     active = bills.map(seen => seen.active_days(balance))
     if active.count(n => n > 0) >= min_active_bills and active.sum() >= min_active_days {
-      found.push(Candidate { balance, column: weighted(bills, seen => seen.degree_days(balance)) })
+      found.push(balance)
     }
   }
 
@@ -84,82 +101,95 @@ fn candidates(bills: [Observation], load: Load, scale: Scale) -> List<Candidate>
   found
 }
 
-// `column` is the bills' weighted level-days. If the levels barely vary, it's so like the base
-// load's that fitting both would magnify rounding errors. So `centered` counts from the mean level
-// instead.
-data Activity { mean: F64, column: List<F64>, centered: List<F64> }
+// The search fits each column many times, so its values are worked out once, and shared.
+data Column { driver: Driver, values: Frozen<List<F64>> }
 
-// What all the fits of one search have in common.
-data Search {
+fn Column.new(bills: [Observation], driver: Driver) -> Column {
+  Column { driver, values: Frozen.of(driver.column(bills)) }
+}
+
+// If the levels barely vary, their column is so like the base load's that fitting both would
+// magnify rounding errors. So `from_mean` is the one to fit beside a base load.
+type Activity { mean: F64, from_zero: Column, from_mean: Column }
+  claim @from_zero.driver is :level_days(_) and @from_mean.driver is :level_days(_)
+
+// What all the fits of one search have in common. A daily use under `min_load` is negligible.
+type Search {
   usage: List<F64>,
-  days: List<F64>,
-  min_base: F64,
+  base: Column,
+  min_load: F64,
   min_variance: F64,
   activity: Activity? = none,
 }
+  claim @base.driver is :days
 
-spec fn Search.agrees_on_activity(self, fit: Fit) -> Bool {
-  (fit.model.per_level is none) == (@activity is none)
+spec fn Search.agrees_on_activity(self, model: Model) -> Bool {
+  (model.per_level is none) == (@activity is none)
 }
 
-// Returns none unless each load uses more energy as the weather gets harsher.
-fn Search.fit(self, loads: [Candidate]) -> Fit? {
-  proved require loads.size <= 1
-    or loads.size == 2 and is_heating_then_cooling(loads[0].balance, loads[1].balance)
-  claim if result is some(fit) { fit.model.is_physical() and @agrees_on_activity(fit) }
+spec fn balances_of(free: [Column]) -> [Balance] {
+  free.filter_map(column => if column.driver is :degree_days(balance) {
+    some(balance)
+  } else {
+    none
+  })
+}
 
-  best = try (@solve(loads, has_base: true, has_activity: true) else @fit_at_zero(loads))
-  if best.model.terms.any(term => term.per_degree_day <= 0.0) { return none }
+spec fn Search.is_model_of(self, model: Model, free: [Column]) -> Bool {
+  model.terms.map(term => term.balance) == balances_of(free) and @agrees_on_activity(model)
+}
+
+// `loads` are those for heating and cooling. Returns none unless each uses more energy as the
+// weather gets harsher.
+fn Search.fit(self, loads: [Column]) -> Fit? {
+  proved require can_coexist(balances_of(loads))
+  claim if result is some(fit) { fit.model.is_physical() and @agrees_on_activity(fit.model) }
+
+  var free = [copy @base] + loads
+  if @activity is some(levels) { free.push(levels.from_mean) }
+  prove balances_of(free) == balances_of(loads)
+  best = try (@solve(free) else @fit_at_zero(loads))
+  if not best.model.terms.all(term => term.per_degree_day > 0.0) { return none }
   best
 }
 
 // A meter that only heats has no base load, and noise often takes its estimate below zero. The same
 // goes for an activity load. The best fit that's allowed then holds one of them, or both, at zero.
-fn Search.fit_at_zero(self, loads: [Candidate]) -> Fit? {
-  neither = @solve(loads, has_base: false, has_activity: false)
-  if @activity is none { return neither }
+fn Search.fit_at_zero(self, loads: [Column]) -> Fit? {
+  claim if result is some(fit) { @is_model_of(fit.model, loads) }
 
-  only_base = @solve(loads, has_base: true, has_activity: false)
-  only_activity = @solve(loads, has_base: false, has_activity: true)
+  neither = @solve(loads)
+  levels = @activity else return neither
+
+  only_base = @solve([copy @base] + loads)
+  only_activity = @solve(loads + [copy levels.from_zero])
   @choose([neither, only_base, only_activity].filter_map(fit => fit))
 }
 
-// Fits these loads, with the base load and any activity load each either free or held at zero.
-// Returns none if one that's free comes out negative or negligible.
-fn Search.solve(self, loads: [Candidate], has_base: Bool, has_activity: Bool) -> Fit? {
-  var columns = loads.map(load => load.column)
-  if has_base { columns.insert(0, @days) }
-  if has_activity and @activity is some(levels) {
-    columns.push(if has_base { levels.centered } else { levels.column })
+// Fits a load to each of these columns, and holds the others at zero. Returns none if a base load
+// or an activity load that it fits comes out negative or negligible.
+fn Search.solve(self, free: [Column]) -> Fit? {
+  claim if result is some(fit) { @is_model_of(fit.model, free) }
+
+  if free.is_empty() { return none }
+
+  solution = try regression.solve(free.map(column => copy column.values[..]), @usage)
+  var model = Model { base_per_day: 0.0, terms: [], per_level: @activity.map(_ => 0.0) }
+  for at, column in free {
+    invariant @is_model_of(model, free[..at])
+
+    multiple = solution.multiples[at]
+    if column.driver is :level_days(_) and not @is_activity_load(multiple) { return none }
+    model.add_load(column.driver, multiple)
   }
 
-  if columns.is_empty() { return none }
-
-  multiples = try Regression.fit(columns, @usage)
-  var base_per_day = if has_base { F64(multiples[0]) } else { 0.0 }
-  var per_level = @activity.map(_ => 0.0)
-  if has_activity and @activity is some(levels) {
-    load = multiples[columns.size - 1]
-    if load * levels.mean < @min_base { return none }
-    if has_base { base_per_day -= load * levels.mean }
-    per_level = load
-  }
-
-  if has_base and base_per_day < @min_base { return none }
-
-  first_slope = if has_base { 1 } else { 0 }
-  model = Model {
-    base_per_day,
-    terms: List.filled_by(loads.size, at => Term {
-      balance: loads[at].balance,
-      per_degree_day: multiples[first_slope + at],
-    }),
-    per_level,
-  }
-
-  residuals = regression.residuals(columns, multiples, @usage)
-  variance = sum_of_squares(residuals) / F64(@usage.size - model.parameters())
+  if free.any(column => column.driver is :days) and model.base_per_day < @min_load { return none }
+  variance = sum_of_squares(solution.residuals) / F64(@usage.size - model.parameters())
   Fit { model, variance }
+}
+
+fn Search.is_activity_load(self, per_level: F64) -> Bool {
+  @activity is some(levels) and per_level * levels.mean >= @min_load
 }
 
 // Lower is better. This is the Bayesian information criterion, with the unbiased variance and
@@ -195,8 +225,8 @@ fn varied_activity(bills: [Observation]) -> Activity? {
   mean = bills.sum(seen => seen.level_days()) / F64(total_days(bills))
   Activity {
     mean,
-    column: weighted(bills, seen => seen.level_days()),
-    centered: weighted(bills, seen => seen.level_days() - mean * F64(seen.days())),
+    from_zero: Column(bills, :level_days(0.0)),
+    from_mean: Column(bills, :level_days(mean)),
   }
 }
 
@@ -208,23 +238,27 @@ pub fn best_fit(bills: [Observation], scale: Scale) -> Fit {
 
   days_per_bill = F64(total_days(bills)) / F64(bills.size)
   search = Search {
-    usage: weighted(bills, seen => seen.bill.usage),
-    days: weighted(bills, seen => F64(seen.days())),
-    min_base: negligible * mean_per_day(bills),
+    usage: usage_column(bills),
+    base: Column(bills, :days),
+    min_load: negligible * mean_per_day(bills),
     min_variance: (min_scatter * mean_per_day(bills)).powi(2) * days_per_bill,
     activity: varied_activity(bills),
   }
 
   heating = candidates(bills, :heating, scale)
   cooling = candidates(bills, :cooling, scale)
-  var fits = [search.fit([])] + (heating + cooling).map(load => search.fit([load]))
-  for heat in heating {
+  heating_columns = heating.map(balance => Column(bills, :degree_days(balance)))
+  cooling_columns = cooling.map(balance => Column(bills, :degree_days(balance)))
+  var fits = [search.fit([])] + (heating_columns + cooling_columns).map(load => search.fit([load]))
+  for low, heat in heating_columns {
     invariant every tried in fits {
-      if tried is some(fit) { fit.model.is_physical() and search.agrees_on_activity(fit) }
+      if tried is some(fit) {
+        fit.model.is_physical() and search.agrees_on_activity(fit.model)
+      }
     }
 
-    for cool in cooling {
-      if heat.balance.temperature <= cool.balance.temperature {
+    for high, cool in cooling_columns {
+      if heating[low].temperature <= cooling[high].temperature {
         fits.push(search.fit([copy heat, cool]))
       }
     }

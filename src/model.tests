@@ -102,7 +102,7 @@ test "every half degree that the weather spans is tried, or every degree in Fahr
     (Scale.fahrenheit, Load.heating, List.filled_by(52, at => -1000 + 100 * at)),
     (Scale.fahrenheit, Load.cooling, List.filled_by(52, at => -1100 + 100 * at)),
   )
-  tried = candidates(bills, load, scale).map(found => Int(found.balance.temperature))
+  tried = candidates(bills, load, scale).map(found => Int(found.temperature))
   expect tried.sorted() == expected
 }
 
@@ -138,7 +138,13 @@ test "a load needs exactly 10 days, in 3 bills" {
 }
 
 test "a load has to pay the Bayesian criterion's price for two parameters" {
-  search = Search { usage: List.filled(12, 0.0), days: [], min_base: 0.0, min_variance: 0.0 }
+  search = Search {
+    usage: List.filled(12, 0.0),
+    base: Column([], :days),
+    min_load: 0.0,
+    min_variance: 0.0,
+  }
+
   flat = Fit { model: learned(Building {}), variance: 1.0 }
   heated = Fit { model: learned(Building { heating: 12.0 }), variance: 1.0 }
   expect is_near(12.0 * (search.score(heated) / search.score(flat)).ln(), 2.0 * 12.0.ln())

@@ -17,14 +17,18 @@ pub port Regression {
   normal_quantile(probability: F64) readonly -> Finite
 }
 
-// What's left of each value once the fit is taken from it.
-pub fn residuals(columns: [List<F64>], multiples: [Finite], values: [F64]) -> List<F64> {
-  var left = copy values
+// `residuals` are what's left of each value once the fit is taken from it.
+pub data Solution { multiples: List<Finite>, residuals: List<F64> }
+
+// Returns none if a column is a combination of the others.
+pub fn solve(columns: [List<F64>], values: [F64]) -> Solution? {
+  multiples = try Regression.fit(columns, values)
+  var residuals = copy values
   for at, column in columns {
-    for row, amount in column { left[row] -= multiples[at] * amount }
+    for row, amount in column { residuals[row] -= multiples[at] * amount }
   }
 
-  left
+  Solution { multiples, residuals }
 }
 
 // A confidence level, in percent.

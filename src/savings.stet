@@ -1,7 +1,8 @@
 // Compares the bills after the work with what the baseline expects in the same weather, and at the
 // same levels of activity.
 import ./baseline { Baseline, middle_year }
-import ./model { Model, sum_of_squares, weighted }
+import ./columns { Driver, usage_column, weighted }
+import ./model { Model, sum_of_squares }
 import ./observation { Observation, total_days }
 import ./regression { Confidence, Regression }
 import ./weather { Balance }
@@ -48,28 +49,33 @@ pub fn estimate(before: Baseline, after: [Observation], confidence: Confidence) 
   }
 }
 
-// How much a bill's prediction moves with each parameter, up to a constant factor. Moving a balance
-// point adds to each of its active days.
-fn sensitivities(fitted: Model, seen: Observation) -> List<F64> {
-  var amounts: List<F64> = [F64(seen.days())]
-  if fitted.per_level is not none { amounts.push(seen.level_days()) }
+type Parameter = load(Driver) | balance_point(Balance)
+
+// The order matters, since Regression.leverage leaves out the later of two columns that are alike.
+fn parameters_of(fitted: Model) -> List<Parameter> {
+  var found = fitted.drivers_at([]).map(driver => Parameter.load(driver))
   for term in fitted.terms {
-    amounts.push(seen.degree_days(term.balance))
-    amounts.push(F64(seen.active_days(term.balance)))
+    found.push(:load(:degree_days(term.balance)))
+    found.push(:balance_point(term.balance))
   }
 
-  amounts
+  found
+}
+
+// How much a bill's prediction moves with the parameter, up to a constant factor. Moving a balance
+// point adds to each of its active days.
+fn Parameter.sensitivity(self, seen: Observation) -> F64 {
+  match self {
+    :load(driver) => driver.amount(seen)
+    :balance_point(balance) => F64(seen.active_days(balance))
+  }
 }
 
 // This grows as the weather and activity after the work depart from what the model learned from.
 fn leverage(before: Baseline, after: [Observation]) -> F64 {
-  fitted = before.fit.model
-  columns = List.filled_by(
-    fitted.parameters(),
-    at => weighted(before.bills, seen => sensitivities(fitted, seen)[at]),
-  )
-  totals =
-    List.filled_by(fitted.parameters(), at => after.sum(seen => sensitivities(fitted, seen)[at]))
+  parameters = parameters_of(before.fit.model)
+  columns = parameters.map(one => weighted(before.bills, seen => one.sensitivity(seen)))
+  totals = parameters.map(one => after.sum(seen => one.sensitivity(seen)))
   Regression.leverage(columns, totals)
 }
 
@@ -126,19 +132,10 @@ fn milder_than_seen(before: Baseline, after: [Observation], critical: F64) -> F6
 
 // Says whether this balance point fits significantly worse than the model's own.
 fn rules_out(before: Baseline, balance: Balance, critical: F64) -> Bool {
-  usage = weighted(before.bills, seen => seen.bill.usage)
-  var columns: List<List<F64>> = [
-    weighted(before.bills, seen => F64(seen.days())),
-    weighted(before.bills, seen => seen.degree_days(balance)),
-  ]
-  if before.fit.model.per_level is not none {
-    columns.push(weighted(before.bills, seen => seen.level_days()))
-  }
-
-  multiples = Regression.fit(columns, usage) else return true
+  columns = before.fit.model.drivers_at([balance]).map(driver => driver.column(before.bills))
+  solution = regression.solve(columns, usage_column(before.bills)) else return true
   freedom = before.bills.size - before.fit.model.parameters()
-  sum_of_squares(regression.residuals(columns, multiples, usage))
-    > before.fit.variance * (F64(freedom) + critical * critical)
+  sum_of_squares(solution.residuals) > before.fit.variance * (F64(freedom) + critical * critical)
 }
 
 // A drift passes the fit checks unless it's both steep and significant at 99%, and over years it
