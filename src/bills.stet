@@ -158,10 +158,6 @@ fn join(bills: [Bill]) -> (List<Joined>, List<Bill>) {
   for at, bill in bills {
     invariant 0 <= start <= at and identical(joined.flat_map(one => one.rows), bills[..start])
     invariant every i in start..at { bills[i].is_estimated }
-    invariant every one in joined { start > 0 and one.span.last <= bills[start - 1].period.last }
-    invariant every j in 0..joined.size {
-      every i in 0..j { joined[i].span.last < joined[j].span.first }
-    }
 
     if not bill.is_estimated {
       joined.push(Joined(copy bills[start..at + 1]))

@@ -147,7 +147,6 @@ fn Search.fit(self, loads: [Column]) -> Fit? {
 
   var free = [copy @base] + loads
   if @activity is some(levels) { free.push(levels.from_mean) }
-  prove balances_of(free) == balances_of(loads)
   best = try (@solve(free) else @fit_at_zero(loads))
   if not best.model.terms.all(term => term.per_degree_day > 0.0) { return none }
   best

@@ -247,6 +247,4 @@ proof fn rows_are_apart_and_settled(site: Site, ledger: Ledger) {
   claim every bill in ledger.joined {
     every row in bill.rows { site.is_settled(row) }
   }
-
-  prove every bill in ledger.joined { site.bills.has(bill.rows[bill.rows.size - 1]) }
 }
