@@ -43,8 +43,9 @@
 - A site is rejected for the first of these faults that it has: no bills, bills that overlap, no
   renovation dates, any day with two different temperatures, a billed day with no temperature, activity
   rows that overlap, and a billed day with no level.
-- Any two rows that share a day overlap, even if they agree or would never be used. That includes a bill
-  that's awaiting a reading, and an export that repeats the reading date on two bills.
+- Two bills, or two activity rows, overlap if they share a day, even if they agree or would never be
+  used. That includes a bill that's awaiting a reading, and an export that repeats the reading date on
+  two bills.
 - A bill that touches the work needs no temperatures or levels. One that's set aside needs both.
 
 ### Which bills count
@@ -64,7 +65,8 @@
 - A baseline fails if its drift can't be told apart from the weather and the levels, even if the
   activity load is 0.
 - All intervals are two-sided, and `--confidence` doesn't change a drift's. A decline is counted from the
-  middle of the baseline's days. It widens the margin, and isn't taken off the use without the work.
+  middle of the baseline's days. Only one that's significant at 90% widens the margin, and no drift
+  changes the use without the work.
 - Rounding decides nothing. The verdict is reached before any figure is rounded for printing, and a
   difference of under a billionth counts as none. That's a billionth of:
   - the best score, for whether fits tie.
@@ -74,10 +76,11 @@
   - the use, each year, for whether there's a decline.
 
 ### The report
-- A site that has a model but gets no verdict shows the use without the work, marked unreliable, and no
-  reduction or interval. With too few bills, or no use, before the work, it gets no model.
+- A site that gets no verdict still shows its model and the use without the work, but no reduction or
+  interval. With too few bills, or no use, before the work, it gets no model.
 - Every other reason to claim nothing comes before too few days after the work, apart from unusual
   activity.
 - Notes are a site's last rows, in this order: bills of 0, uncertain balance points, and a decline. The
-  first two come with any headline that has a model. A decline's amount has the margin's decimal places,
-  and is noted even if it's 0, as for a meter that only heats and is judged on a summer.
+  first two come with any headline that has a model, and change no figure. A decline's amount has the
+  margin's decimal places, and is noted even if it's 0, as for a meter that only heats and is judged on
+  a summer.

@@ -1,9 +1,15 @@
 # Weather Adjusted Energy Savings
-Learns how each building's energy use follows the weather, and then says whether a renovation saved
-more than the model's own uncertainty. The fits and quantiles come from Python's
-`statistics.linear_regression` and `NormalDist`, in a sandbox.
+This command says whether a building's renovation saved energy. Lower bills alone don't show that,
+since the winter may just have been mild. So it learns from the earlier bills how the building's use
+follows the weather, and works out what would probably have been used without the work. It says that
+savings are established only if the later bills fall short of that by more than its own uncertainty.
 
-Building it needs Python 3.11 or later and a C compiler. Ship the whole of out/.
+## Running it
+You need Stet, Python 3.11 or later and a C compiler to build it. The fits and quantiles come from
+Python's `statistics.linear_regression` and `NormalDist`, which run in a sandbox. To use the program
+elsewhere, copy the whole of out/.
+
+These commands build it, make up the files for four sites, and report on them:
 
     stet release -o out/energy-savings
     python3 demo/made_up.py tmp/demo
@@ -24,8 +30,102 @@ The report on the first of the demo's four sites is:
       Actual use        149,960
       Reduction         28,278 (15.9%) ± 6,256 at 95% confidence
 
-The last site is a factory that saved nothing, but made a quarter less after the work. That passes for
-a saving of 18%, unless you say how busy it was:
+Pass `--fahrenheit` if the temperatures aren't in Celsius, and `--confidence 90` to change the
+confidence level from 95%.
+
+The exit code is 0 if every site was assessed, whatever the verdicts. It's 1 if a site was rejected
+for missing data, or for bills or activity rows that overlap, and the others are still reported. It's 2
+for a bad option, a bad row, or a file or output that fails. A site with monthly bills takes 0.1 to 0.4
+seconds, and one with years of daily bills takes a few. An activity load takes about twice as long.
+
+## The three files
+Each file is CSV with a header, and may hold many sites. A site is one meter, so give a building's gas
+and electricity a name each. **A period includes both its first and its last day.**
+
+The bills give the use in each period, in whatever unit the meter has:
+
+    site,first_day,last_day,usage
+    Library,2023-10-02,2023-10-31,12164.8
+    Library,2023-11-01,2023-12-01,16858.5
+    Library,2023-12-02,2023-12-31,25677.5
+
+The temperatures give the outdoor mean for each billed day:
+
+    site,date,temperature
+    Library,2023-10-02,18.6
+    Library,2023-10-03,17.6
+    Library,2023-10-04,15.1
+
+The renovations say when the work was done:
+
+    site,first_day,last_day
+    Library,2025-10-01,2025-10-31
+    School,2025-10-01,2025-10-31
+
+A file that's cut off inside its last number can't be told from a whole one, so check that an export
+is complete.
+
+## Reading a report
+Each site's report begins with a headline of one of four kinds.
+
+| Headline | What it means |
+|-|-|
+| savings established | Use fell by more than the margin, which is the figure after ±. Read "Limits" before you rely on it. |
+| savings not established | The change is within the margin, or use rose by more than it. |
+| no savings claimed | The site can't be judged. Its earlier bills are too few, are all 0 or fail the fit checks, or too few later days can be compared. |
+| rejected | The site's data has a fault, which the row "Reason" names. Mend it, and run the command again. |
+
+The rows below it are these, though few sites have them all.
+
+| Row | What it gives |
+|-|-|
+| Work | The work's dates, and how many bills are left out because they touch it. |
+| Estimated | What became of any estimated bills. |
+| Baseline | The bills before the work, which the model is learned from. |
+| Model | The use on any day, or base load, and what heating, cooling and activity add. The Library's heating begins at 17 °C, its balance point, so a day at 14 °C has 3 degree-days, and adds 3 × 37.8. |
+| Fit | The scatter, which is a bill's typical error as a share of the mean bill, and the drift, which is how fast use was already changing. |
+| Failed check | A reason why the baseline can't be relied on. |
+| Set aside | Later bills that aren't compared, as their activity is unlike the baseline's. |
+| After the work | The later bills that are compared. |
+| Without the work | What the model expects for those bills' days. It's marked unreliable if the site can't be judged. |
+| Actual use | The total of those bills. |
+| Reduction | The use without the work, less the actual use. It's negative if use rose. |
+| Note | A warning about bills of 0, an uncertain balance point, or a decline that widened the margin. |
+
+## Estimated bills
+The bills may have a fifth column, `estimated`. Put `yes` there if the meter wasn't read at the bill's
+end, and otherwise `no`, in any case. Blank means no, and anything else is a bad row.
+
+    site,first_day,last_day,usage,estimated
+    Flats,2024-11-02,2024-11-28,25448,no
+    Flats,2024-11-29,2024-12-30,28084,yes
+    Flats,2024-12-31,2025-02-01,54454,
+    Flats,2025-02-02,2025-03-02,34119,yes
+
+Here the second and third bills count as one, of 82,538, and the fourth isn't used yet. The report says:
+
+      Estimated         1 bill joined to the next, 1 awaiting a reading
+
+If the third bill began even a day later, it and the second would be left out, and that row would end
+", 1 joined bill left out for a gap".
+
+**Joining can leave one year with too few bills.** If four of twelve monthly bills are estimated, 8 are
+left, and a baseline needs 9, or 10 with an activity load. Give earlier bills too.
+
+## Activity
+If a site's use depends on how busy it is, pass a fourth file with `--activity`:
+
+    site,first_day,last_day,level
+    Factory,2024-10-01,2024-10-31,86.5
+    Factory,2024-11-01,2024-11-30,85.4
+    Factory,2024-12-01,2024-12-31,96.2
+
+Every day in an activity row's period has its level, so give tonnes a day, and not the month's total.
+Any unit will do, such as rooms let, or 1 for open and 0 for closed. A site with no rows is judged on the
+weather alone. One with any needs a level for every day of each bill that's used or set aside.
+
+The demo's last site is a factory that saved nothing, but made a quarter less after the work. That
+passes for a saving of 18%, unless you say how busy it was:
 
     out/energy-savings tmp/demo/bills.csv tmp/demo/temperatures.csv tmp/demo/renovations.csv \
       --activity tmp/demo/activity.csv
@@ -45,51 +145,6 @@ Its report is then:
       Without the work  461,660 ± 16,998 at 95% confidence
       Actual use        445,585
       Reduction         16,075 (3.5%) ± 16,998 at 95% confidence
-
-## Input
-Each file is CSV with a header. Dates are written as 2025-10-31, and **a period includes both its
-first and its last day.**
-
-| File | Columns |
-|-|-|
-| Bills | `site,first_day,last_day,usage`, and optionally `estimated` |
-| Temperatures | `site,date,temperature`, which is the day's outdoor mean |
-| Renovations | `site,first_day,last_day` |
-| Activity, if you pass `--activity FILE` | `site,first_day,last_day,level` |
-
-Mark a bill as `estimated` if the meter wasn't read at its end. The column holds `yes` or `no`, in any
-case. Blank means no, and anything else is a bad row.
-
-    site,first_day,last_day,usage,estimated
-    Flats,2024-11-02,2024-11-28,25448,no
-    Flats,2024-11-29,2024-12-30,28084,yes
-    Flats,2024-12-31,2025-02-01,54454,
-    Flats,2025-02-02,2025-03-02,34119,yes
-
-Here the second and third bills count as one, of 82,538, and the fourth isn't used yet. The report says:
-
-      Estimated         1 bill joined to the next, 1 awaiting a reading
-
-If the third bill began even a day later, it and the second would be left out, and that row would end
-", 1 joined bill left out for a gap".
-
-**Joining can leave one year with too few bills.** If four of twelve monthly bills are estimated, 8 are
-left, and a baseline needs 9, or 10 with an activity load. Give earlier bills too.
-
-Every day in an activity row's period has its level, so give tonnes a day, and not the month's total.
-Any unit will do, such as rooms let, or 1 for open and 0 for closed. A site with no rows is judged on the
-weather alone. One with any needs a level for every day of each bill that's used or set aside.
-
-A file that's cut off inside its last number can't be told from a whole one, so check that an export
-is complete.
-
-A site is one meter, in any unit, so give a building's gas and electricity a name each. Temperatures
-are in Celsius unless you pass `--fahrenheit`. `--confidence 90` changes the level from 95%.
-
-The exit code is 0 if every site was assessed, whatever the verdicts. It's 1 if a site was rejected
-for missing data, or for bills or activity rows that overlap, and the others are still reported. It's 2
-for a bad option, a bad row, or a file or output that fails. A site with monthly bills takes 0.1 to 0.4
-seconds, and one with years of daily bills takes a few. An activity load takes about twice as long.
 
 ## Method
 - **Estimated bills.** The supplier puts an estimate right on the next bill, so only their total can be
@@ -155,17 +210,18 @@ confidence, where 2.5% is intended. With errors that were correlated (0.5), 4 to
 
   Covering the weaker declines too, even at their measured rate, would cost too many real verdicts. A
   real saving of 10% is established at 96% of sites, and it would then be at 77%.
-- **Look at the days after the work.** The 84 days only dilute a holiday. With a fortnight's closure
-  that cut use by 55%, 53% of sites got a false claim on three later bills, and 18% on twelve. A bill
-  that's too low because the meter wasn't read can pass for savings too, if it isn't marked as estimated.
-  So can a dead meter, which gets a note only if a whole bill is 0.
+- **Look at the days after the work.** The 84 days only dilute a holiday. Take an office that closes
+  for the fortnight from 2025-12-19 to 2026-01-01, which about halves its use on those days. On three
+  later bills, 64% of sites got a false claim, and on twelve, 19% did. A bill that's too low because the
+  meter wasn't read can pass for savings too, if it isn't marked as estimated. So can a dead meter, which
+  gets a note only if a whole bill is 0.
 - **Give the activity.** With it, closures and slow months seldom pass for savings. This many sites got
   a false claim:
 
   | After the work | Without `--activity` | With it |
   |-|-|-|
-  | An office that never closed before does so for a fortnight | 24% | 1% |
-  | The same, on three later bills | 69% | none, as none gets a verdict |
+  | An office that never closed before does so for that fortnight | 19% | under 1% |
+  | The same, on three later bills | 64% | none, as none gets a verdict |
   | A school has an extra fortnight's holiday | none, as 97% fail the fit checks | 1% |
   | A factory makes 10% less | 7% | 1% |
   | It makes 25% less | 36% | 1% |
@@ -204,23 +260,24 @@ also makes real savings look smaller.
 ## What's proved
 These hold for any site, once its rows have been read, and whatever the Python answers. They say which
 bills a verdict rests on, and not that a saving is real: the model's fit, its scatter and drift, and the
-margin's size are only tested.
+margin's size are only tested. To find the claims, start from `assess` in src/sites.stet.
+- **Rejections.** A site is assessed only if none of its days is billed twice, or is in two activity
+  rows. It's rejected only for a fault that it really has. Spotting a day with two different
+  temperatures is only tested, and so is which of several faults is named.
 - **Estimated bills.** Each is joined to the first actual one after it, or awaits a reading if there's
   none. No row is lost or repeated, and both kinds are counted correctly. A joined bill has its rows'
   days and their total usage, and it's one bill in the rest of this list. One that awaits a reading
   counts in neither the baseline nor the savings.
-- **Gaps.** A joined bill with an unbilled day inside it counts in neither of them, and needs no
-  temperatures or levels. It's counted as left out just once: for the work if it touches that, and
-  otherwise for the gap. The bills before and after the work, below, are those with no gap.
-- **Rejections.** A site is assessed only if none of its days is billed twice, or is in two activity
-  rows. It's rejected only for a fault that it really has. Spotting a day with two different
-  temperatures is only tested, and so is which of several faults is named.
+- **Bills left out.** A bill that touches the work counts in neither of them, and needs no temperatures
+  or levels. The same goes for a joined bill with a gap, which is an unbilled day inside it. Each is
+  counted as left out just once: for the work if it touches that, and otherwise for the gap. The bills
+  before and after the work, below, are those with no gap.
 - **Before the work.** The baseline is learned from all of the site's bills that ended before any work
   began, once each, and from no others.
 - **After the work.** If there's a model, each bill that began after all the work ended is either kept or
   set aside, by comparing its level with the baseline bills' levels. Savings are estimated from all of
-  the kept ones, once each, and no others. The count of bills left out for touching the work is right.
-  Working out the bills' levels and their range, and the limits of 10% and 0.1%, are only tested.
+  the kept ones, once each, and no others. Working out the bills' levels and their range, and the
+  limits of 10% and 0.1%, are only tested.
 - **A bill's days.** Each bill that's used has the site's temperatures and levels for exactly its own
   days, so no later level reaches the baseline. Its degree-days are added up a day at a time.
 - **The model** is the one that the search chose for the baseline's bills. Heating grows as it gets
